@@ -1,0 +1,18 @@
+# Notes
+
+## Open questions
+- **Where is a name "defined"?** SPEC.md doesn't mention scopes. By default a name that's defined
+  anywhere counts everywhere, as a document's ids do. Rules can add scopes and definition before use.
+- **Where do fillers come from?** SPEC.md doesn't list them among what the maintainer supplies, so
+  they're worked out from the slot rules, with texts from the input unless a kind gives its own.
+- **What is failing "the same way"?** The test describes each failure in a text, and that has to
+  equal the text that it gave for the original tree.
+
+## Rules that must always hold
+1. My test never sees a tree that breaks the slot rules.
+2. My test never sees a tree that uses a name with no definition.
+3. The tree that I get back fails in the same way as the one that I gave.
+4. Every reduction leaves fewer nodes than there were before it.
+5. My test never sees the same tree twice.
+6. The reductions that I'm told of, made in order on my tree, give the tree that I get back.
+7. Unless I stop it, it doesn't finish while one more deletion, hoist or filler would keep the failure.
