@@ -1,0 +1,62 @@
+// The maintainer's rules: which kinds of node there are, and which children each of them takes.
+
+// A place for children, which holds from `min` to `max` of them. If max is none, there's no limit.
+pub data Slot { name: Text, accepts: List<Text>, min: Size, max: Size? }
+
+pub fn Slot.one(name: Str, accepts: [Text]) -> Slot { Slot { name, accepts, min: 1, max: 1 } }
+
+pub fn Slot.optional(name: Str, accepts: [Text]) -> Slot { Slot { name, accepts, min: 0, max: 1 } }
+
+pub fn Slot.many(name: Str, accepts: [Text], min: Size = 0) -> Slot {
+  Slot { name, accepts, min, max: none }
+}
+
+pub fn Slot.allows_count(self, count: Int) -> Bool {
+  count >= @min and not (@max is some(most) and count > most)
+}
+
+pub data Kind { name: Text, slots: List<Slot> = [] }
+
+// `root` is the slot that holds the whole tree.
+pub type Rules { pub readonly root: Slot, pub readonly kinds: Map<Text, Kind> }
+
+pub type RulesError =
+  | repeated_kind(Text)
+  | unknown_kind(Text)
+  | min_above_max(kind: Text, slot: Text)
+
+RulesError is Shown {
+  fn text(self) -> Text {
+    match self {
+      :repeated_kind(name) => "the rules have two kinds named {name}"
+      :unknown_kind(name) => "the rules accept {name}, but have no kind with that name"
+      :min_above_max(kind, slot) => "the slot {slot} of {kind} has a min that's above its max"
+    }
+  }
+}
+
+// `roots` names the kinds that a whole tree can have.
+pub fn Rules.new(roots: [Text], kinds: [Kind]) -> Rules fails RulesError {
+  var by_name = Map<Text, Kind>()
+  for kind in kinds {
+    if by_name.has(kind.name) { fail :repeated_kind(kind.name) }
+    by_name[kind.name] = kind
+  }
+
+  refuse_unknown(roots, by_name)
+  for kind in kinds {
+    for slot in kind.slots {
+      refuse_unknown(slot.accepts, by_name)
+      if not slot.allows_count(slot.min) { fail :min_above_max(kind.name, slot.name) }
+    }
+  }
+
+  Rules { root: Slot.one("root", roots), kinds: by_name }
+}
+
+// A misspelled kind would silently rule out reductions.
+fn refuse_unknown(names: [Text], kinds: Map<Text, Kind>) fails RulesError {
+  for name in names {
+    if not kinds.has(name) { fail :unknown_kind(name) }
+  }
+}

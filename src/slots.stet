@@ -1,0 +1,45 @@
+// Checks a tree against the slot rules.
+import ./flaws { Flaw }
+import ./grammar { Rules, Slot }
+import ./tree { Node, Step }
+
+// What it means for a node in `slot`, and everything below it, to obey the slot rules.
+pub spec fn obeys(node: Node, slot: Slot, rules: Rules) -> Bool {
+  kind = rules.kinds.get(node.kind) else return false
+  slot.accepts.has(node.kind)
+    and node.slots.size == kind.slots.size
+    and every at, children in node.slots {
+      children.size >= kind.slots[at].min
+        and (if kind.slots[at].max is some(most) { children.size <= most })
+        and every child in children { obeys(child, kind.slots[at], rules) }
+    }
+}
+
+// Returns the first flaw in a node that's in `slot`, or below it. Its path starts at that node.
+pub fn find_flaw(node: Node, slot: Slot, rules: Rules) -> Flaw? {
+  claim (result is none) == obeys(node, slot, rules)
+
+  if not (slot.accepts.has(node.kind) and rules.kinds.has(node.kind)) {
+    return Flaw { path: [], reason: :kind_not_accepted(node.kind, slot.name) }
+  }
+
+  expected = rules.kinds[node.kind].slots
+  if node.slots.size != expected.size {
+    return Flaw { path: [], reason: :wrong_slot_count(node.kind, expected.size, node.slots.size) }
+  }
+
+  for at, children in node.slots {
+    inner = expected[at]
+    if not inner.allows_count(children.size) {
+      return Flaw { path: [], reason: :wrong_child_count(inner.name, children.size) }
+    }
+
+    for index, child in children {
+      var flaw = find_flaw(child, inner, rules) else continue
+      flaw.path.insert(0, Step { slot: at, index })
+      return flaw
+    }
+  }
+
+  none
+}

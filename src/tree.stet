@@ -1,0 +1,41 @@
+// The trees that are shrunk, and the paths that point into them.
+
+pub data Node {
+  kind: Text,
+
+  // Whatever else the node holds, such as a literal or an operator. It's never read or shortened.
+  text: Text = "",
+
+  defines: List<Text> = [],
+  uses: List<Text> = [],
+
+  // A list of children for each of the kind's slots, in the order that the rules give them.
+  slots: List<List<Node>> = [],
+}
+
+// One level of a path, which leads from a node to its child `slots[slot][index]`. The root's path
+// is empty.
+pub data Step { slot: Size, index: Size }
+
+// Counts this node and all of its descendants.
+pub fn Node.size(self) -> Int {
+  claim result == node_count(self)
+
+  var total = 1
+  for children in @slots {
+    for child in children { total += child.size() }
+  }
+
+  total
+}
+
+pub spec fn node_count(node: Node) -> Int {
+  claim result >= 1
+
+  1 + node.slots.sum(children => children.sum(child => node_count(child)))
+}
+
+// Writes a path as "/0.2/1.0", with a slot and an index for each level. The root's is "/".
+pub fn path_text(path: [Step]) -> Text {
+  "/" + path.map(step => "{step.slot}.{step.index}").join("/")
+}
