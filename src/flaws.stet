@@ -8,6 +8,7 @@ pub type Reason =
   | kind_not_accepted(kind: Text, slot: Text)
   | wrong_slot_count(kind: Text, expected: Size, found: Size)
   | wrong_child_count(slot: Text, found: Size)
+  | undefined_name(Text)
 
 Flaw is Shown {
   fn text(self) -> Text {
@@ -19,6 +20,7 @@ Flaw is Shown {
       :wrong_child_count(slot, found) => {
         "the slot {slot} can't hold {found.with_noun("child", "children")}"
       }
+      :undefined_name(name) => "the name {name} isn't defined"
     }
 
     "at {tree.path_text(@path)}, {why}"

@@ -15,7 +15,22 @@ pub fn Slot.allows_count(self, count: Int) -> Bool {
   count >= @min and not (@max is some(most) and count > most)
 }
 
-pub data Kind { name: Text, slots: List<Slot> = [] }
+// Where a definition can be used. Either way, that's inside the nearest scope around its node.
+pub type Reach =
+  | whole_scope  // Before the node, inside it and after it, as with an id or a recursive function.
+  | after_node   // Only once the node has ended, as with a local variable.
+
+pub data Kind {
+  name: Text,
+  slots: List<Slot> = [],
+
+  // Whether the names that are defined below such a node are hidden from everything outside it. The
+  // node's own `defines` and `uses` count as outside.
+  is_scope: Bool = false,
+
+  // How far the names that such a node defines reach.
+  reach: Reach = :whole_scope,
+}
 
 // `root` is the slot that holds the whole tree.
 pub type Rules { pub readonly root: Slot, pub readonly kinds: Map<Text, Kind> }

@@ -8,14 +8,16 @@ pub fn kinds() -> List<Kind> {
   [
     Kind { name: "program", slots: [Slot.many("body", statements)] },
     Kind { name: "print", slots: [Slot.one("value", expressions)] },
-    Kind { name: "let", slots: [Slot.one("value", expressions)] },
+    Kind { name: "let", slots: [Slot.one("value", expressions)], reach: :after_node },
     Kind {
       name: "if",
       slots: [Slot.one("condition", expressions), Slot.many("then", statements, min: 1)],
+      is_scope: true,
     },
     Kind {
       name: "function",
       slots: [Slot.optional("parameter", ["parameter"]), Slot.many("body", statements)],
+      is_scope: true,
     },
     Kind { name: "parameter" },
     Kind { name: "number" },

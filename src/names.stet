@@ -1,0 +1,156 @@
+// Finds the names that a tree uses without a definition.
+import ./grammar { Rules }
+import ./scoping { needs, offers, siblings_need, siblings_offer, slots_need, slots_offer }
+import ./tree { Node }
+
+// The nodes that use each name. A node's number is how many come before it in preorder.
+pub type Users = Map<Text, List<Size>>
+
+// What has been met so far in one scope. A name that's unresolved may still be defined further on
+// in this scope, or in one around it.
+type Scope {
+  whole_scope: Set<Text> = Set(),
+  after_node: Set<Text> = Set(),
+  unresolved: Users = Map(),
+}
+
+// Returns each use that has no definition. Every kind in the tree has to be in the rules.
+pub fn dangling(root: Node, rules: Rules) -> Users {
+  claim result.is_empty() == scoping.all_defined(root, rules)
+
+  var scope = Scope {}, visited: Size = 0
+  visit(root, rules, edit scope, edit visited)
+  scope.close()
+}
+
+fn visit(node: Node, rules: Rules, edit scope: Scope, edit visited: Size) {
+  claim has_met_node(scope, old scope, node, rules)
+
+  kind = rules.kinds.get(node.kind) else panic("a node's kind isn't in the rules")
+  scope.add_uses(node.uses, visited)
+  visited += 1
+
+  if kind.is_scope {
+    var inner = Scope {}
+    visit_slots(node.slots, rules, edit inner, edit visited)
+    scope.add_inner_uses(inner.close())
+  } else {
+    visit_slots(node.slots, rules, edit scope, edit visited)
+  }
+
+  match kind.reach {
+    :whole_scope => scope.whole_scope.extend(node.defines)
+    :after_node => scope.after_node.extend(node.defines)
+  }
+}
+
+fn visit_slots(slots: [List<Node>], rules: Rules, edit scope: Scope, edit visited: Size) {
+  claim has_met_slots(scope, old scope, slots, rules)
+
+  for at, children in slots {
+    invariant has_met_slots(scope, old scope, slots[..at], rules)
+
+    visit_siblings(children, rules, edit scope, edit visited)
+  }
+}
+
+fn visit_siblings(siblings: [Node], rules: Rules, edit scope: Scope, edit visited: Size) {
+  claim has_met_siblings(scope, old scope, siblings, rules)
+
+  for at, node in siblings {
+    invariant has_met_siblings(scope, old scope, siblings[..at], rules)
+
+    visit(node, rules, edit scope, edit visited)
+  }
+}
+
+fn Scope.add_uses(edit self, names: [Text], user: Size) {
+  claim every name: Text { has_met(self, old self, name, false, false, names.has(name)) }
+
+  for at, used in names {
+    invariant every name: Text {
+      has_met(self, old self, name, false, false, names[..at].has(name))
+    }
+
+    if not @after_node.has(used) { @unresolved.get_or_insert(used, []).push(user) }
+  }
+}
+
+fn Scope.add_inner_uses(edit self, uses: Users) {
+  claim every name: Text { has_met(self, old self, name, false, false, uses.has(name)) }
+
+  for used, users in uses {
+    invariant every name: Text {
+      has_met(self, old self, name, false, false, uses.has(name) and not _rest.has(name))
+    }
+
+    if not @after_node.has(used) { @unresolved.get_or_insert(used, []).extend(users) }
+  }
+}
+
+// Returns the uses that this scope has no definition for.
+fn Scope.close(take self) -> Users {
+  claim every name: Text {
+    result.has(name) == ((old self).unresolved.has(name) and not (old self).whole_scope.has(name))
+  }
+
+  Scope { whole_scope, unresolved, .. } = take self
+  var left = unresolved
+  left.retain((name, _) => not whole_scope.has(name))
+  left
+}
+
+// These say what a visit to some nodes does to the scope that they're in.
+
+spec fn has_met_node(now: Scope, before: Scope, node: Node, rules: Rules) -> Bool {
+  every name: Text {
+    has_met(
+      now,
+      before,
+      name,
+      offers(node, name, :whole_scope, rules),
+      offers(node, name, :after_node, rules),
+      needs(node, name, rules),
+    )
+  }
+}
+
+spec fn has_met_slots(now: Scope, before: Scope, slots: [List<Node>], rules: Rules) -> Bool {
+  every name: Text {
+    has_met(
+      now,
+      before,
+      name,
+      slots_offer(slots, name, :whole_scope, rules),
+      slots_offer(slots, name, :after_node, rules),
+      slots_need(slots, name, rules),
+    )
+  }
+}
+
+spec fn has_met_siblings(now: Scope, before: Scope, siblings: [Node], rules: Rules) -> Bool {
+  every name: Text {
+    has_met(
+      now,
+      before,
+      name,
+      siblings_offer(siblings, name, :whole_scope, rules),
+      siblings_offer(siblings, name, :after_node, rules),
+      siblings_need(siblings, name, rules),
+    )
+  }
+}
+
+spec fn has_met(
+  now: Scope,
+  before: Scope,
+  name: Text,
+  is_offered_to_all: Bool,
+  is_offered_after: Bool,
+  is_needed: Bool,
+) -> Bool {
+  now.whole_scope.has(name) == (before.whole_scope.has(name) or is_offered_to_all)
+    and now.after_node.has(name) == (before.after_node.has(name) or is_offered_after)
+    and now.unresolved.has(name)
+      == (before.unresolved.has(name) or (is_needed and not before.after_node.has(name)))
+}
