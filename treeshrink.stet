@@ -2,6 +2,7 @@
 
 pub module
 
+import ./src/edits
 import ./src/flaws
 import ./src/grammar
 import ./src/names
@@ -17,6 +18,7 @@ pub type Kind = grammar.Kind
 pub type Reach = grammar.Reach
 pub type Rules = grammar.Rules
 pub type RulesError = grammar.RulesError
+pub type Edit = edits.Edit
 pub type Flaw = flaws.Flaw
 pub type Reason = flaws.Reason
 
@@ -35,4 +37,12 @@ pub fn find_flaw(root: Node, rules: Rules) -> Flaw? {
   }
 
   none
+}
+
+// Makes some edits in order, without checking the rules. Returns none if one of them refers to a
+// node that isn't there, or wouldn't leave exactly one root.
+pub fn apply(take root: Node, changes: [Edit]) -> Node? {
+  for change in changes { root = try edits.edited(root, change) }
+
+  root
 }
