@@ -3,10 +3,12 @@
 pub module
 
 import ./src/edits
+import ./src/fingerprint
 import ./src/flaws
 import ./src/grammar
 import ./src/names
 import ./src/outline { Outline }
+import ./src/plan { Plan }
 import ./src/scoping
 import ./src/slots
 import ./src/tree
@@ -21,6 +23,85 @@ pub type RulesError = grammar.RulesError
 pub type Edit = edits.Edit
 pub type Flaw = flaws.Flaw
 pub type Reason = flaws.Reason
+
+// What the test says about a tree.
+pub type Outcome =
+  | passed
+  | failed(Text)  // Two trees fail in the same way if their texts are equal.
+  | stop          // Ends the search, which returns the smallest tree so far.
+
+// One accepted step, with the tree's node count before it and after it.
+pub data Reduction { edits: List<Edit>, size_before: Int, size_after: Int }
+
+pub data Shrunk {
+  tree: Node,
+  failure: Text,
+  reductions: List<Reduction> = [],
+
+  // How many times the test was called, including once for the original tree.
+  test_count: Size = 1,
+
+  // Whether the test said to stop, in which case the tree may still have parts that don't matter.
+  was_stopped: Bool = false,
+}
+
+// Why there's no failing tree to start from.
+pub type StartError = malformed(Flaw) | original_passes | stopped_on_original
+
+StartError is Shown {
+  fn text(self) -> Text {
+    match self {
+      :malformed(flaw) => "the tree breaks the rules: {flaw}"
+      :original_passes => "the tree doesn't fail the test"
+      :stopped_on_original => "the test stopped before it had judged the original tree"
+    }
+  }
+}
+
+// Returns a small tree that fails `test` in the same way as `original`, with the reductions that
+// led to it. If the test itself fails, so does this call.
+pub fn shrink<E>(original: Node, rules: Rules, test: fn(Node) -> Outcome fails E) -> Shrunk
+    fails StartError | E {
+  if find_flaw(original, rules) is some(flaw) { fail StartError.malformed(flaw) }
+  failure = match run_test(original, test) {
+    :failed(how) => how
+    :passed => fail StartError.original_passes
+    :stop => fail StartError.stopped_on_original
+  }
+
+  var best = Shrunk { tree: original, failure }
+  var seen = Set.of([fingerprint.of(original)])
+  var plan = Plan(original, rules)
+  while plan.next() is some(change) {
+    candidate = edits.edited(best.tree, change) else panic("a planned edit doesn't fit the tree")
+    reduction = Reduction {
+      edits: [change],
+      size_before: best.tree.size(),
+      size_after: candidate.size(),
+    }
+
+    // The plan only proposes. These lines decide what the test sees.
+    if reduction.size_after >= reduction.size_before { continue }
+    if find_flaw(candidate, rules) is not none { continue }
+    if not seen.add(fingerprint.of(candidate)) { continue }
+
+    best.test_count += 1
+    match run_test(candidate, test) {
+      :failed(how) if how == failure => {
+        plan.accept(candidate)
+        best.tree = candidate
+        best.reductions.push(reduction)
+      }
+      :failed(_) | :passed => {}
+      :stop => return Shrunk { ..best, was_stopped: true }
+    }
+  }
+
+  best
+}
+
+// Every call of the test goes through here, so that claims can refer to it.
+fn run_test<E>(root: Node, test: fn(Node) -> Outcome fails E) -> Outcome fails E { test(root) }
 
 // A tree is well formed if it obeys the slot rules and has no dangling names.
 pub spec fn is_well_formed(root: Node, rules: Rules) -> Bool {

@@ -1,9 +1,7 @@
 import treeshrink { Edit, Node, Step, apply }
-import ./language { add, number, print, program, when }
+import ./language { add, number, program, say, when }
 
 fn path(steps: [(Size, Size)]) -> List<Step> { steps.map(((slot, index)) => Step { slot, index }) }
-
-fn say(n: Int) -> Node { print(number(n)) }
 
 fn sample() -> Node {
   program([say(1), when(add(number(2), number(3)), [say(4), say(5)]), say(6)])

@@ -1,5 +1,5 @@
 // A small programming language for the tests, with a function that builds each kind of node.
-import treeshrink { Kind, Node, Rules, Slot }
+import treeshrink { Kind, Node, Outcome, Rules, Slot }
 
 const expressions: List<Text> = ["number", "variable", "negate", "add"]
 const statements: List<Text> = ["print", "if", "let", "function"]
@@ -34,6 +34,7 @@ pub fn rules() -> Rules {
 pub fn program(body: [Node]) -> Node { Node { kind: "program", slots: [copy body] } }
 pub fn print(value: Node) -> Node { Node { kind: "print", slots: [[value]] } }
 pub fn number(n: Int) -> Node { Node { kind: "number", text: "{n}" } }
+pub fn say(n: Int) -> Node { print(number(n)) }
 pub fn variable(name: Str) -> Node { Node { kind: "variable", uses: [name] } }
 pub fn negate(operand: Node) -> Node { Node { kind: "negate", slots: [[operand]] } }
 pub fn add(left: Node, right: Node) -> Node { Node { kind: "add", slots: [[left], [right]] } }
@@ -49,4 +50,19 @@ pub fn when(condition: Node, then: [Node]) -> Node {
 pub fn function(name: Str, parameters: [Text], body: [Node]) -> Node {
   declared = parameters.map(parameter => Node { kind: "parameter", defines: [parameter] })
   Node { kind: "function", defines: [name], slots: [declared, copy body] }
+}
+
+// Whether a node or any of its descendants passes a test.
+pub fn has_node(root: Node, matches: fn(Node) -> Bool) -> Bool {
+  matches(root) or root.slots.any(children => children.any(child => has_node(child, matches)))
+}
+
+// A test that fails while a tree has all of these numbers.
+pub fn crashes_on(root: Node, numbers: [Int]) -> Outcome {
+  has_all = numbers.all(n => {
+    text = "{n}"
+    has_node(root, node => node.text == text)
+  })
+
+  if has_all { :failed("crash") } else { :passed }
 }

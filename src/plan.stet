@@ -1,0 +1,54 @@
+// Chooses which edit to try next. It sweeps the tree from its largest parts to its smallest, again
+// and again, until a whole sweep has changed nothing.
+import ./edits { Edit }
+import ./grammar { Rules }
+import ./moves { Move }
+import ./outline { Outline }
+import ./targets { Target }
+import ./tree { Node }
+
+pub type Plan {
+  rules: Rules,
+  outline: Outline,
+  targets: List<Target>,
+
+  // The sweep has started on this many targets. `moves` has what's left to try on the last of them.
+  started: Size = 0,
+  moves: Deque<Move> = Deque(),
+  has_sweep_shrunk: Bool = false,
+}
+
+// The tree has to obey the slot rules.
+pub fn Plan.new(root: Node, rules: Rules) -> Plan {
+  outline = Outline(root)
+  Plan { rules, targets: targets.list(outline), outline }
+}
+
+// Returns none when there's nothing left to try.
+pub fn Plan.next(edit self) -> Edit? {
+  loop {
+    if @moves.pop_front() is some(move) { return move.to_edit(@targets[@started - 1], @outline) }
+    if @started == @targets.size and not @start_sweep() { return none }
+    for move in moves.list(@targets[@started], @outline, @rules) { @moves.push_back(move) }
+    @started += 1
+  }
+}
+
+// Returns false if another sweep would find nothing.
+fn Plan.start_sweep(edit self) -> Bool {
+  if not @has_sweep_shrunk { return false }
+  @has_sweep_shrunk = false
+  @started = 0
+  true
+}
+
+// Moves on to the tree that the latest edit led to. The sweep carries on from the same rank, since
+// the larger targets have just been tried, and would mostly be refused again.
+pub fn Plan.accept(edit self, root: Node) {
+  reached = @targets[@started - 1].rank()
+  @outline = Outline(root)
+  @targets = targets.list(@outline)
+  @started = @targets.partition_point(target => target.rank() < reached)
+  @moves.clear()
+  @has_sweep_shrunk = true
+}

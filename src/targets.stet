@@ -1,0 +1,36 @@
+// The parts of a tree that a sweep attacks, and the order that it takes them in.
+import ./outline { Outline }
+
+// A run of `count` siblings that starts at node number `first`, and has `size` nodes in all.
+pub data Target { first: Size, count: Size, size: Size }
+
+// Larger targets come first, and those of one size are taken from left to right.
+pub fn Target.rank(self) -> (Int, Int) { (-@size, @first) }
+
+// Returns every node, and runs of 2, 4, 8 and so on in every slot, in order of rank. A run starts
+// at a multiple of its width, so that deleting one doesn't regroup the others that are as wide.
+pub fn list(outline: Outline) -> List<Target> {
+  var targets = List<Target>()
+  for number, entry in outline.entries {
+    targets.push(Target { first: number, count: 1, size: entry.size })
+    for siblings in entry.slots { add_runs(edit targets, siblings, outline) }
+  }
+
+  targets.sort_by(target => target.rank())
+  targets
+}
+
+fn add_runs(edit targets: List<Target>, siblings: [Size], outline: Outline) {
+  var half = 1
+  while half < siblings.size {
+    for run in siblings.chunks(2 * half) {
+      // A short run at the end has already been added at a smaller width.
+      if run.size <= half { continue }
+      last = run[run.size - 1]
+      size = last + outline.entries[last].size - run[0]
+      targets.push(Target { first: run[0], count: run.size, size })
+    }
+
+    half *= 2
+  }
+}
