@@ -42,6 +42,18 @@ pub fn Outline.path(self, number: Size) -> List<Step> {
   path
 }
 
+pub fn Outline.largest_child(self, number: Size) -> Size? {
+  var largest: Size? = none
+  for children in @entries[number].slots {
+    for child in children {
+      if largest is some(best) and @entries[best].size >= @entries[child].size { continue }
+      largest = child
+    }
+  }
+
+  largest
+}
+
 // Returns the rule for the slot that a node is in.
 pub fn Outline.slot_of(self, number: Size, rules: Rules) -> read Slot {
   place = @entries[number].place else return rules.root

@@ -1,8 +1,8 @@
 // Chooses which edit to try next. It sweeps the tree from its largest parts to its smallest, again
-// and again, until a whole sweep has changed nothing.
+// and again, until a thorough sweep has changed nothing.
 import ./edits { Edit }
 import ./grammar { Rules }
-import ./moves { Move }
+import ./moves { Effort, Move }
 import ./outline { Outline }
 import ./targets { Target }
 import ./tree { Node }
@@ -15,6 +15,7 @@ pub type Plan {
   // The sweep has started on this many targets. `moves` has what's left to try on the last of them.
   started: Size = 0,
   moves: Deque<Move> = Deque(),
+  effort: Effort = :quick,
   has_sweep_shrunk: Bool = false,
 }
 
@@ -29,14 +30,16 @@ pub fn Plan.next(edit self) -> Edit? {
   loop {
     if @moves.pop_front() is some(move) { return move.to_edit(@targets[@started - 1], @outline) }
     if @started == @targets.size and not @start_sweep() { return none }
-    for move in moves.list(@targets[@started], @outline, @rules) { @moves.push_back(move) }
+    target = @targets[@started]
+    for move in moves.list(target, @effort, @outline, @rules) { @moves.push_back(move) }
     @started += 1
   }
 }
 
 // Returns false if another sweep would find nothing.
 fn Plan.start_sweep(edit self) -> Bool {
-  if not @has_sweep_shrunk { return false }
+  if not @has_sweep_shrunk and @effort == :thorough { return false }
+  @effort = if @has_sweep_shrunk { :quick } else { :thorough }
   @has_sweep_shrunk = false
   @started = 0
   true

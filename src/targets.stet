@@ -4,6 +4,12 @@ import ./outline { Outline }
 // A run of `count` siblings that starts at node number `first`, and has `size` nodes in all.
 pub data Target { first: Size, count: Size, size: Size }
 
+// `run` has the numbers of one or more siblings that are next to each other.
+pub fn of(run: [Size], outline: Outline) -> Target {
+  last = run[run.size - 1]
+  Target { first: run[0], count: run.size, size: last + outline.entries[last].size - run[0] }
+}
+
 // Larger targets come first, and those of one size are taken from left to right.
 pub fn Target.rank(self) -> (Int, Int) { (-@size, @first) }
 
@@ -12,7 +18,7 @@ pub fn Target.rank(self) -> (Int, Int) { (-@size, @first) }
 pub fn list(outline: Outline) -> List<Target> {
   var targets = List<Target>()
   for number, entry in outline.entries {
-    targets.push(Target { first: number, count: 1, size: entry.size })
+    targets.push(of([number], outline))
     for siblings in entry.slots { add_runs(edit targets, siblings, outline) }
   }
 
@@ -25,10 +31,7 @@ fn add_runs(edit targets: List<Target>, siblings: [Size], outline: Outline) {
   while half < siblings.size {
     for run in siblings.chunks(2 * half) {
       // A short run at the end has already been added at a smaller width.
-      if run.size <= half { continue }
-      last = run[run.size - 1]
-      size = last + outline.entries[last].size - run[0]
-      targets.push(Target { first: run[0], count: run.size, size })
+      if run.size > half { targets.push(of(run, outline)) }
     }
 
     half *= 2
