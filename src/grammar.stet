@@ -30,6 +30,10 @@ pub data Kind {
 
   // How far the names that such a node defines reach.
   reach: Reach = :whole_scope,
+
+  // The text for a filler of this kind. By default that's the shortest one that the original tree
+  // has on such a node, among those that have no names.
+  filler_text: Text? = none,
 }
 
 // `root` is the slot that holds the whole tree.

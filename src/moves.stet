@@ -1,22 +1,34 @@
 // The edits that are worth trying on one target.
 import ./edits { Edit }
+import ./fillers { Filler, Fillers }
 import ./grammar { Rules, Slot }
 import ./outline { Outline }
 import ./targets { Target }
 
 // An edit of a target, without its paths. In a deep tree those are long, so they're only worked out
 // when the move's turn comes.
-pub type Move = delete | hoist(Target)
+pub type Move = delete | hoist(Target) | fill(Filler)
 
 // A node has as many hoists as descendants, so trying them all has to wait until the tree is small.
 pub type Effort = quick | thorough
 
 // Returns the moves that keep to the slot rules and leave fewer nodes, those that leave fewest
 // first.
-pub fn list(target: Target, effort: Effort, outline: Outline, rules: Rules) -> List<Move> {
+pub fn list(
+  target: Target,
+  effort: Effort,
+  outline: Outline,
+  rules: Rules,
+  fillers: Fillers,
+) -> List<Move> {
   var moves = List<Move>()
   if outline.has_room(target.first, -target.count, rules) { moves.push(:delete) }
   if target.count > 1 { return moves }
+
+  slot = outline.slot_of(target.first, rules)
+  for filler in fillers_for(slot, effort, fillers) {
+    if filler.size < target.size { moves.push(:fill(filler)) }
+  }
 
   lifted = match effort {
     :quick => likely_hoists(target.first, outline, rules)
@@ -34,6 +46,14 @@ fn Move.nodes_left(self) -> Size {
   match self {
     :delete => 0
     :hoist(source) => source.size
+    :fill(filler) => filler.size
+  }
+}
+
+fn fillers_for(slot: Slot, effort: Effort, fillers: Fillers) -> List<Filler> {
+  match effort {
+    :quick => if fillers.smallest(slot) is some(filler) { [filler] } else { [] }
+    :thorough => slot.accepts.filter_map(kind => copy fillers.get(kind))
   }
 }
 
@@ -76,5 +96,6 @@ pub fn Move.to_edit(self, target: Target, outline: Outline) -> Edit {
   match self {
     :delete => :delete(at, target.count)
     :hoist(source) => :hoist(at, outline.path(source.first), source.count)
+    :fill(filler) => :fill(at, filler.node)
   }
 }

@@ -1,6 +1,7 @@
 // Chooses which edit to try next. It sweeps the tree from its largest parts to its smallest, again
 // and again, until a thorough sweep has changed nothing.
 import ./edits { Edit }
+import ./fillers { Fillers }
 import ./grammar { Rules }
 import ./moves { Effort, Move }
 import ./outline { Outline }
@@ -9,6 +10,7 @@ import ./tree { Node }
 
 pub type Plan {
   rules: Rules,
+  fillers: Fillers,
   outline: Outline,
   targets: List<Target>,
 
@@ -22,7 +24,7 @@ pub type Plan {
 // The tree has to obey the slot rules.
 pub fn Plan.new(root: Node, rules: Rules) -> Plan {
   outline = Outline(root)
-  Plan { rules, targets: targets.list(outline), outline }
+  Plan { rules, fillers: Fillers(root, rules), targets: targets.list(outline), outline }
 }
 
 // Returns none when there's nothing left to try.
@@ -31,7 +33,7 @@ pub fn Plan.next(edit self) -> Edit? {
     if @moves.pop_front() is some(move) { return move.to_edit(@targets[@started - 1], @outline) }
     if @started == @targets.size and not @start_sweep() { return none }
     target = @targets[@started]
-    for move in moves.list(target, @effort, @outline, @rules) { @moves.push_back(move) }
+    for move in moves.list(target, @effort, @outline, @rules, @fillers) { @moves.push_back(move) }
     @started += 1
   }
 }

@@ -20,7 +20,7 @@ pub fn kinds() -> List<Kind> {
       is_scope: true,
     },
     Kind { name: "parameter" },
-    Kind { name: "number" },
+    Kind { name: "number", filler_text: "0" },
     Kind { name: "variable" },
     Kind { name: "negate", slots: [Slot.one("operand", expressions)] },
     Kind { name: "add", slots: [Slot.one("left", expressions), Slot.one("right", expressions)] },

@@ -1,0 +1,54 @@
+import treeshrink { Kind, Node, Outcome, Rules, Slot, shrink }
+import ./language { add, crashes_on, define, has_node, negate, number, print, program, rules, say }
+import ./language { variable, when }
+
+fn crashes_on_kind(root: Node, kind: Str) -> Outcome {
+  if has_node(root, node => node.kind == kind) { :failed("crash") } else { :passed }
+}
+
+test "a required part that doesn't matter gives way to a filler" {
+  original = program([when(add(number(1), number(2)), [print(negate(number(3)))])])
+  shrunk = shrink(original, rules(), root => crashes_on_kind(root, "if"))
+
+  // The shortest statement is a print of the number kind's own filler.
+  expect shrunk.tree == program([when(number(0), [say(0)])])
+}
+
+test "a kind with no filler text borrows the shortest from a node that has no names" {
+  borrowing =
+    Rules.new(["program"], language.kinds().map(kind => Kind { ..kind, filler_text: none }))
+  named = Node { kind: "number", text: "1", defines: ["one"] }
+  original = program([say(42), print(named), when(negate(number(555)), [say(666)])])
+  shrunk = shrink(original, borrowing, root => crashes_on_kind(root, "if"))
+  expect shrunk.tree == program([when(number(42), [say(666)])])
+}
+
+test "each kind's filler is tried, and not just the smallest" {
+  original = program([print(add(add(number(1), number(2)), negate(add(number(3), number(4)))))])
+  wanted = program([print(negate(number(0)))])
+  shrunk = shrink(original, rules(), root => {
+    if root == original or root == wanted { :failed("crash") } else { :passed }
+  })
+
+  expect shrunk.tree == wanted
+}
+
+test "a filler that's no smaller than the part that it would replace isn't used" {
+  expect shrink(program([say(7)]), rules(), root => crashes_on_kind(root, "number")).tree
+    == program([say(7)])
+}
+
+test "a filler has as many children as its slots require, unless that's endless or huge" {
+  kinds = [
+    Kind { name: "leaf" },
+    Kind { name: "list", slots: [Slot.many("items", ["list", "leaf"], min: 2)] },
+    Kind { name: "endless", slots: [Slot.one("next", ["endless"])], filler_text: "" },
+    Kind { name: "huge", slots: [Slot.many("items", ["list"], min: 1 << 56)], filler_text: "" },
+  ]
+
+  named = Node { kind: "leaf", defines: ["a"] }
+  leaf = Node { kind: "leaf" }
+  original = Node { kind: "list", slots: [[named, named, leaf]] }
+  shrunk = shrink(original, Rules.new(["endless", "huge", "list"], kinds), _ => :failed("crash"))
+  expect shrunk.tree == Node { kind: "list", slots: [[leaf, leaf]] }
+}
