@@ -3,9 +3,11 @@
 pub module
 
 import ./src/edits
+import ./src/fillers { Fillers }
 import ./src/fingerprint
 import ./src/flaws
 import ./src/grammar
+import ./src/mending
 import ./src/names
 import ./src/outline { Outline }
 import ./src/plan { Plan }
@@ -30,7 +32,8 @@ pub type Outcome =
   | failed(Text)  // Two trees fail in the same way if their texts are equal.
   | stop          // Ends the search, which returns the smallest tree so far.
 
-// One accepted step, with the tree's node count before it and after it.
+// One accepted step, with the tree's node count before it and after it. The first edit is the step
+// itself, and any others get rid of the uses of names that it left undefined.
 pub data Reduction { edits: List<Edit>, size_before: Int, size_after: Int }
 
 pub data Shrunk {
@@ -71,25 +74,26 @@ pub fn shrink<E>(original: Node, rules: Rules, test: fn(Node) -> Outcome fails E
 
   var best = Shrunk { tree: original, failure }
   var seen = Set.of([fingerprint.of(original)])
-  var plan = Plan(original, rules)
+  fillers = Fillers(original, rules)
+  var plan = Plan(original, rules, fillers)
   while plan.next() is some(change) {
-    candidate = edits.edited(best.tree, change) else panic("a planned edit doesn't fit the tree")
+    candidate = mending.candidate(best.tree, change, rules, fillers) else continue
     reduction = Reduction {
-      edits: [change],
+      edits: candidate.edits,
       size_before: best.tree.size(),
-      size_after: candidate.size(),
+      size_after: candidate.tree.size(),
     }
 
     // The plan only proposes. These lines decide what the test sees.
     if reduction.size_after >= reduction.size_before { continue }
-    if find_flaw(candidate, rules) is not none { continue }
-    if not seen.add(fingerprint.of(candidate)) { continue }
+    if find_flaw(candidate.tree, rules) is not none { continue }
+    if not seen.add(fingerprint.of(candidate.tree)) { continue }
 
     best.test_count += 1
-    match run_test(candidate, test) {
+    match run_test(candidate.tree, test) {
       :failed(how) if how == failure => {
-        plan.accept(candidate)
-        best.tree = candidate
+        plan.accept(candidate.tree)
+        best.tree = candidate.tree
         best.reductions.push(reduction)
       }
       :failed(_) | :passed => {}

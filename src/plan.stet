@@ -22,9 +22,9 @@ pub type Plan {
 }
 
 // The tree has to obey the slot rules.
-pub fn Plan.new(root: Node, rules: Rules) -> Plan {
+pub fn Plan.new(root: Node, rules: Rules, fillers: Fillers) -> Plan {
   outline = Outline(root)
-  Plan { rules, fillers: Fillers(root, rules), targets: targets.list(outline), outline }
+  Plan { rules, fillers, targets: targets.list(outline), outline }
 }
 
 // Returns none when there's nothing left to try.
