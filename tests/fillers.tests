@@ -18,7 +18,7 @@ test "a kind with no filler text borrows the shortest from a node that has no na
   borrowing =
     Rules.new(["program"], language.kinds().map(kind => Kind { ..kind, filler_text: none }))
   named = Node { kind: "number", text: "1", defines: ["one"] }
-  original = program([say(42), print(named), when(negate(number(555)), [say(666)])])
+  original = program([say(777), say(42), print(named), when(negate(number(555)), [say(666)])])
   shrunk = shrink(original, borrowing, root => crashes_on_kind(root, "if"))
   expect shrunk.tree == program([when(number(42), [say(666)])])
 }

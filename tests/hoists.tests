@@ -48,3 +48,16 @@ test "the root is replaced too, but only by one node" {
   expect shrink(original, Rules.new(["box"], [box]), root => crashes_on(root, [1, 2])).tree == inner
   expect shrink(original, Rules.new(["box"], [box]), root => crashes_on(root, [1])).tree == first
 }
+
+test "a large part is tried again after a small change has freed it" {
+  large = function("f", [], [say(1), say(2)])
+  stages = [
+    program([large, print(add(negate(number(3)), number(4)))]),
+    program([large, say(4)]),
+    program([say(4)]),
+  ]
+
+  shrunk =
+    shrink(stages[0], rules(), root => if stages.has(root) { :failed("crash") } else { :passed })
+  expect shrunk.tree == stages[2] and shrunk.reductions.size == 2
+}

@@ -1,4 +1,4 @@
-import treeshrink { Node, shrink }
+import treeshrink { Node, RulesError, StartError, find_flaw, shrink }
 import ./language { crashes_on, define, has_node, number, print, program, rules, say, variable }
 
 fn says(count: Size) -> Node { program(List.filled_by(count, n => say(n))) }
@@ -49,6 +49,14 @@ test "the original has to be well formed, and to fail" {
   ) fails :malformed(_)
   expect shrink(says(2), rules(), _ => :passed) fails :original_passes
   expect shrink(says(2), rules(), _ => :stop) fails :stopped_on_original
+}
+
+test "a refusal says what's wrong" {
+  flaw = find_flaw(program([print(variable("x"))]), rules()) else panic("x is defined")
+  expect "{StartError.malformed(flaw)}"
+    == "the tree breaks the rules: at /0.0/0.0, the name x isn't defined"
+  expect "{RulesError.unknown_kind("laef")}"
+    == "the rules accept laef, but have no kind with that name"
 }
 
 test "stopping keeps the progress so far" {
