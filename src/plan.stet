@@ -43,17 +43,20 @@ fn Plan.start_sweep(edit self) -> Bool {
   if not @has_sweep_shrunk and @effort == :thorough { return false }
   @effort = if @has_sweep_shrunk { :quick } else { :thorough }
   @has_sweep_shrunk = false
+  @targets = targets.list(@outline)
   @started = 0
   true
 }
 
-// Moves on to the tree that the latest edit led to. The sweep carries on from the same rank, since
-// the larger targets have just been tried, and would mostly be refused again.
+// Moves on to the tree that the latest edit led to. The sweep carries on from the same rank, and
+// leaves out the targets around the edit, however small they've become. All of those have just been
+// tried, and would mostly be refused again.
 pub fn Plan.accept(edit self, root: Node) {
-  reached = @targets[@started - 1].rank()
+  done = @targets[@started - 1]
   @outline = Outline(root)
   @targets = targets.list(@outline)
-  @started = @targets.partition_point(target => target.rank() < reached)
+  @targets.retain(target => target.rank() >= done.rank() and not target.surrounds(done.first))
+  @started = 0
   @moves.clear()
   @has_sweep_shrunk = true
 }

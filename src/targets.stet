@@ -13,6 +13,9 @@ pub fn of(run: [Size], outline: Outline) -> Target {
 // Larger targets come first, and those of one size are taken from left to right.
 pub fn Target.rank(self) -> (Int, Int) { (-@size, @first) }
 
+// Whether a node is in this target, without being its first.
+pub fn Target.surrounds(self, number: Size) -> Bool { @first < number < @first + @size }
+
 // Returns every node, and runs of 2, 4, 8 and so on in every slot, in order of rank. A run starts
 // at a multiple of its width, so that deleting one doesn't regroup the others that are as wide.
 pub fn list(outline: Outline) -> List<Target> {
