@@ -1,0 +1,86 @@
+// Shrinks trees of 5,000 nodes or more in the shapes that are hardest for the search, and checks
+// both the result and how many tests it took.
+import treeshrink { Kind, Node, Outcome, Rules, Slot }
+
+const size = 5_000
+
+// The numbers that matter: a dozen, spread out.
+const wanted: List<Text> = List.filled_by(12, at => "{at * 397 + 11}")
+
+const terms: List<Text> = ["list", "pair", "leaf"]
+
+fn rules() -> Rules {
+  Rules.new(terms, [
+    Kind { name: "list", slots: [Slot.many("items", terms)] },
+    Kind { name: "pair", slots: [Slot.one("left", terms), Slot.one("right", terms)] },
+    Kind { name: "leaf", filler_text: "x" },
+  ])
+}
+
+fn leaf(number: Int) -> Node { Node { kind: "leaf", text: "{number}" } }
+fn list(take items: List<Node>) -> Node { Node { kind: "list", slots: [items] } }
+
+fn balanced(from: Int, to: Int) -> Node {
+  decreases to - from
+
+  if to - from <= 1 { return leaf(from) }
+  middle = (from + to) / 2
+  Node { kind: "pair", slots: [[balanced(from, middle)], [balanced(middle, to)]] }
+}
+
+fn nested() -> Node {
+  var root = leaf(0)
+  for number in 1..size {
+    root = Node { kind: "list", text: "{number}", slots: [[root]] }
+  }
+
+  root
+}
+
+// Each leaf after the wanted ones uses the name that the one before it defines.
+fn linked() -> Node {
+  list(List.filled_by(size, at => {
+    if at < wanted.size { return Node { kind: "leaf", text: wanted[at] } }
+    uses: List<Text> = if at == wanted.size { [] } else { ["n{at - 1}"] }
+    Node { kind: "leaf", defines: ["n{at}"], uses }
+  }))
+}
+
+fn count_wanted(node: Node) -> Int {
+  Int(wanted.has(node.text))
+    + node.slots.sum(children => children.sum(child => count_wanted(child)))
+}
+
+fn crashes_if(condition: Bool) -> Outcome {
+  if condition { :failed("crash") } else { :passed }
+}
+
+// Returns whether the tree shrank to `expected_size` nodes within `most_tests`.
+fn check(
+  name: Str,
+  original: Node,
+  expected_size: Int,
+  most_tests: Int,
+  fails_on: fn(Node) -> Bool,
+) -> Bool {
+  start = Clock.monotonic()
+  shrunk = treeshrink.shrink(original, rules(), root => crashes_if(fails_on(root)))
+  sizes = "{original.size()} -> {shrunk.tree.size()} nodes"
+  Console.print("{name}: {sizes}, {shrunk.test_count} tests, {Clock.monotonic() - start}")
+  shrunk.tree.size() == expected_size and shrunk.test_count <= most_tests
+}
+
+fn has_all_wanted(root: Node) -> Bool { count_wanted(root) == wanted.size }
+
+fn main() -> u8 {
+  wide = list(List.filled_by(size, at => leaf(at)))
+  results = [
+    check("wide", wide, 13, 500, has_all_wanted),
+    check("balanced", balanced(0, size), 23, 1_000, has_all_wanted),
+    check("nested", nested(), 12, 1_000, has_all_wanted),
+    check("linked", linked(), 13, 500, has_all_wanted),
+    check("nothing can go", wide, size + 1, 4 * size, root => root == wide),
+  ]
+
+  if results.has(false) { 1 } else { 0 }
+}
