@@ -21,9 +21,9 @@ pub fn candidate(root: Node, change: Edit, rules: Rules, fillers: Fillers) -> Ca
   loop {
     dangling = names.dangling(draft.tree, rules)
     if dangling.is_empty() { return draft }
-    for repair in try repairs(Outline(draft.tree), dangling, rules, fillers) {
-      draft = draft.after(repair)
-    }
+    outline = Outline(draft.tree)
+    must_go = stranded(draft.tree, outline, dangling)
+    for repair in try repairs(outline, must_go, rules, fillers) { draft = draft.after(repair) }
   }
 }
 
@@ -33,15 +33,49 @@ fn Candidate.after(take self, change: Edit) -> Candidate {
   self
 }
 
-// Replaces each node that has a dangling use with a filler that's no larger, or else deletes it, or
-// else does one of those to its nearest ancestor that allows it. A filler comes first because it
-// disturbs less, such as how many arguments a call has.
-fn repairs(outline: Outline, dangling: Users, rules: Rules, fillers: Fillers) -> List<Edit>? {
-  var must_go = List.filled(outline.entries.size, false)
-  for _, users in dangling {
-    for number in users { must_go[number] = true }
+// Marks the nodes that have a dangling use, and then those whose name loses its last definition
+// when the marked ones go. Later rounds would find those too, but a chain would take a round for
+// each link.
+fn stranded(root: Node, outline: Outline, dangling: Users) -> List<Bool> {
+  var nodes = List<read Node>(), definitions = Map<Str, Int>(), users = Map<Str, List<Size>>()
+  list_nodes(root, edit nodes)
+  for number, node in nodes {
+    for name in node.defines { definitions.increment(name) }
+    for name in node.uses { users.get_or_insert(name, []).push(number) }
   }
 
+  var must_go = List.filled(nodes.size, false), waiting = dangling.values().flat_map(found => found)
+  while waiting.pop() is some(number) {
+    if must_go[number] { continue }
+    must_go[number] = true
+    for children in outline.entries[number].slots { waiting.extend(children) }
+    for name in nodes[number].defines {
+      definitions[name] -= 1
+      if definitions[name] == 0 and users.get(name) is some(found) { waiting.extend(found) }
+    }
+  }
+
+  must_go
+}
+
+fn list_nodes(node: Node, edit nodes: List<read Node>) {
+  from node
+
+  nodes.push(node)
+  for children in node.slots {
+    for child in children { list_nodes(child, edit nodes) }
+  }
+}
+
+// Replaces each node that must go with a filler that's no larger, or else deletes it, or
+// else does one of those to its nearest ancestor that allows it. A filler comes first because it
+// disturbs less, such as how many arguments a call has.
+fn repairs(
+  outline: Outline,
+  take must_go: List<Bool>,
+  rules: Rules,
+  fillers: Fillers,
+) -> List<Edit>? {
   // Going backward, each node comes before its parent, and no edit moves a node that's yet to come.
   var made = List<(Size, Edit)>(), deleted_from = Map<(Size, Size), Int>()
   for number, entry in reverse outline.entries {

@@ -46,6 +46,11 @@ fn linked() -> Node {
   }))
 }
 
+// Whether a tree still has the 500th link of that chain, which needs all the ones before it.
+fn has_middle_link(root: Node) -> Bool {
+  root.slots.any(items => items.any(item => item.defines.has("n{wanted.size + 499}")))
+}
+
 fn count_wanted(node: Node) -> Int {
   Int(wanted.has(node.text))
     + node.slots.sum(children => children.sum(child => count_wanted(child)))
@@ -79,6 +84,7 @@ fn main() -> u8 {
     check("balanced", balanced(0, size), 23, 1_000, has_all_wanted),
     check("nested", nested(), 12, 1_000, has_all_wanted),
     check("linked", linked(), 13, 500, has_all_wanted),
+    check("long dependency", linked(), 501, 2_000, has_middle_link),
     check("nothing can go", wide, size + 1, 4 * size, root => root == wide),
   ]
 
