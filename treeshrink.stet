@@ -13,7 +13,7 @@ import ./src/outline { Outline }
 import ./src/plan { Plan }
 import ./src/scoping
 import ./src/slots
-import ./src/tree
+import ./src/tree { node_count }
 
 pub type Node = tree.Node
 pub type Step = tree.Step
@@ -65,6 +65,23 @@ StartError is Shown {
 // led to it. If the test itself fails, so does this call.
 pub fn shrink<E>(original: Node, rules: Rules, test: fn(Node) -> Outcome fails E) -> Shrunk
     fails StartError | E {
+  // The test only sees well-formed trees, and never the same one twice.
+  claim before run_test(shown, _) { is_well_formed(shown, rules) }
+  claim before run_test(shown, _) {
+    every run_test(earlier, _) returned _ { earlier != shown }
+  }
+
+  // The test gave the same answer for the result as for the original.
+  claim if succeeds {
+    run_test(original) returned :failed(result.failure)
+      and run_test(result.tree) returned :failed(result.failure)
+  }
+
+  claim if succeeds { is_well_formed(result.tree, rules) }
+  claim if succeeds {
+    counts_down(result.reductions, node_count(original), node_count(result.tree))
+  }
+
   if find_flaw(original, rules) is some(flaw) { fail StartError.malformed(flaw) }
   failure = match run_test(original, test) {
     :failed(how) => how
@@ -77,6 +94,11 @@ pub fn shrink<E>(original: Node, rules: Rules, test: fn(Node) -> Outcome fails E
   fillers = Fillers(original, rules)
   var plan = Plan(original, rules, fillers)
   while plan.next() is some(change) {
+    invariant every run_test(shown, _) returned _ { seen.has(fingerprint.of(shown)) }
+    invariant run_test(best.tree) returned :failed(failure) and best.failure == failure
+    invariant is_well_formed(best.tree, rules)
+    invariant counts_down(best.reductions, node_count(original), node_count(best.tree))
+
     candidate = mending.candidate(best.tree, change, rules, fillers) else continue
     reduction = Reduction {
       edits: candidate.edits,
@@ -106,6 +128,15 @@ pub fn shrink<E>(original: Node, rules: Rules, test: fn(Node) -> Outcome fails E
 
 // Every call of the test goes through here, so that claims can refer to it.
 fn run_test<E>(root: Node, test: fn(Node) -> Outcome fails E) -> Outcome fails E { test(root) }
+
+// Whether each reduction lowers the count that the one before it left, going from `first` to
+// `last`.
+spec fn counts_down(reductions: [Reduction], first: Int, last: Int) -> Bool {
+  final = reductions.last() else return first == last
+  final.size_after == last
+    and last < final.size_before
+    and counts_down(reductions[..reductions.size - 1], first, final.size_before)
+}
 
 // A tree is well formed if it obeys the slot rules and has no dangling names.
 pub spec fn is_well_formed(root: Node, rules: Rules) -> Bool {
