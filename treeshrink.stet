@@ -78,8 +78,17 @@ pub fn shrink<E>(original: Node, rules: Rules, test: fn(Node) -> Outcome fails E
   }
 
   claim if succeeds { is_well_formed(result.tree, rules) }
-  claim if succeeds {
-    counts_down(result.reductions, node_count(original), node_count(result.tree))
+
+  // The reductions lead from the original to the result, and each one leaves fewer nodes.
+  claim if succeeds { replayed(original, result.reductions) == result.tree }
+  claim if succeeds { all_shrink(original, result.reductions) }
+
+  // A well-formed tree that fails the test is never refused.
+  claim if fails {
+    not is_well_formed(original, rules)
+      or run_test failed
+      or run_test(original) returned :passed
+      or run_test(original) returned :stop
   }
 
   if find_flaw(original, rules) is some(flaw) { fail StartError.malformed(flaw) }
@@ -97,7 +106,8 @@ pub fn shrink<E>(original: Node, rules: Rules, test: fn(Node) -> Outcome fails E
     invariant every run_test(shown, _) returned _ { seen.has(fingerprint.of(shown)) }
     invariant run_test(best.tree) returned :failed(failure) and best.failure == failure
     invariant is_well_formed(best.tree, rules)
-    invariant counts_down(best.reductions, node_count(original), node_count(best.tree))
+    invariant all_shrink(original, best.reductions)
+    invariant replayed(original, best.reductions) == best.tree
 
     candidate = mending.candidate(best.tree, change, rules, fillers) else continue
     reduction = Reduction {
@@ -129,13 +139,21 @@ pub fn shrink<E>(original: Node, rules: Rules, test: fn(Node) -> Outcome fails E
 // Every call of the test goes through here, so that claims can refer to it.
 fn run_test<E>(root: Node, test: fn(Node) -> Outcome fails E) -> Outcome fails E { test(root) }
 
-// Whether each reduction lowers the count that the one before it left, going from `first` to
-// `last`.
-spec fn counts_down(reductions: [Reduction], first: Int, last: Int) -> Bool {
-  final = reductions.last() else return first == last
-  final.size_after == last
-    and last < final.size_before
-    and counts_down(reductions[..reductions.size - 1], first, final.size_before)
+spec fn replayed(original: Node, reductions: [Reduction]) -> Node? {
+  final = reductions.last() else return original
+  edits.after_all(try replayed(original, reductions[..reductions.size - 1]), final.edits)
+}
+
+// Whether each reduction lowers the node count, and reports the true counts.
+spec fn all_shrink(original: Node, reductions: [Reduction]) -> Bool {
+  final = reductions.last() else return true
+  earlier = reductions[..reductions.size - 1]
+  start = replayed(original, earlier) else return false
+  end = edits.after_all(start, final.edits) else return false
+  all_shrink(original, earlier)
+    and node_count(end) < node_count(start)
+    and final.size_before == node_count(start)
+    and final.size_after == node_count(end)
 }
 
 // A tree is well formed if it obeys the slot rules and has no dangling names.
@@ -158,7 +176,13 @@ pub fn find_flaw(root: Node, rules: Rules) -> Flaw? {
 // Makes some edits in order, without checking the rules. Returns none if one of them refers to a
 // node that isn't there, or wouldn't leave exactly one root.
 pub fn apply(take root: Node, changes: [Edit]) -> Node? {
-  for change in changes { root = try edits.edited(root, change) }
+  claim if edits.after_all(old root, changes) is some(expected) { result == expected }
+
+  for at, change in changes {
+    invariant edits.after_all(old root, changes[..at]) == root
+
+    root = try edits.edited(root, change)
+  }
 
   root
 }

@@ -35,6 +35,11 @@ pub fn edited(take root: Node, change: Edit) -> Node? {
   }
 }
 
+pub spec fn after_all(root: Node, changes: [Edit]) -> Node? {
+  final = changes.last() else return root
+  edited(try after_all(root, changes[..changes.size - 1]), final)
+}
+
 fn copy_siblings(node: Node, path: [Step], count: Size) -> List<Node>? {
   step = try path.first()
   children = try node.slots.get(step.slot)

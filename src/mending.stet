@@ -15,15 +15,23 @@ pub data Candidate { tree: Node, edits: List<Edit> }
 // Makes an edit that keeps to the slot rules, and mends what it breaks. Returns none if a dangling
 // use can't be removed.
 pub fn candidate(root: Node, change: Edit, rules: Rules, fillers: Fillers) -> Candidate? {
+  claim if result is some(made) { edits.after_all(root, made.edits) == made.tree }
+
   var draft = Candidate { tree: root, edits: [] }.after(change)
 
   // A repair may take more definitions with it. But it never adds a use, so this ends.
   loop {
+    invariant edits.after_all(root, draft.edits) == draft.tree
+
     dangling = names.dangling(draft.tree, rules)
     if dangling.is_empty() { return draft }
     outline = Outline(draft.tree)
     must_go = stranded(draft.tree, outline, dangling)
-    for repair in try repairs(outline, must_go, rules, fillers) { draft = draft.after(repair) }
+    for repair in try repairs(outline, must_go, rules, fillers) {
+      invariant edits.after_all(root, draft.edits) == draft.tree
+
+      draft = draft.after(repair)
+    }
   }
 }
 
