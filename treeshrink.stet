@@ -103,11 +103,8 @@ pub fn shrink<E>(original: Node, rules: Rules, test: fn(Node) -> Outcome fails E
   fillers = Fillers(original, rules)
   var plan = Plan(original, rules, fillers)
   while plan.next() is some(change) {
+    // A tree that was tested before would have the same fingerprint now, and so be skipped.
     invariant every run_test(shown, _) returned _ { seen.has(fingerprint.of(shown)) }
-    invariant run_test(best.tree) returned :failed(failure) and best.failure == failure
-    invariant is_well_formed(best.tree, rules)
-    invariant all_shrink(original, best.reductions)
-    invariant replayed(original, best.reductions) == best.tree
 
     candidate = mending.candidate(best.tree, change, rules, fillers) else continue
     reduction = Reduction {

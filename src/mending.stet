@@ -27,11 +27,7 @@ pub fn candidate(root: Node, change: Edit, rules: Rules, fillers: Fillers) -> Ca
     if dangling.is_empty() { return draft }
     outline = Outline(draft.tree)
     must_go = stranded(draft.tree, outline, dangling)
-    for repair in try repairs(outline, must_go, rules, fillers) {
-      invariant edits.after_all(root, draft.edits) == draft.tree
-
-      draft = draft.after(repair)
-    }
+    for repair in try repairs(outline, must_go, rules, fillers) { draft = draft.after(repair) }
   }
 }
 

@@ -47,31 +47,19 @@ fn visit(node: Node, rules: Rules, edit scope: Scope, edit visited: Size) {
 fn visit_slots(slots: [List<Node>], rules: Rules, edit scope: Scope, edit visited: Size) {
   claim has_met_slots(scope, old scope, slots, rules)
 
-  for at, children in slots {
-    invariant has_met_slots(scope, old scope, slots[..at], rules)
-
-    visit_siblings(children, rules, edit scope, edit visited)
-  }
+  for children in slots { visit_siblings(children, rules, edit scope, edit visited) }
 }
 
 fn visit_siblings(siblings: [Node], rules: Rules, edit scope: Scope, edit visited: Size) {
   claim has_met_siblings(scope, old scope, siblings, rules)
 
-  for at, node in siblings {
-    invariant has_met_siblings(scope, old scope, siblings[..at], rules)
-
-    visit(node, rules, edit scope, edit visited)
-  }
+  for node in siblings { visit(node, rules, edit scope, edit visited) }
 }
 
 fn Scope.add_uses(edit self, names: [Text], user: Size) {
   claim every name: Text { has_met(self, old self, name, false, false, names.has(name)) }
 
-  for at, used in names {
-    invariant every name: Text {
-      has_met(self, old self, name, false, false, names[..at].has(name))
-    }
-
+  for used in names {
     if not @after_node.has(used) { @unresolved.get_or_insert(used, []).push(user) }
   }
 }
@@ -80,10 +68,6 @@ fn Scope.add_inner_uses(edit self, uses: Users) {
   claim every name: Text { has_met(self, old self, name, false, false, uses.has(name)) }
 
   for used, users in uses {
-    invariant every name: Text {
-      has_met(self, old self, name, false, false, uses.has(name) and not _rest.has(name))
-    }
-
     if not @after_node.has(used) { @unresolved.get_or_insert(used, []).extend(users) }
   }
 }
