@@ -11,8 +11,8 @@ pub port AnyTest {
 }
 
 pub fn shrink_with_any_test(original: Node, rules: Rules) -> Shrunk {
-  // The claims on `shrink` are about a helper that calls the test. This one shows that no call of
-  // the test goes around that helper.
+  // The claims on `shrink` are about the helper that calls the test. This one is about the test's
+  // own calls.
   claim before AnyTest.run(shown) { treeshrink.is_well_formed(shown, rules) }
 
   treeshrink.shrink(original, rules, root => AnyTest.run(root))
