@@ -16,3 +16,14 @@
 5. My test never sees the same tree twice.
 6. The reductions that I'm told of, made in order on my tree, give the tree that I get back.
 7. Unless I stop it, it doesn't finish while one more deletion, hoist or filler would keep the failure.
+
+## Other rules
+- A step has to lower the node count, so a leaf is never swapped for another leaf on its own, and a
+  node's text is never shortened.
+- A hoist lifts one descendant, or all the children of one slot if there's room for them.
+- A node with a dangling use is replaced by its slot's smallest filler if that's no larger. Otherwise
+  it's deleted, or else the same is tried on its parent. If that reaches a root with no filler, the
+  candidate is dropped untested.
+- A use may come to refer to another definition of the same name, and a name may be defined twice.
+- The test is taken to be repeatable: its one answer for a tree is final. The same tree, rules and
+  answers always give the same result.
