@@ -171,7 +171,8 @@ pub fn find_flaw(root: Node, rules: Rules) -> Flaw? {
 }
 
 // Makes some edits in order, without checking the rules. Returns none if one of them refers to a
-// node that isn't there, or wouldn't leave exactly one root.
+// node that isn't there, has a count of 0, hoists from outside the node that it replaces, or
+// wouldn't leave exactly one root.
 pub fn apply(take root: Node, changes: [Edit]) -> Node? {
   claim if edits.after_all(old root, changes) is some(expected) { result == expected }
 

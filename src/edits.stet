@@ -2,7 +2,8 @@
 import ./tree { Node, Step, path_text }
 
 // Each path starts at the root of the tree as it is just before the edit. A count takes in the node
-// at the path and the siblings that follow it in its slot.
+// at the path and the siblings that follow it in its slot, so it's at least 1. A hoist lifts
+// descendants of the node at `at`.
 pub type Edit =
   | delete(at: List<Step>, count: Size)
   | hoist(at: List<Step>, from: List<Step>, count: Size)
@@ -22,13 +23,14 @@ fn run_text(path: [Step], count: Size) -> Text {
   if count == 1 { path_text(path) } else { "{count} siblings from {path_text(path)}" }
 }
 
-// Returns the tree after an edit, or none if the edit refers to a node that isn't there, or
-// wouldn't leave exactly one root.
+// Returns the tree after an edit, or none if the edit refers to a node that isn't there, has a
+// count of 0, hoists from outside the node that it replaces, or wouldn't leave exactly one root.
 pub fn edited(take root: Node, change: Edit) -> Node? {
   match change {
     :delete(at, count) => spliced(root, at, count, [])
     :fill(at, filler) => spliced(root, at, 1, [filler])
     :hoist(at, from, count) => {
+      if from.size <= at.size or from[..at.size] != at { return none }
       lifted = try copy_siblings(root, from, count)
       spliced(root, at, 1, lifted)
     }
@@ -47,13 +49,13 @@ fn copy_siblings(node: Node, path: [Step], count: Size) -> List<Node>? {
     return copy_siblings(try children.get(step.index), path[1..], count)
   }
 
-  if count > children.size - step.index { return none }
+  if count == 0 or count > children.size - step.index { return none }
   copy children[step.index..step.index + count]
 }
 
 fn spliced(take root: Node, path: [Step], count: Size, take new: List<Node>) -> Node? {
   if path.is_empty() {
-    return if new.size == 1 { new.pop() } else { none }
+    return if count == 1 and new.size == 1 { new.pop() } else { none }
   }
 
   if splice(edit root, path, count, new) { root } else { none }
@@ -68,7 +70,7 @@ fn splice(edit node: Node, path: [Step], count: Size, take new: List<Node>) -> B
     return splice(edit child, path[1..], count, new)
   }
 
-  if count > children.size - step.index { return false }
+  if count == 0 or count > children.size - step.index { return false }
   if count == 1 and new.size == 1 {
     swap(edit children[step.index], edit new[0])
   } else {

@@ -1,5 +1,8 @@
-import treeshrink { Edit, Node, Step, apply }
+import random { Rng }
+import treeshrink { Edit, Node, Rules, Step, apply }
+import ./drawing
 import ./language { add, number, program, say, when }
+import ./model { Flat }
 
 fn path(steps: [(Size, Size)]) -> List<Step> { steps.map(((slot, index)) => Step { slot, index }) }
 
@@ -32,6 +35,49 @@ test "an edit that doesn't fit the tree gives none" {
   expect apply(sample(), [:fill(path([(0, 3), (0, 0)]), number(0))]) is none
   expect apply(sample(), [:hoist([], path([(0, 0)]), 2)]) is none
   expect apply(sample(), [:hoist(path([(0, 1)]), path([(0, 1), (1, 1)]), 2)]) is none
+}
+
+test "a hoist has to lift a descendant of the node that it replaces" {
+  expect apply(sample(), [:hoist(path([(0, 0)]), path([(0, 2)]), 1)]) is none
+  expect apply(sample(), [:hoist(path([(0, 0)]), path([(0, 1), (1, 0)]), 1)]) is none
+  expect apply(sample(), [:hoist(path([(0, 1)]), path([(0, 1)]), 1)]) is none
+  expect apply(sample(), [:hoist(path([(0, 1), (1, 0)]), path([(0, 1)]), 1)]) is none
+}
+
+test "an edit of no nodes gives none" {
+  pair = program([say(1), say(2)])
+  expect apply(pair, [:delete(path([(0, each(0..=3))]), 0)]) is none
+  expect apply(pair, [:hoist(path([(0, 0)]), path([(0, 0), (0, each(0..=2))]), 0)]) is none
+}
+
+// Returns the path of one of the nodes, which may be moved along its slot or to the next one.
+fn random_path(edit rng: Rng, flat: [Flat]) -> List<Step> {
+  var steps = copy flat[rng.below(flat.size)].path
+  if edit steps.last() is some(step) and rng.below(3) == 0 {
+    if rng.below(3) == 0 { step.slot += 1 } else { step.index += 1 }
+  }
+
+  steps
+}
+
+test "apply agrees with the model on any edit of any tree" (seed: u64) {
+  var rng = random.new(seed)
+  plain = drawing.random_model(edit rng)
+  root = drawing.tree_with_uses(edit rng, plain, Rules.new(plain.roots, plain.kinds))
+  flat = model.flat_list(root)
+  for _ in 0..10 {
+    at = random_path(edit rng, flat)
+    from = random_path(edit rng, flat)
+    count = rng.below(4)
+    changes: List<Edit> = [
+      :delete(at, count),
+      :fill(at, number(0)),
+      :hoist(at, from, count),
+      :hoist(copy from[..rng.below(from.size + 1)], from, count),
+    ]
+
+    for change in changes { expect apply(root, [change]) == model.edited(root, change) }
+  }
 }
 
 test "no edit makes apply panic" (changes: List<Edit>) { _ = apply(sample(), changes) }

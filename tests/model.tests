@@ -1,5 +1,5 @@
 // Slow, plain versions of the package's rules, which call none of its logic.
-import treeshrink { Kind, Node, Slot }
+import treeshrink { Edit, Kind, Node, Slot, Step }
 
 pub data Model { roots: List<Text>, kinds: List<Kind> }
 
@@ -8,23 +8,74 @@ pub fn Model.kind(self, name: Str) -> Kind {
 }
 
 // A node with the indexes of its ancestors in the flat list, outermost first.
-data Flat { node: Node, ancestors: List<Int> }
+pub data Flat { node: Node, path: List<Step>, ancestors: List<Int> }
 
-fn flatten(node: Node, ancestors: List<Int>, edit flat: List<Flat>) {
+fn flatten(node: Node, path: List<Step>, ancestors: List<Int>, edit flat: List<Flat>) {
   below = ancestors + [flat.size]
-  flat.push(Flat { node, ancestors })
-  for children in node.slots {
-    for child in children { flatten(child, below, edit flat) }
+  flat.push(Flat { node, path, ancestors })
+  for slot, children in node.slots {
+    for index, child in children {
+      flatten(child, path + [Step { slot, index }], below, edit flat)
+    }
   }
 }
 
-fn flat_list(root: Node) -> List<Flat> {
+pub fn flat_list(root: Node) -> List<Flat> {
   var flat = List<Flat>()
-  flatten(root, [], edit flat)
+  flatten(root, [], [], edit flat)
   flat
 }
 
 pub fn count(root: Node) -> Int { flat_list(root).size }
+
+// Returns the tree after an edit, or none if that isn't an edit of this tree.
+pub fn edited(root: Node, change: Edit) -> Node? {
+  flat = flat_list(root)
+  roots = match change {
+    :delete(at, length) => rebuilt(flat, 0, try find_run(flat, at, length), [])
+    :fill(at, filler) => rebuilt(flat, 0, try find_run(flat, at, 1), [filler])
+    :hoist(at, from, length) => {
+      target = try find_run(flat, at, 1)
+      lifted = try find_run(flat, from, length)
+      if not lifted.all(number => flat[number].ancestors.has(target[0])) { return none }
+      rebuilt(flat, 0, target, lifted.map(number => flat[number].node))
+    }
+  }
+
+  if roots.size == 1 { roots[0] } else { none }
+}
+
+// Returns the numbers of the node at a path and of the siblings after it, if all are there.
+fn find_run(flat: [Flat], path: [Step], length: Int) -> List<Int>? {
+  var numbers: List<Int> = [try flat.find_where(each => each.path == path)]
+  for number, each in flat {
+    if number > numbers[0] and numbers.size < length and are_siblings(each, flat[numbers[0]]) {
+      numbers.push(number)
+    }
+  }
+
+  if numbers.size == length { numbers } else { none }
+}
+
+fn are_siblings(a: Flat, b: Flat) -> Bool {
+  a.ancestors == b.ancestors and a.path.last()?.slot == b.path.last()?.slot
+}
+
+// Builds a node again from the flat list, with `new` in place of the nodes that are `gone`.
+fn rebuilt(flat: [Flat], number: Int, gone: [Int], new: [Node]) -> List<Node> {
+  if gone.has(number) {
+    return if number == gone[0] { copy new } else { [] }
+  }
+
+  var node = Node { ..flat[number].node, slots: List.filled(flat[number].node.slots.size, []) }
+  for child, each in flat {
+    if each.ancestors.last() == number and each.path.last() is some(step) {
+      node.slots[step.slot].append(rebuilt(flat, child, gone, new))
+    }
+  }
+
+  [node]
+}
 
 pub fn Model.is_well_formed(self, root: Node) -> Bool {
   flat = flat_list(root)

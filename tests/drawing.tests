@@ -1,0 +1,79 @@
+// Draws random rules, and random trees that obey them.
+import random { Rng }
+import treeshrink { Kind, Node, Rules, Slot, find_flaw }
+import ./model { Model }
+
+// Each slot's first kind comes before its owner, so that a tree can always be brought to an end.
+pub fn random_model(edit rng: Rng) -> Model {
+  names = List.filled_by(2 + rng.below(4), at => "k{at}")
+  var kinds = List<Kind>()
+  for at, name in names {
+    var slots = List<Slot>()
+    slot_count = if at == 0 { 0 } else { 1 + rng.below(2) }
+    for _ in 0..slot_count {
+      accepts = [names[rng.below(at)]] + names.filter(_ => rng.below(2) == 0)
+      least = rng.below(3)
+      most: Size? = if rng.below(2) == 0 { least + rng.below(3) } else { none }
+      slots.push(Slot { name: "slot", accepts, min: least, max: most })
+    }
+
+    kinds.push(Kind {
+      name,
+      slots,
+      is_scope: rng.below(2) == 0,
+      reach: if rng.below(2) == 0 { :whole_scope } else { :after_node },
+      filler_text: if rng.below(2) == 0 { "filler" } else { none },
+    })
+  }
+
+  Model { roots: [names[names.size - 1]] + names.filter(_ => rng.below(2) == 0), kinds }
+}
+
+// Once `budget` nodes have been made, only the children that are required are added.
+fn random_tree(edit rng: Rng, plain: Model, kind: Str, edit budget: Int) -> Node {
+  budget -= 1
+  var node = Node { kind, text: "{rng.below(6)}", defines: random_names(edit rng) }
+  for slot in plain.kind(kind).slots {
+    wanted = slot.min + if budget > 0 { rng.below(4) } else { 0 }
+    var children = List<Node>()
+    for _ in 0..min(wanted, slot.max else wanted) {
+      choice = if budget > 0 { rng.below(slot.accepts.size) } else { 0 }
+      children.push(random_tree(edit rng, plain, slot.accepts[choice], edit budget))
+    }
+
+    node.slots.push(children)
+  }
+
+  node
+}
+
+fn random_names(edit rng: Rng) -> List<Text> {
+  ["a", "b", "c"].filter(_ => rng.below(5) == 0).map(name => "{name}")
+}
+
+// Adds a use to a random node, whether or not its name is defined there.
+fn add_use(edit rng: Rng, edit node: Node) {
+  if rng.below(4) > 0 and not node.slots.is_empty() {
+    edit children = node.slots[rng.below(node.slots.size)]
+    if not children.is_empty() {
+      return add_use(edit rng, edit children[rng.below(children.size)])
+    }
+  }
+
+  node.uses.extend(random_names(edit rng))
+}
+
+// Makes a well-formed tree. On the way, it checks that the package and the model agree on each use.
+pub fn tree_with_uses(edit rng: Rng, plain: Model, rules: Rules) -> Node {
+  var budget = 12
+  var root = random_tree(edit rng, plain, plain.roots[0], edit budget)
+  for _ in 0..16 {
+    var changed = copy root
+    add_use(edit rng, edit changed)
+    is_well_formed = plain.is_well_formed(changed)
+    expect (find_flaw(changed, rules) is none) == is_well_formed
+    if is_well_formed { root = changed }
+  }
+
+  root
+}
