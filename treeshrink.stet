@@ -2,6 +2,7 @@
 
 pub module
 
+import ./src/editing
 import ./src/edits
 import ./src/fillers { Fillers }
 import ./src/fingerprint
@@ -138,7 +139,7 @@ fn run_test<E>(root: Node, test: fn(Node) -> Outcome fails E) -> Outcome fails E
 
 spec fn replayed(original: Node, reductions: [Reduction]) -> Node? {
   final = reductions.last() else return original
-  edits.after_all(try replayed(original, reductions[..reductions.size - 1]), final.edits)
+  editing.after_all(try replayed(original, reductions[..reductions.size - 1]), final.edits)
 }
 
 // Whether each reduction lowers the node count, and reports the true counts.
@@ -146,7 +147,7 @@ spec fn all_shrink(original: Node, reductions: [Reduction]) -> Bool {
   final = reductions.last() else return true
   earlier = reductions[..reductions.size - 1]
   start = replayed(original, earlier) else return false
-  end = edits.after_all(start, final.edits) else return false
+  end = editing.after_all(start, final.edits) else return false
   all_shrink(original, earlier)
     and node_count(end) < node_count(start)
     and final.size_before == node_count(start)
@@ -174,10 +175,10 @@ pub fn find_flaw(root: Node, rules: Rules) -> Flaw? {
 // node that isn't there, has a count of 0, hoists from outside the node that it replaces, or
 // wouldn't leave exactly one root.
 pub fn apply(take root: Node, changes: [Edit]) -> Node? {
-  claim if edits.after_all(old root, changes) is some(expected) { result == expected }
+  claim result == editing.after_all(old root, changes)
 
   for at, change in changes {
-    invariant edits.after_all(old root, changes[..at]) == root
+    invariant editing.after_all(old root, changes[..at]) == root
 
     root = try edits.edited(root, change)
   }

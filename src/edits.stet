@@ -1,4 +1,5 @@
 // The three ways to change a tree. None of them knows about the rules.
+import ./editing
 import ./tree { Node, Step, path_text }
 
 // Each path starts at the root of the tree as it is just before the edit. A count takes in the node
@@ -26,6 +27,8 @@ fn run_text(path: [Step], count: Size) -> Text {
 // Returns the tree after an edit, or none if the edit refers to a node that isn't there, has a
 // count of 0, hoists from outside the node that it replaces, or wouldn't leave exactly one root.
 pub fn edited(take root: Node, change: Edit) -> Node? {
+  claim result == editing.after(old root, change)
+
   match change {
     :delete(at, count) => spliced(root, at, count, [])
     :fill(at, filler) => spliced(root, at, 1, [filler])
@@ -37,12 +40,9 @@ pub fn edited(take root: Node, change: Edit) -> Node? {
   }
 }
 
-pub spec fn after_all(root: Node, changes: [Edit]) -> Node? {
-  final = changes.last() else return root
-  edited(try after_all(root, changes[..changes.size - 1]), final)
-}
-
 fn copy_siblings(node: Node, path: [Step], count: Size) -> List<Node>? {
+  claim result == editing.run_at(node, path, count)
+
   step = try path.first()
   children = try node.slots.get(step.slot)
   if path.size > 1 {
@@ -54,6 +54,8 @@ fn copy_siblings(node: Node, path: [Step], count: Size) -> List<Node>? {
 }
 
 fn spliced(take root: Node, path: [Step], count: Size, take new: List<Node>) -> Node? {
+  claim result == editing.replaced(old root, path, count, old new)
+
   if path.is_empty() {
     return if count == 1 and new.size == 1 { new.pop() } else { none }
   }
@@ -63,6 +65,8 @@ fn spliced(take root: Node, path: [Step], count: Size, take new: List<Node>) -> 
 
 // Puts `new` in place of `count` siblings below a node. Returns false if they aren't there.
 fn splice(edit node: Node, path: [Step], count: Size, take new: List<Node>) -> Bool {
+  claim editing.replaced(old node, path, count, old new) == if result { some(node) } else { none }
+
   step = path[0]
   edit children = node.slots.get(step.slot) else return false
   if path.size > 1 {

@@ -2,6 +2,7 @@
 //
 // Without this, a definition would stay for as long as any of its uses did. A use that's a single
 // required node would stay for good, since filling it alone doesn't lower the node count.
+import ./editing
 import ./edits { Edit }
 import ./fillers { Fillers }
 import ./grammar { Rules }
@@ -15,13 +16,13 @@ pub data Candidate { tree: Node, edits: List<Edit> }
 // Makes an edit that keeps to the slot rules, and mends what it breaks. Returns none if a dangling
 // use can't be removed.
 pub fn candidate(root: Node, change: Edit, rules: Rules, fillers: Fillers) -> Candidate? {
-  claim if result is some(made) { edits.after_all(root, made.edits) == made.tree }
+  claim if result is some(made) { editing.after_all(root, made.edits) == made.tree }
 
   var draft = Candidate { tree: root, edits: [] }.after(change)
 
   // A repair may take more definitions with it. But it never adds a use, so this ends.
   loop {
-    invariant edits.after_all(root, draft.edits) == draft.tree
+    invariant editing.after_all(root, draft.edits) == draft.tree
 
     dangling = names.dangling(draft.tree, rules)
     if dangling.is_empty() { return draft }
