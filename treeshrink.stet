@@ -78,6 +78,13 @@ pub fn shrink<E>(original: Node, rules: Rules, test: fn(Node) -> Outcome fails E
       and run_test(result.tree) returned :failed(result.failure)
   }
 
+  // It gave that answer for the tree after each reduction, too.
+  claim if succeeds {
+    every stage in stages(original, result.reductions) {
+      run_test(stage) returned :failed(result.failure)
+    }
+  }
+
   claim if succeeds { is_well_formed(result.tree, rules) }
 
   // The reductions lead from the original to the result, and each one leaves fewer nodes.
@@ -106,6 +113,10 @@ pub fn shrink<E>(original: Node, rules: Rules, test: fn(Node) -> Outcome fails E
   while plan.next() is some(change) {
     // A tree that was tested before would have the same fingerprint now, and so be skipped.
     invariant every run_test(shown, _) returned _ { seen.has(fingerprint.of(shown)) }
+    invariant replayed(original, best.reductions) == best.tree
+    invariant every stage in stages(original, best.reductions) {
+      run_test(stage) returned :failed(failure)
+    }
 
     candidate = mending.candidate(best.tree, change, rules, fillers) else continue
     reduction = Reduction {
@@ -140,6 +151,17 @@ fn run_test<E>(root: Node, test: fn(Node) -> Outcome fails E) -> Outcome fails E
 spec fn replayed(original: Node, reductions: [Reduction]) -> Node? {
   final = reductions.last() else return original
   editing.after_all(try replayed(original, reductions[..reductions.size - 1]), final.edits)
+}
+
+// The original tree, and then the tree after each reduction.
+pub spec fn stages(original: Node, reductions: [Reduction]) -> [Node] {
+  claim if replayed(original, reductions) is some(end) {
+    result.size == reductions.size + 1 and result[reductions.size] == end
+  }
+
+  if reductions.is_empty() { return [original] }
+  end = replayed(original, reductions) else return []
+  stages(original, reductions[..reductions.size - 1]) + [end]
 }
 
 // Whether each reduction lowers the node count, and reports the true counts.
