@@ -21,6 +21,8 @@
 - A step has to lower the node count, so a leaf is never swapped for another leaf on its own, and a
   node's text is never shortened.
 - A hoist lifts one descendant, or all the children of one slot if there's room for them.
+- If two fillers are equally small, a slot takes the kind that it lists first, even inside a filler. If
+  two borrowed texts are equally short, the one that comes first in the tree is used.
 - A node with a dangling use is replaced by its slot's smallest filler if that's no larger. Otherwise
   it's deleted, or else the same is tried on its parent. If that reaches a root with no filler, the
   candidate is dropped untested.

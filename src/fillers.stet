@@ -29,8 +29,19 @@ pub fn Fillers.new(original: Node, rules: Rules) -> Fillers {
       has_improved = true
     }
 
-    if not has_improved { return fillers }
+    if not has_improved { break }
   }
+
+  // A filler may have been built before a child that ties with the one that it took. So each is
+  // built again, after all that are smaller.
+  for name in fillers.by_kind.keys().sorted_by(name => fillers.by_kind[name].size) {
+    limit = fillers.by_kind[name].size + 1
+    if fillers.build(rules.kinds[name], texts[name], limit) is some(filler) {
+      fillers.by_kind[name] = filler
+    }
+  }
+
+  fillers
 }
 
 // Finds the shortest text of each kind. A node that has names is no guide, since its kind may make

@@ -32,7 +32,7 @@ pub fn random_model(edit rng: Rng) -> Model {
 // Once `budget` nodes have been made, only the children that are required are added.
 fn random_tree(edit rng: Rng, plain: Model, kind: Str, edit budget: Int) -> Node {
   budget -= 1
-  var node = Node { kind, text: "{rng.below(6)}", defines: random_names(edit rng) }
+  var node = Node { kind, text: random_text(edit rng), defines: random_names(edit rng) }
   for slot in plain.kind(kind).slots {
     wanted = slot.min + if budget > 0 { rng.below(4) } else { 0 }
     var children = List<Node>()
@@ -46,6 +46,9 @@ fn random_tree(edit rng: Rng, plain: Model, kind: Str, edit budget: Int) -> Node
 
   node
 }
+
+// The texts differ in length, so that it matters which of them a filler borrows.
+pub fn random_text(edit rng: Rng) -> Text { ["0", "1", "2", "33", "44", "555"][rng.below(6)] }
 
 fn random_names(edit rng: Rng) -> List<Text> {
   ["a", "b", "c"].filter(_ => rng.below(5) == 0).map(name => "{name}")

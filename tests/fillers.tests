@@ -52,3 +52,17 @@ test "a filler has as many children as its slots require, unless that's endless 
   shrunk = shrink(original, Rules.new(["endless", "huge", "list"], kinds), _ => :failed("crash"))
   expect shrunk.tree == Node { kind: "list", slots: [[leaf, leaf]] }
 }
+
+test "inside a filler too, a tie goes to the kind that the slot lists first" {
+  kinds = [
+    Kind { name: "box", slots: [Slot.one("item", ["first", "second", "box"])], filler_text: "" },
+    Kind { name: "first", filler_text: "" },
+    Kind { name: "second", filler_text: "" },
+  ]
+
+  // The kind that's listed second is the only one that the original has.
+  inner = Node { kind: "box", slots: [[Node { kind: "second" }]] }
+  original = Node { kind: "box", defines: ["a"], slots: [[Node { ..inner, defines: ["b"] }]] }
+  shrunk = shrink(original, Rules.new(["box"], kinds), _ => :failed("crash"))
+  expect shrunk.tree == Node { kind: "box", slots: [[Node { kind: "first" }]] }
+}

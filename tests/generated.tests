@@ -2,7 +2,7 @@
 import random
 import treeshrink { Node, Outcome, Rules, apply, shrink }
 import xxh
-import ./drawing { random_model, tree_with_uses }
+import ./drawing { random_model, random_text, tree_with_uses }
 import ./language
 import ./model { count }
 
@@ -24,7 +24,7 @@ test "every rule holds, for any rules, tree and test" (seed: u64) {
   rules = Rules.new(plain.roots, plain.kinds)
   original = tree_with_uses(edit rng, plain, rules)
   needed = List
-    .filled_by(rng.below(4), _ => "{rng.below(6)}")
+    .filled_by(rng.below(4), _ => random_text(edit rng))
     .filter(text => language.has_node(original, node => node.text == text))
 
   odds = 1 + rng.below(12)
@@ -37,11 +37,13 @@ test "every rule holds, for any rules, tree and test" (seed: u64) {
 
   expect shrunk.test_count == shown.size and shrunk.failure == "the bug"
 
+  fillers = plain.fillers(original)
   var replayed = copy original
   for reduction in shrunk.reductions {
     expect reduction.size_before == count(replayed)
     applied = apply(replayed, reduction.edits)
     for change in reduction.edits {
+      if change is :fill(_, filler) { expect fillers.has(filler) }
       replayed = model.edited(replayed, change) else panic("'{change}' isn't an edit of this tree")
     }
 
@@ -52,10 +54,11 @@ test "every rule holds, for any rules, tree and test" (seed: u64) {
 
   expect replayed == shrunk.tree
 
-  // Nothing that's one step smaller still has the bug.
-  for neighbor in plain.neighbors(shrunk.tree) {
+  // Nothing that's one step smaller still has the bug, and that isn't luck, since each was tested.
+  for neighbor in model.neighbors(shrunk.tree, fillers) {
     if count(neighbor) < count(shrunk.tree) and plain.is_well_formed(neighbor) {
       expect erratic_test(neighbor, original, needed, odds) != :failed("the bug")
+      expect shown.has("{neighbor}")
     }
   }
 }

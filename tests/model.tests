@@ -112,27 +112,53 @@ fn Model.is_visible(self, name: Text, user: Int, flat: [Flat]) -> Bool {
   false
 }
 
-// Returns every tree, well formed or not, that's one deletion, hoist or childless filler away.
-pub fn Model.neighbors(self, root: Node) -> List<Node> {
-  @replacements(root).filter(nodes => nodes.size == 1).map(nodes => nodes[0])
+// The filler of each kind that has one, in a search that starts from `original`.
+pub fn Model.fillers(self, original: Node) -> List<Node> {
+  nameless = flat_list(original)
+    .map(each => each.node)
+    .filter(node => node.defines.is_empty() and node.uses.is_empty())
+
+  @kinds.filter_map(kind => @filler(kind.name, nameless, []))
+}
+
+// Tries every way to build one, where the package improves a table. A smallest tree never has a
+// kind inside itself, so this doesn't go into those that it's already `inside`.
+fn Model.filler(self, name: Text, nameless: [Node], inside: List<Text>) -> Node? {
+  if inside.has(name) { return none }
+  kind = @kind(name)
+  texts = nameless.filter(node => node.kind == name).map(node => node.text)
+  var node = Node { kind: name, text: try (kind.filler_text else texts.min_by(text => text.size)) }
+  for slot in kind.slots {
+    var children = List<Node>()
+    if slot.min > 0 {
+      choices = slot.accepts.filter_map(inner => @filler(inner, nameless, inside + [name]))
+      children.grow_by(slot.min, try choices.min_by(choice => count(choice)))
+    }
+
+    node.slots.push(children)
+  }
+
+  node
+}
+
+// Returns every tree, well formed or not, that's one deletion, hoist or filler away.
+pub fn neighbors(root: Node, fillers: [Node]) -> List<Node> {
+  replacements(root, fillers).filter(nodes => nodes.size == 1).map(nodes => nodes[0])
 }
 
 // Returns each list of nodes that could stand where this one does, after one change in it.
-fn Model.replacements(self, node: Node) -> List<List<Node>> {
+fn replacements(node: Node, fillers: [Node]) -> List<List<Node>> {
   var found: List<List<Node>> = [[]]
   for each in flat_list(node) {
     if not each.ancestors.is_empty() { found.push([each.node]) }
     found.extend(each.node.slots)
   }
 
-  for kind in @kinds {
-    text = kind.filler_text else continue
-    found.push([Node { kind: kind.name, text, slots: List.filled(kind.slots.size, []) }])
-  }
+  for filler in fillers { found.push([filler]) }
 
   for at, children in node.slots {
     for index, child in children {
-      for replacement in @replacements(child) {
+      for replacement in replacements(child, fillers) {
         var changed = copy node
         changed.slots[at] = children[..index] + replacement + children[index + 1..]
         found.push([changed])
