@@ -19,13 +19,15 @@
 
 ## Other rules
 - A step has to lower the node count, so a leaf is never swapped for another leaf on its own, and a
-  node's text is never shortened.
+  node's text is never shortened. A step's first edit has to lower the count by itself, before any mending.
 - A hoist lifts one descendant, or all the children of one slot if there's room for them.
 - If two fillers are equally small, a slot takes the kind that it lists first, even inside a filler. If
   two borrowed texts are equally short, the one that comes first in the tree is used.
 - A node with a dangling use is replaced by its slot's smallest filler if that's no larger. Otherwise
   it's deleted, or else the same is tried on its parent. If that reaches a root with no filler, the
   candidate is dropped untested.
+- Mending goes in rounds. A round takes the nodes with a dangling use together with those that use a name
+  that only they or their descendants define, and compares a filler with a node as it was before the round.
 - A use may come to refer to another definition of the same name, and a name may be defined twice.
 - The test is taken to be repeatable: its one answer for a tree is final. The same tree, rules and
   answers always give the same result.

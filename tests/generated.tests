@@ -41,24 +41,28 @@ test "every rule holds, for any rules, tree and test" (seed: u64) {
   var replayed = copy original
   for reduction in shrunk.reductions {
     expect reduction.size_before == count(replayed)
+
+    // The edits after the first do the mending, and nothing else.
+    unmended = model.edited(replayed, reduction.edits[0]) else panic("the first edit doesn't fit")
     applied = apply(replayed, reduction.edits)
     for change in reduction.edits {
       if change is :fill(_, filler) { expect fillers.has(filler) }
       replayed = model.edited(replayed, change) else panic("'{change}' isn't an edit of this tree")
     }
 
-    expect applied == replayed
+    expect applied == replayed and plain.mended(unmended, fillers) == replayed
     expect reduction.size_after == count(replayed) and reduction.size_after < reduction.size_before
     expect erratic_test(replayed, original, needed, odds) == :failed("the bug")
   }
 
   expect replayed == shrunk.tree
 
-  // Nothing that's one step smaller still has the bug, and that isn't luck, since each was tested.
+  // Nothing that's one step smaller still has the bug once it's mended. That isn't luck, since each
+  // was tested.
   for neighbor in model.neighbors(shrunk.tree, fillers) {
-    if count(neighbor) < count(shrunk.tree) and plain.is_well_formed(neighbor) {
-      expect erratic_test(neighbor, original, needed, odds) != :failed("the bug")
-      expect shown.has("{neighbor}")
-    }
+    if count(neighbor) >= count(shrunk.tree) { continue }
+    candidate = plain.mended(neighbor, fillers) else continue
+    expect erratic_test(candidate, original, needed, odds) != :failed("the bug")
+    expect shown.has("{candidate}")
   }
 }

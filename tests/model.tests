@@ -78,13 +78,21 @@ fn rebuilt(flat: [Flat], number: Int, gone: [Int], new: [Node]) -> List<Node> {
 }
 
 pub fn Model.is_well_formed(self, root: Node) -> Bool {
-  flat = flat_list(root)
-  if not @roots.has(root.kind) or not flat.all(each => @fills_its_slots(each.node)) { return false }
+  @obeys_slots(root) and @dangling(flat_list(root)).is_empty()
+}
+
+pub fn Model.obeys_slots(self, root: Node) -> Bool {
+  @roots.has(root.kind) and flat_list(root).all(each => @fills_its_slots(each.node))
+}
+
+// Returns the numbers of the nodes that use a name that they can't see.
+fn Model.dangling(self, flat: [Flat]) -> List<Int> {
+  var users = List<Int>()
   for user, each in flat {
-    if not each.node.uses.all(name => @is_visible(name, user, flat)) { return false }
+    if not each.node.uses.all(name => @is_visible(name, user, flat)) { users.push(user) }
   }
 
-  true
+  users
 }
 
 fn Model.fills_its_slots(self, node: Node) -> Bool {
@@ -167,4 +175,67 @@ fn replacements(node: Node, fillers: [Node]) -> List<List<Node>> {
   }
 
   found
+}
+
+// Returns the candidate that a changed tree leads to, or none if it breaks the slot rules or can't
+// be mended.
+pub fn Model.mended(self, root: Node, fillers: [Node]) -> Node? {
+  if not @obeys_slots(root) { return none }
+  var draft = copy root
+  loop {
+    flat = flat_list(draft)
+    dangling = @dangling(flat)
+    if dangling.is_empty() { return draft }
+    draft = try @repaired(flat, 0, @roots, with_dependents(flat, dangling), fillers)
+  }
+}
+
+// Adds the nodes that are below one that must go, or use a name that only such nodes define.
+fn with_dependents(flat: [Flat], must_go: [Int]) -> List<Int> {
+  var all = copy must_go
+  loop {
+    var kept_names = List<Text>()
+    for number, each in flat {
+      if not all.has(number) { kept_names.extend(each.node.defines) }
+    }
+
+    size_before = all.size
+    for number, each in flat {
+      is_below = each.ancestors.any(at => all.has(at))
+      if is_below or not each.node.uses.all(name => kept_names.has(name)) {
+        all.push_unique(number)
+      }
+    }
+
+    if all.size == size_before { return all }
+  }
+}
+
+// Returns what stands in a node's place after a round of mending, or none if it's deleted. This
+// builds a new tree from the top, where the package makes a list of edits from the bottom.
+fn Model.repaired(
+  self,
+  flat: [Flat],
+  number: Int,
+  accepts: [Text],
+  must_go: [Int],
+  fillers: [Node],
+) -> Node? {
+  slots = @kind(flat[number].node.kind).slots
+  var node = Node { ..flat[number].node, slots: List.filled(slots.size, []) }
+  for child, each in flat {
+    if each.ancestors.last() == number and each.path.last() is some(step) {
+      kept = @repaired(flat, child, slots[step.slot].accepts, must_go, fillers) else continue
+      node.slots[step.slot].push(kept)
+    }
+  }
+
+  if not must_go.has(number) and @fills_its_slots(node) { return node }
+  filler = try smallest(accepts, fillers)
+  if count(filler) <= count(flat[number].node) { filler } else { none }
+}
+
+pub fn smallest(accepts: [Text], fillers: [Node]) -> Node? {
+  choices = accepts.flat_map(name => fillers.filter(filler => filler.kind == name))
+  choices.min_by(filler => count(filler))
 }
