@@ -20,6 +20,9 @@
 ## Other rules
 - A step has to lower the node count, so a leaf is never swapped for another leaf on its own, and a
   node's text is never shortened. A step's first edit has to lower the count by itself, before any mending.
+- The search sweeps the tree from its largest parts to its smallest, where a part is a subtree or a run
+  of siblings. A large part that a later step frees waits for the next sweep, and so do most hoists and
+  all but a slot's smallest filler.
 - A hoist lifts one descendant, or all the children of one slot if there's room for them.
 - If two fillers are equally small, a slot takes the kind that it lists first, even inside a filler. If
   two borrowed texts are equally short, the one that comes first in the tree is used.

@@ -66,10 +66,14 @@ fn add_use(edit rng: Rng, edit node: Node) {
   node.uses.extend(random_names(edit rng))
 }
 
+pub fn tree_without_uses(edit rng: Rng, plain: Model, rough_size: Int) -> Node {
+  var budget = rough_size
+  random_tree(edit rng, plain, plain.roots[0], edit budget)
+}
+
 // Makes a well-formed tree. On the way, it checks that the package and the model agree on each use.
 pub fn tree_with_uses(edit rng: Rng, plain: Model, rules: Rules) -> Node {
-  var budget = 12
-  var root = random_tree(edit rng, plain, plain.roots[0], edit budget)
+  var root = tree_without_uses(edit rng, plain, 12)
   for _ in 0..16 {
     var changed = copy root
     add_use(edit rng, edit changed)

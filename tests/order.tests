@@ -1,0 +1,89 @@
+// Checks on random rules and trees that the search tackles large subtrees first.
+import random
+import treeshrink { Edit, Node, Rules, Step, shrink }
+import ./drawing { random_model, tree_with_uses, tree_without_uses }
+import ./model { Flat, Model, count, flat_list }
+
+// How many nodes there are in the part of a tree that an edit is aimed at.
+fn target_size(root: Node, change: Edit) -> Int {
+  match change {
+    :delete(..) => count(root) - count(model.edited(root, change) else panic("it doesn't fit"))
+    :fill(at, _) | :hoist(at, _, _) => {
+      target = flat_list(root).first_where(each => each.path == at) else panic("it doesn't fit")
+      count(target.node)
+    }
+  }
+}
+
+// A node's deletion, and its slot's smallest filler if that's smaller than the node.
+fn first_tries(plain: Model, flat: [Flat], each: Flat, fillers: [Node]) -> List<Edit> {
+  var tries: List<Edit> = [:delete(each.path, 1)]
+  accepts = if each.ancestors.last() is some(parent) and each.path.last() is some(step) {
+    plain.kind(flat[parent].node.kind).slots[step.slot].accepts
+  } else {
+    plain.roots
+  }
+
+  if model.smallest(accepts, fillers) is some(filler) and count(filler) < count(each.node) {
+    tries.push(:fill(each.path, filler))
+  }
+
+  tries
+}
+
+test "a part isn't tried until each larger one has been deleted and filled" (seed: u64) {
+  var rng = random.new(seed)
+  plain = random_model(edit rng)
+  rules = Rules.new(plain.roots, plain.kinds)
+  original = tree_with_uses(edit rng, plain, rules)
+
+  // Only one candidate has the bug, so the reduction says what that candidate was aimed at.
+  passing = rng.below(2 * count(original))
+  var shown = List<Node>()
+  shrunk = shrink(original, rules, root => {
+    if shown.size > passing + 1 { return :stop }
+    shown.push(root)
+    if shown.size == 1 or shown.size == passing + 2 { :failed("the bug") } else { :passed }
+  })
+
+  reached = if shrunk.reductions is [only] { target_size(original, only.edits[0]) } else { 0 }
+  flat = flat_list(original)
+  fillers = plain.fillers(original)
+  for each in flat {
+    if count(each.node) <= reached { continue }
+    for change in first_tries(plain, flat, each, fillers) {
+      changed = model.edited(original, change) else continue
+      if plain.mended(changed, fillers) is some(candidate) { expect shown.has(candidate) }
+    }
+  }
+}
+
+fn needed_count(node: Node) -> Int {
+  Int(node.defines.has("a"))
+    + node.slots.sum(children => children.sum(child => needed_count(child)))
+}
+
+test "no step settles for a small part while a larger one could just be deleted" (seed: u64) {
+  var rng = random.new(seed)
+  plain = random_model(edit rng)
+  original = tree_without_uses(edit rng, plain, 30)
+  needed = needed_count(original)
+  shrunk = shrink(original, Rules.new(plain.roots, plain.kinds), root => {
+    if needed_count(root) == needed { :failed("the bug") } else { :passed }
+  })
+
+  var current = copy original
+  for reduction in shrunk.reductions {
+    change = reduction.edits[0]
+    reached = target_size(current, change)
+    for each in flat_list(current) {
+      if count(each.node) <= reached or needed_count(each.node) > 0 { continue }
+      without = model.edited(current, :delete(each.path, 1)) else continue
+      expect not plain.obeys_slots(without)
+    }
+
+    // This leaves more nodes in a slot, which can free a large one that the sweep has passed.
+    if change is :hoist(_, _, lifted) and lifted > 1 { break }
+    current = model.edited(current, change) else panic("it doesn't fit")
+  }
+}
