@@ -38,6 +38,9 @@ pub data Kind {
 
 // `root` is the slot that holds the whole tree.
 pub type Rules { pub readonly root: Slot, pub readonly kinds: Map<Text, Kind> }
+  claim every name, kind in @kinds {
+    kind.name == name and every slot in kind.slots { slot.allows_count(slot.min) }
+  }
 
 pub type RulesError =
   | repeated_kind(Text)
@@ -58,12 +61,18 @@ RulesError is Shown {
 pub fn Rules.new(roots: [Text], kinds: [Kind]) -> Rules fails RulesError {
   var by_name = Map<Text, Kind>()
   for kind in kinds {
+    invariant every name, known in by_name { known.name == name and kinds.has(known) }
+
     if by_name.has(kind.name) { fail :repeated_kind(kind.name) }
     by_name[kind.name] = kind
   }
 
   refuse_unknown(roots, by_name)
-  for kind in kinds {
+  for at, kind in kinds {
+    invariant every done in kinds[..at] {
+      every slot in done.slots { slot.allows_count(slot.min) }
+    }
+
     for slot in kind.slots {
       refuse_unknown(slot.accepts, by_name)
       if not slot.allows_count(slot.min) { fail :min_above_max(kind.name, slot.name) }

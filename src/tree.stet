@@ -19,14 +19,20 @@ pub data Step { slot: Size, index: Size }
 
 // Counts this node and all of its descendants.
 pub fn Node.size(self) -> Int {
-  claim result == node_count(self)
+  claim result == node_count(self) and result <= Size.largest()
 
-  var total = 1
+  var total: Size = 1
   for children in @slots {
-    for child in children { total += child.size() }
+    for child in children { total = add_counts(total, Size(child.size())) }
   }
 
   total
+}
+
+// Adds two counts of things that are in memory. The prover doesn't know that memory runs out long
+// before these overflow, so this is the one panic that the claims allow.
+pub inline fn add_counts(a: Size, b: Size) -> Size {
+  Size.of(a + b) else panic("a tree has more nodes or names than memory can hold")
 }
 
 pub spec fn node_count(node: Node) -> Int {

@@ -1,0 +1,28 @@
+// What it means to be a filler. fillers.stet is proved against this.
+import ./grammar { Rules }
+import ./tree { Node }
+
+// Whether a subtree has no names, obeys the slot rules from its top down, and only has kinds that
+// there's a text for.
+pub spec fn could_fill(node: Node, original: Node, rules: Rules) -> Bool {
+  kind = rules.kinds.get(node.kind) else return false
+  node.defines.is_empty()
+    and node.uses.is_empty()
+    and (kind.filler_text is not none or lends_text(original, node.kind))
+    and node.slots.size == kind.slots.size
+    and every at, children in node.slots {
+      children.size >= kind.slots[at].min
+        and (if kind.slots[at].max is some(most) { children.size <= most })
+        and every child in children {
+          kind.slots[at].accepts.has(child.kind) and could_fill(child, original, rules)
+        }
+    }
+}
+
+// Whether this node, or one below it, is of a kind and has no names.
+pub spec fn lends_text(node: Node, kind: Text) -> Bool {
+  (node.kind == kind and node.defines.is_empty() and node.uses.is_empty())
+    or any children in node.slots {
+      any child in children { lends_text(child, kind) }
+    }
+}

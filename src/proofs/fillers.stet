@@ -1,0 +1,88 @@
+// Why the table of fillers stops improving, and why its fillers are then the smallest.
+part of fillers
+
+spec fn has_texts(texts: Map<Text, Text>, original: Node, rules: Rules) -> Bool {
+  every name: Text {
+    texts.has(name)
+      == (rules.kinds.get(name) is some(kind)
+        and (kind.filler_text is not none or lends_text(original, name)))
+  }
+}
+
+// A round adds a kind to the table, which has limited room, or else makes a filler smaller.
+spec fn has_improved(before: Fillers, now: Fillers) -> Bool {
+  now.room() < before.room()
+    or (now.room() == before.room() and now.total_size() < before.total_size())
+}
+
+spec fn Fillers.room(self) -> Int { Size.max_items() - @by_kind.size }
+spec fn Fillers.total_size(self) -> Int { @by_kind.values().sum(filler => filler.size) }
+
+spec fn Fillers.can_fill(self, slot: Slot) -> Bool { slot.min == 0 or @smallest(slot) is not none }
+
+// How many nodes it takes to fill a slot from the table.
+spec fn Fillers.cost(self, slot: Slot) -> Int {
+  claim result >= 0
+
+  if @smallest(slot) is some(filler) { slot.min * filler.size } else { 0 }
+}
+
+spec fn Fillers.can_build(self, kind: Kind, limit: Int) -> Bool {
+  (every slot in kind.slots { @can_fill(slot) })
+    and 1 + kind.slots.sum(slot => @cost(slot)) <= limit
+}
+
+spec fn Fillers.cannot_improve(self, name: Text, most: Size, rules: Rules) -> Bool {
+  rules.kinds.get(name) is some(kind) and not @can_build(kind, @limit(name, most))
+}
+
+spec fn Fillers.is_settled(self, texts: Map<Text, Text>, most: Size, rules: Rules) -> Bool {
+  every name, _ in texts { @cannot_improve(name, most, rules) }
+}
+
+// The table is at least as good as each child of `other`, so it could build a node that's as small
+// as `other`. That didn't improve it.
+proof fn settled_is_minimal(
+  fillers: Fillers,
+  other: Node,
+  texts: Map<Text, Text>,
+  most: Size,
+  original: Node,
+  rules: Rules,
+) {
+  require has_texts(texts, original, rules), fillers.is_settled(texts, most, rules)
+  require could_fill(other, original, rules), node_count(other) <= most
+  claim fillers.matches_or_beats(other)
+
+  kind = rules.kinds[other.kind]
+  prove every at, children in other.slots {
+    fillers.can_fill(kind.slots[at])
+      and fillers.cost(kind.slots[at]) <= children.sum(child => node_count(child))
+  } by {
+    prove every child in children { fillers.matches_or_beats(child) } by {
+      settled_is_minimal(fillers, child, texts, most, original, rules)
+    }
+
+    slot_costs_no_more(fillers, kind.slots[at], children)
+  }
+
+  prove kind.slots.sum(slot => fillers.cost(slot))
+    <= other.slots.sum(children => children.sum(child => node_count(child)))
+  prove fillers.cannot_improve(other.kind, most, rules)
+}
+
+proof fn slot_costs_no_more(fillers: Fillers, slot: Slot, children: [Node]) {
+  require children.size >= slot.min
+  require every child in children {
+    slot.accepts.has(child.kind) and fillers.matches_or_beats(child)
+  }
+
+  claim fillers.can_fill(slot) and fillers.cost(slot) <= children.sum(child => node_count(child))
+
+  if fillers.smallest(slot) is some(least) {
+    prove every child in children { least.size <= node_count(child) }
+    prove children.size * least.size <= children.sum(child => node_count(child))
+  } else {
+    prove if children.size > 0 { slot.accepts.has(children[0].kind) }
+  }
+}
