@@ -1,6 +1,7 @@
 // Checks a tree against the slot rules.
 import ./flaws { Flaw }
 import ./grammar { Rules, Slot }
+import ./paths
 import ./tree { Node, Step }
 
 // What it means for a node in `slot`, and everything below it, to obey the slot rules.
@@ -42,4 +43,32 @@ pub fn find_flaw(node: Node, slot: Slot, rules: Rules) -> Flaw? {
   }
 
   none
+}
+
+// The part of the slot rules that a walk relies on: each node's kind is known, and has its slots.
+pub spec fn is_shaped(node: Node, rules: Rules) -> Bool {
+  kind = rules.kinds.get(node.kind) else return false
+  node.slots.size == kind.slots.size and every children in node.slots {
+    every child in children { is_shaped(child, rules) }
+  }
+}
+
+pub proof fn obeying_is_shaped(node: Node, slot: Slot, rules: Rules) {
+  require obeys(node, slot, rules)
+  claim is_shaped(node, rules)
+
+  prove every at, children in node.slots {
+    every child in children { is_shaped(child, rules) }
+  } by {
+    obeying_is_shaped(child, rules.kinds[node.kind].slots[at], rules)
+  }
+}
+
+pub proof fn descendant_is_shaped(root: Node, path: [Step], rules: Rules) {
+  require is_shaped(root, rules)
+  claim if paths.node_at(root, path) is some(node) { is_shaped(node, rules) }
+
+  if path.first() is some(step) and paths.child_at(root, step) is some(child) {
+    descendant_is_shaped(child, path[1..], rules)
+  }
 }
