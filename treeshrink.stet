@@ -11,6 +11,7 @@ import ./src/grammar
 import ./src/mending
 import ./src/names
 import ./src/outline { Outline }
+import ./src/paths
 import ./src/plan { Plan }
 import ./src/scoping
 import ./src/slots
@@ -184,8 +185,12 @@ pub spec fn is_well_formed(root: Node, rules: Rules) -> Bool {
 // Returns a way in which a tree breaks the rules, or none if it's well formed.
 pub fn find_flaw(root: Node, rules: Rules) -> Flaw? {
   claim (result is none) == is_well_formed(root, rules)
+  claim terminates
+  claim never panics except [tree.add_counts, "deep recursion"]
 
   if slots.find_flaw(root, rules.root, rules) is some(flaw) { return flaw }
+  proof slots.obeying_is_shaped(root, rules.root, rules)
+  proof paths.preorder_size(root)
   for name, users in names.dangling(root, rules) {
     return Flaw { path: Outline(root).path(users[0]), reason: :undefined_name(name) }
   }

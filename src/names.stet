@@ -1,6 +1,8 @@
 // Finds the names that a tree uses without a definition.
 import ./grammar { Rules }
+import ./paths { preorder }
 import ./scoping { needs, offers, siblings_need, siblings_offer, slots_need, slots_offer }
+import ./slots { is_shaped }
 import ./tree { Node }
 
 // The nodes that use each name. A node's number is how many come before it in preorder.
@@ -14,28 +16,37 @@ type Scope {
   unresolved: Users = Map(),
 }
 
-// Returns each use that has no definition. Every kind in the tree has to be in the rules.
-pub fn dangling(root: Node, rules: Rules) -> Users {
-  claim result.is_empty() == scoping.all_defined(root, rules)
+// How many nodes have been visited, and for proofs, which ones.
+type Walk { count: Size = 0, nodes: ProofOnly<List<Node>> = proof_only([]) }
+  claim @count == @nodes.size
 
-  var scope = Scope {}, visited: Size = 0
-  visit(root, rules, edit scope, edit visited)
+// Returns each use that has no definition.
+pub fn dangling(root: Node, rules: Rules) -> Users {
+  proved require is_shaped(root, rules)
+  claim result.is_empty() == scoping.all_defined(root, rules)
+  claim are_users(result, preorder(root))
+
+  var scope = Scope {}, walk = Walk {}
+  visit(root, rules, edit scope, edit walk)
   scope.close()
 }
 
-fn visit(node: Node, rules: Rules, edit scope: Scope, edit visited: Size) {
+fn visit(node: Node, rules: Rules, edit scope: Scope, edit walk: Walk) {
+  proved require is_shaped(node, rules) and are_users(scope.unresolved, walk.nodes)
   claim has_met_node(scope, old scope, node, rules)
+  claim walk.nodes == old walk.nodes + preorder(node) and are_users(scope.unresolved, walk.nodes)
 
-  kind = rules.kinds.get(node.kind) else panic("a node's kind isn't in the rules")
-  scope.add_uses(node.uses, visited)
-  visited += 1
+  kind = rules.kinds[node.kind]
+  number = walk.count
+  walk = Walk { count: tree.add_counts(number, 1), nodes: proof_only(walk.nodes + [node]) }
+  scope.add_uses(node.uses, number, walk.nodes)
 
   if kind.is_scope {
     var inner = Scope {}
-    visit_slots(node.slots, rules, edit inner, edit visited)
-    scope.add_inner_uses(inner.close())
+    visit_slots(node.slots, rules, edit inner, edit walk)
+    scope.add_inner_uses(inner.close(), walk.nodes)
   } else {
-    visit_slots(node.slots, rules, edit scope, edit visited)
+    visit_slots(node.slots, rules, edit scope, edit walk)
   }
 
   match kind.reach {
@@ -44,19 +55,33 @@ fn visit(node: Node, rules: Rules, edit scope: Scope, edit visited: Size) {
   }
 }
 
-fn visit_slots(slots: [List<Node>], rules: Rules, edit scope: Scope, edit visited: Size) {
+fn visit_slots(slots: [List<Node>], rules: Rules, edit scope: Scope, edit walk: Walk) {
+  proved require every children in slots {
+    every node in children { is_shaped(node, rules) }
+  }
+
+  proved require are_users(scope.unresolved, walk.nodes)
   claim has_met_slots(scope, old scope, slots, rules)
+  claim are_users(scope.unresolved, walk.nodes)
+  claim walk.nodes
+    == old walk.nodes + slots.flat_map(children => children.flat_map(node => preorder(node)))
 
-  for children in slots { visit_siblings(children, rules, edit scope, edit visited) }
+  for children in slots { visit_siblings(children, rules, edit scope, edit walk) }
 }
 
-fn visit_siblings(siblings: [Node], rules: Rules, edit scope: Scope, edit visited: Size) {
+fn visit_siblings(siblings: [Node], rules: Rules, edit scope: Scope, edit walk: Walk) {
+  proved require every node in siblings { is_shaped(node, rules) }
+  proved require are_users(scope.unresolved, walk.nodes)
   claim has_met_siblings(scope, old scope, siblings, rules)
+  claim are_users(scope.unresolved, walk.nodes)
+  claim walk.nodes == old walk.nodes + siblings.flat_map(node => preorder(node))
 
-  for node in siblings { visit(node, rules, edit scope, edit visited) }
+  for node in siblings { visit(node, rules, edit scope, edit walk) }
 }
 
-fn Scope.add_uses(edit self, names: [Text], user: Size) {
+fn Scope.add_uses(edit self, names: [Text], user: Size, nodes: ProofOnly<List<Node>>) {
+  proved require are_users(@unresolved, nodes) and user < nodes.size and nodes[user].uses == names
+  claim are_users(@unresolved, nodes)
   claim every name: Text { has_met(self, old self, name, false, false, names.has(name)) }
 
   for used in names {
@@ -64,7 +89,9 @@ fn Scope.add_uses(edit self, names: [Text], user: Size) {
   }
 }
 
-fn Scope.add_inner_uses(edit self, uses: Users) {
+fn Scope.add_inner_uses(edit self, uses: Users, nodes: ProofOnly<List<Node>>) {
+  proved require are_users(@unresolved, nodes) and are_users(uses, nodes)
+  claim are_users(@unresolved, nodes)
   claim every name: Text { has_met(self, old self, name, false, false, uses.has(name)) }
 
   for used, users in uses {
@@ -74,6 +101,7 @@ fn Scope.add_inner_uses(edit self, uses: Users) {
 
 // Returns the uses that this scope has no definition for.
 fn Scope.close(take self) -> Users {
+  claim every name, found in result { (old self).unresolved.get(name) == found }
   claim every name: Text {
     result.has(name) == ((old self).unresolved.has(name) and not (old self).whole_scope.has(name))
   }
@@ -82,6 +110,14 @@ fn Scope.close(take self) -> Users {
   var left = unresolved
   left.retain((name, _) => not whole_scope.has(name))
   left
+}
+
+// Whether each name has some numbers, and those are of nodes that use it.
+pub spec fn are_users(users: Users, nodes: [Node]) -> Bool {
+  every name, found in users {
+    found.size > 0
+      and every number in found { number < nodes.size and nodes[number].uses.has(name) }
+  }
 }
 
 // These say what a visit to some nodes does to the scope that they're in.
