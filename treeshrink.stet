@@ -203,6 +203,8 @@ pub fn find_flaw(root: Node, rules: Rules) -> Flaw? {
 // wouldn't leave exactly one root.
 pub fn apply(take root: Node, changes: [Edit]) -> Node? {
   claim result == editing.after_all(old root, changes)
+  claim terminates
+  claim never panics except ["deep recursion"]
 
   for at, change in changes {
     invariant editing.after_all(old root, changes[..at]) == root

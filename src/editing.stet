@@ -1,6 +1,11 @@
 // What each edit means. edits.stet is proved against this, and the claims on `shrink` replay its
 // reductions by it.
+part proofs/editing
+
 import ./edits { Edit }
+import ./grammar { Rules }
+import ./paths { child_at, node_at }
+import ./slots { is_shaped }
 import ./tree { Node, Step }
 
 // The tree after an edit, or none if that isn't an edit of this tree.
@@ -20,6 +25,19 @@ pub spec fn after_all(root: Node, changes: [Edit]) -> Node? {
   after(try after_all(root, changes[..changes.size - 1]), final)
 }
 
+// Whether the nodes that an edit names are there, and it would leave one root.
+pub spec fn fits(root: Node, change: Edit) -> Bool {
+  match change {
+    :delete(at, count) => run_at(root, at, count) is not none
+    :fill(at, _) => at.is_empty() or run_at(root, at, 1) is not none
+    :hoist(at, from, count) => {
+      is_below(from, at)
+        and run_at(root, from, count) is not none
+        and if at.is_empty() { count == 1 } else { run_at(root, at, 1) is not none }
+    }
+  }
+}
+
 // Whether a path leads to a descendant of the node that another one leads to.
 pub spec fn is_below(path: [Step], ancestor: [Step]) -> Bool {
   ancestor.size < path.size and path[..ancestor.size] == ancestor
@@ -27,6 +45,8 @@ pub spec fn is_below(path: [Step], ancestor: [Step]) -> Bool {
 
 // The `count` siblings that start at a path below a node.
 pub spec fn run_at(node: Node, path: [Step], count: Int) -> [Node]? {
+  claim if result is some(run) { run.size == count }
+
   step = try path.first()
   children = try node.slots.get(step.slot)
   if path.size > 1 {

@@ -28,6 +28,7 @@ fn run_text(path: [Step], count: Size) -> Text {
 // count of 0, hoists from outside the node that it replaces, or wouldn't leave exactly one root.
 pub fn edited(take root: Node, change: Edit) -> Node? {
   claim result == editing.after(old root, change)
+  claim (result is not none) == editing.fits(old root, change)
 
   match change {
     :delete(at, count) => spliced(root, at, count, [])
@@ -65,7 +66,9 @@ fn spliced(take root: Node, path: [Step], count: Size, take new: List<Node>) -> 
 
 // Puts `new` in place of `count` siblings below a node. Returns false if they aren't there.
 fn splice(edit node: Node, path: [Step], count: Size, take new: List<Node>) -> Bool {
+  require path.size > 0
   claim editing.replaced(old node, path, count, old new) == if result { some(node) } else { none }
+  claim result == (editing.run_at(old node, path, count) is not none)
 
   step = path[0]
   edit children = node.slots.get(step.slot) else return false

@@ -169,11 +169,16 @@ fn Fillers.build(self, kind: Kind, text: Str, limit: Size) -> Filler? {
   Filler { node: Node { kind: kind.name, text, slots }, size }
 }
 
-pub fn Fillers.get(self, kind: Str) -> read Filler? { @by_kind.get(kind) }
+pub fn Fillers.get(self, kind: Str) -> read Filler? {
+  claim if result is some(filler) { could_fill(filler.node, @original, @rules) }
+
+  @by_kind.get(kind)
+}
 
 // Returns the smallest filler that a slot accepts. A tie goes to the kind that the slot lists
 // first.
 pub fn Fillers.smallest(self, slot: Slot) -> read Filler? {
+  claim if result is some(filler) { could_fill(filler.node, @original, @rules) }
   claim if result is some(filler) {
     any kind in slot.accepts { @get(kind) == filler }
   }

@@ -1,5 +1,6 @@
 // What it means to be a filler. fillers.stet is proved against this.
 import ./grammar { Rules }
+import ./slots { is_shaped }
 import ./tree { Node }
 
 // Whether a subtree has no names, obeys the slot rules from its top down, and only has kinds that
@@ -25,4 +26,17 @@ pub spec fn lends_text(node: Node, kind: Text) -> Bool {
     or any children in node.slots {
       any child in children { lends_text(child, kind) }
     }
+}
+
+pub proof fn filler_is_shaped(node: Node, original: Node, rules: Rules) {
+  about could_fill(node, original, rules)
+  claim if could_fill(node, original, rules) { is_shaped(node, rules) }
+
+  if could_fill(node, original, rules) {
+    prove every children in node.slots {
+      every child in children { is_shaped(child, rules) }
+    } by {
+      filler_is_shaped(child, original, rules)
+    }
+  }
 }

@@ -1,8 +1,10 @@
 // The edits that are worth trying on one target.
+import ./editing
 import ./edits { Edit }
 import ./fillers { Filler, Fillers }
 import ./grammar { Rules, Slot }
-import ./outline { Outline }
+import ./outline { Outline, knows_children, knows_extent, knows_node, knows_order, knows_siblings }
+import ./slots { is_shaped }
 import ./targets { Target }
 
 // An edit of a target, without its paths. In a deep tree those are long, so they're only worked out
@@ -21,6 +23,12 @@ pub fn list(
   rules: Rules,
   fillers: Fillers,
 ) -> List<Move> {
+  proved require target.fits(outline)
+    and is_shaped(outline.root, rules)
+    and identical(fillers.rules, rules)
+  claim every move in result { move.fits(target, outline, rules) }
+
+  proof knows_extent(outline, target.first)
   var moves = List<Move>()
   if outline.has_room(target.first, -target.count, rules) { moves.push(:delete) }
   if target.count > 1 { return moves }
@@ -51,6 +59,8 @@ fn Move.nodes_left(self) -> Size {
 }
 
 fn fillers_for(slot: Slot, effort: Effort, fillers: Fillers) -> List<Filler> {
+  claim every filler in result { is_shaped(filler.node, fillers.rules) }
+
   match effort {
     :quick => if fillers.smallest(slot) is some(filler) { [filler] } else { [] }
     :thorough => slot.accepts.filter_map(kind => copy fillers.get(kind))
@@ -60,11 +70,19 @@ fn fillers_for(slot: Slot, effort: Effort, fillers: Fillers) -> List<Filler> {
 // Follows the largest child down from a node, and picks the 1st, 2nd, 4th, 8th and so on of the
 // descendants that fit. A chain of n nodes then takes about (log n)^2 tests to shorten.
 fn likely_hoists(number: Size, outline: Outline, rules: Rules) -> List<Target> {
+  proved require number < outline.entries.size and is_shaped(outline.root, rules)
+  claim every source in result { can_lift(source, number, outline) }
+
   slot = outline.slot_of(number, rules)
   var found = List<Target>(), at = number, fitting = 0
   while outline.largest_child(at) is some(child) {
+    invariant (at == number or outline.is_under(at, number)) and 0 <= fitting <= at
+    invariant every source in found { can_lift(source, number, outline) }
+    decreases outline.entries.size - at
+
     at = child
-    if not fits([child], slot, outline) { continue }
+    proof knows_node(outline, child)
+    if not all_accepted([child], slot, outline) { continue }
     fitting += 1
     if fitting.is_power_of_two() { found.push(targets.of([child], outline)) }
   }
@@ -74,28 +92,70 @@ fn likely_hoists(number: Size, outline: Outline, rules: Rules) -> List<Target> {
 
 // Returns each descendant that fits in a node's place, and each slot's whole contents that do.
 fn all_hoists(number: Size, outline: Outline, rules: Rules) -> List<Target> {
+  proved require number < outline.entries.size and is_shaped(outline.root, rules)
+  claim every source in result { can_lift(source, number, outline) }
+
+  proof knows_extent(outline, number)
   slot = outline.slot_of(number, rules)
   var found = List<Target>()
   for at in number..number + outline.entries[number].size {
-    if at != number and fits([at], slot, outline) { found.push(targets.of([at], outline)) }
+    invariant every source in found { can_lift(source, number, outline) }
+
+    proof {
+      knows_node(outline, at)
+      knows_children(outline, at)
+      knows_siblings(outline, at)
+    }
+
+    proof if at > number { knows_order(outline, number, at) }
+    if at != number and all_accepted([at], slot, outline) { found.push(targets.of([at], outline)) }
     for siblings in outline.entries[at].slots {
       if siblings.size < 2 or not outline.has_room(number, siblings.size - 1, rules) { continue }
-      if fits(siblings, slot, outline) { found.push(targets.of(siblings, outline)) }
+      prove outline.has_run(siblings[0], siblings.size)
+        and siblings[0] <= siblings[siblings.size - 1]
+      proof knows_extent(outline, number)
+      if all_accepted(siblings, slot, outline) { found.push(targets.of(siblings, outline)) }
     }
   }
 
   found
 }
 
-fn fits(numbers: [Size], slot: Slot, outline: Outline) -> Bool {
+fn all_accepted(numbers: [Size], slot: Slot, outline: Outline) -> Bool {
   numbers.all(number => slot.accepts.has(outline.entries[number].kind))
 }
 
-pub fn Move.to_edit(self, target: Target, outline: Outline) -> Edit {
+pub fn Move.to_edit(self, target: Target, outline: Outline, rules: ProofOnly<Rules>) -> Edit {
+  proved require target.fits(outline) and @fits(target, outline, rules)
+  claim editing.is_safe(outline.root, result, rules)
+
+  proof {
+    knows_extent(outline, target.first)
+    knows_node(outline, target.first)
+  }
+
+  proof if self is :hoist(source) {
+    knows_order(outline, target.first, source.first)
+    knows_extent(outline, source.first)
+  }
+
   at = outline.path(target.first)
   match self {
     :delete => :delete(at, target.count)
     :hoist(source) => :hoist(at, outline.path(source.first), source.count)
     :fill(filler) => :fill(at, filler.node)
   }
+}
+
+// Whether a move stands for an edit that fits the outline's tree.
+pub spec fn Move.fits(self, target: Target, outline: Outline, rules: Rules) -> Bool {
+  match self {
+    :delete => target.first != 0
+    :hoist(source) => can_lift(source, target.first, outline)
+    :fill(filler) => is_shaped(filler.node, rules)
+  }
+}
+
+spec fn can_lift(source: Target, to: Size, outline: Outline) -> Bool {
+  source.fits(outline) and outline.is_under(source.first, to) and (to != 0 or source.count == 1)
 }

@@ -1,6 +1,7 @@
 // A tree's nodes as a flat list in preorder, so that each one has a number and knows its parent.
 part proofs/outline
 
+import ./editing
 import ./grammar { Rules, Slot }
 import ./paths { child_at, node_at, number_at, offset }
 import ./slots { is_shaped }

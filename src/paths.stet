@@ -58,6 +58,18 @@ pub proof fn step_down(root: Node, path: [Step], step: Step) {
   }
 }
 
+pub proof fn walk_on(root: Node, path: [Step], rest: [Step]) {
+  claim if node_at(root, path) is some(node) {
+    node_at(root, path + rest) == node_at(node, rest)
+      and number_at(root, path + rest) == number_at(root, path) + number_at(node, rest)
+  }
+
+  if path.first() is some(first) and child_at(root, first) is some(child) {
+    prove (path + rest)[1..] == path[1..] + rest
+    walk_on(child, path[1..], rest)
+  }
+}
+
 pub proof fn child_is_inside(node: Node, step: Step) {
   claim if child_at(node, step) is some(child) {
     start = offset(node, step.slot, step.index)
@@ -77,7 +89,7 @@ pub proof fn node_is_inside(root: Node, path: [Step]) {
   }
 }
 
-proof fn children_are_in_order(node: Node, a: Step, b: Step) {
+pub proof fn children_are_in_order(node: Node, a: Step, b: Step) {
   claim if child_at(node, a) is some(child) and child_at(node, b) is not none and precedes(a, b) {
     offset(node, a.slot, a.index) + node_count(child) <= offset(node, b.slot, b.index)
   }

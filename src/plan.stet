@@ -1,10 +1,12 @@
 // Chooses which edit to try next. It sweeps the tree from its largest parts to its smallest, again
 // and again, until a thorough sweep has changed nothing.
+import ./editing
 import ./edits { Edit }
 import ./fillers { Fillers }
 import ./grammar { Rules }
 import ./moves { Effort, Move }
 import ./outline { Outline }
+import ./slots { is_shaped }
 import ./targets { Target }
 import ./tree { Node }
 
@@ -20,17 +22,39 @@ pub type Plan {
   effort: Effort = :quick,
   has_sweep_shrunk: Bool = false,
 }
+  claim is_shaped(@outline.root, @rules) and identical(@fillers.rules, @rules)
+  claim @started <= @targets.size and every target in @targets { target.fits(@outline) }
+  claim every move in @moves {
+    @started > 0 and move.fits(@targets[@started - 1], @outline, @rules)
+  }
 
-// The tree has to obey the slot rules.
 pub fn Plan.new(root: Node, rules: Rules, fillers: Fillers) -> Plan {
+  proved require is_shaped(root, rules) and identical(fillers.rules, rules)
+  claim result.is_for(root, rules)
+
   outline = Outline(root)
   Plan { rules, fillers, targets: targets.list(outline), outline }
 }
 
 // Returns none when there's nothing left to try.
 pub fn Plan.next(edit self) -> Edit? {
+  claim terminates
+  claim never panics
+  claim @is_for(old @outline.root, old @rules)
+  claim if result is some(change) {
+    editing.is_safe(@outline.root, change, @rules) and @has_begun() and @is_ahead_of(old self)
+  }
+
   loop {
-    if @moves.pop_front() is some(move) { return move.to_edit(@targets[@started - 1], @outline) }
+    invariant @is_for(old @outline.root, old @rules)
+    invariant identical(self, old self)
+      or (@sweeps_left(), @targets_left()) < ((old self).sweeps_left(), (old self).targets_left())
+    decreases (@sweeps_left(), @targets_left())
+
+    if @moves.pop_front() is some(move) {
+      return move.to_edit(@targets[@started - 1], @outline, proof_only(@rules))
+    }
+
     if @started == @targets.size and not @start_sweep() { return none }
     target = @targets[@started]
     for move in moves.list(target, @effort, @outline, @rules, @fillers) { @moves.push_back(move) }
@@ -40,6 +64,8 @@ pub fn Plan.next(edit self) -> Edit? {
 
 // Returns false if another sweep would find nothing.
 fn Plan.start_sweep(edit self) -> Bool {
+  proved require @moves.size == 0
+
   if not @has_sweep_shrunk and @effort == :thorough { return false }
   @effort = if @has_sweep_shrunk { :quick } else { :thorough }
   @has_sweep_shrunk = false
@@ -52,6 +78,9 @@ fn Plan.start_sweep(edit self) -> Bool {
 // leaves out the targets around the edit, however small they've become. All of those have just been
 // tried, and would mostly be refused again.
 pub fn Plan.accept(edit self, root: Node) {
+  proved require @has_begun() and is_shaped(root, @rules)
+  claim @is_for(root, old @rules)
+
   done = @targets[@started - 1]
   @outline = Outline(root)
   @targets = targets.list(@outline)
@@ -60,3 +89,22 @@ pub fn Plan.accept(edit self, root: Node) {
   @moves.clear()
   @has_sweep_shrunk = true
 }
+
+pub spec fn Plan.is_for(self, root: Node, rules: Rules) -> Bool {
+  @outline.root == root and identical(@rules, rules)
+}
+
+pub spec fn Plan.has_begun(self) -> Bool { @started > 0 }
+
+// Until the tree shrinks, the work that's left only goes down.
+pub spec fn Plan.is_ahead_of(self, earlier: Plan) -> Bool {
+  (@sweeps_left(), @targets_left(), @moves_left())
+    < (earlier.sweeps_left(), earlier.targets_left(), earlier.moves_left())
+}
+
+pub spec fn Plan.sweeps_left(self) -> Int {
+  if @has_sweep_shrunk { 2 } else if @effort == :quick { 1 } else { 0 }
+}
+
+pub spec fn Plan.targets_left(self) -> Int { @targets.size - @started }
+pub spec fn Plan.moves_left(self) -> Int { @moves.size }

@@ -1,11 +1,16 @@
 // The parts of a tree that a sweep attacks, and the order that it takes them in.
-import ./outline { Outline }
+import ./outline { Outline, knows_children, knows_extent, knows_node, knows_siblings }
 
 // A run of `count` siblings that starts at node number `first`, and has `size` nodes in all.
 pub data Target { first: Size, count: Size, size: Size }
 
 // `run` has the numbers of one or more siblings that are next to each other.
 pub fn of(run: [Size], outline: Outline) -> Target {
+  proved require run.size > 0 and run[0] <= run[run.size - 1] < outline.entries.size
+  claim result.first == run[0] and result.count == run.size
+  claim never panics
+
+  proof knows_extent(outline, run[run.size - 1])
   last = run[run.size - 1]
   Target { first: run[0], count: run.size, size: last + outline.entries[last].size - run[0] }
 }
@@ -19,8 +24,19 @@ pub fn Target.surrounds(self, number: Size) -> Bool { @first < number < @first +
 // Returns every node, and runs of 2, 4, 8 and so on in every slot, in order of rank. A run starts
 // at a multiple of its width, so that deleting one doesn't regroup the others that are as wide.
 pub fn list(outline: Outline) -> List<Target> {
+  claim every target in result { target.fits(outline) }
+  claim result.size > 0
+
   var targets = List<Target>()
   for number, entry in outline.entries {
+    invariant targets.size >= number and every target in targets { target.fits(outline) }
+
+    proof {
+      knows_node(outline, number)
+      knows_children(outline, number)
+      knows_siblings(outline, number)
+    }
+
     targets.push(of([number], outline))
     for siblings in entry.slots { add_runs(edit targets, siblings, outline) }
   }
@@ -30,13 +46,21 @@ pub fn list(outline: Outline) -> List<Target> {
 }
 
 fn add_runs(edit targets: List<Target>, siblings: [Size], outline: Outline) {
+  proved require outline.are_siblings(siblings) and every target in targets { target.fits(outline) }
+  claim targets.size >= old targets.size and every target in targets { target.fits(outline) }
+
   var half = 1
   while half < siblings.size {
-    for run in siblings.chunks(2 * half) {
-      // A short run at the end has already been added at a smaller width.
-      if run.size > half { targets.push(of(run, outline)) }
+    // A short run at the end has already been added at a smaller width.
+    for start in 0..siblings.size - half by 2 * half {
+      spec end = min(start + 2 * half, siblings.size)
+      prove outline.has_run(siblings[end - 1], 1)
+      prove outline.has_run(siblings[start], end - start)
+      targets.push(of(siblings[start..min(start + 2 * half, siblings.size)], outline))
     }
 
     half *= 2
   }
 }
+
+pub spec fn Target.fits(self, outline: Outline) -> Bool { outline.has_run(@first, @count) }

@@ -97,3 +97,86 @@ pub proof fn knows_children(outline: Outline, number: Size) {
     knows_child(outline, number, Step { slot, index })
   }
 }
+
+// Whether a node has enough siblings after it to start a run of `count`.
+pub spec fn Outline.has_run(self, number: Int, count: Int) -> Bool {
+  entry = @entries.get(number) else return false
+  (number == 0 and count == 1) or editing.run_at(@root, entry.path, count) is not none
+}
+
+// Whether any stretch of a list of numbers is a run of siblings.
+pub spec fn Outline.are_siblings(self, numbers: [Size]) -> Bool {
+  every first, number in numbers {
+    every last in first..numbers.size {
+      number <= numbers[last] and @has_run(number, last - first + 1)
+    }
+  }
+}
+
+pub proof fn knows_node(outline: Outline, number: Size) {
+  require number < outline.entries.size
+  claim outline.has_run(number, 1)
+
+  knows_extent(outline, number)
+  editing.node_is_a_run(outline.root, outline.entries[number].path)
+}
+
+pub proof fn knows_siblings(outline: Outline, number: Size) {
+  require number < outline.entries.size
+  claim every siblings in outline.entries[number].slots { outline.are_siblings(siblings) }
+
+  prove every slot, siblings in outline.entries[number].slots {
+    every first, child in siblings {
+      every last in first..siblings.size {
+        child <= siblings[last] and outline.has_run(child, last - first + 1)
+      }
+    }
+  } by {
+    knows_run(outline, number, Step { slot, index: first }, Step { slot, index: last })
+  }
+}
+
+proof fn knows_run(outline: Outline, number: Size, first: Step, last: Step) {
+  require number < outline.entries.size
+
+  spec entry = outline.entries[number]
+
+  require first.slot == last.slot, first.slot < entry.slots.size
+
+  spec siblings = entry.slots[first.slot]
+
+  require first.index <= last.index < siblings.size
+
+  claim siblings[first.index] <= siblings[last.index]
+  claim outline.has_run(siblings[first.index], last.index - first.index + 1)
+
+  prove entry.describes(number, outline.root)
+  knows_child(outline, number, first)
+  knows_parent(outline, siblings[first.index])
+  paths.children_are_in_order(entry.node, first, last)
+  editing.run_is_in_parent(outline.root, entry.path, first, last.index - first.index + 1)
+}
+
+// Two numbers say whether one node is below the other, or to its right.
+pub proof fn knows_order(outline: Outline, earlier: Size, later: Size) {
+  require earlier < later < outline.entries.size
+
+  spec first = outline.entries[earlier]
+  spec second = outline.entries[later]
+  claim if later < earlier + first.size {
+    editing.is_below(second.path, first.path)
+      and outline.is_under(later, earlier)
+      and node_at(first.node, second.path[first.path.size..]) == second.node
+  } else {
+    paths.is_left_of(first.path, second.path)
+  }
+
+  prove first.describes(earlier, outline.root) and second.describes(later, outline.root)
+  paths.numbers_order_paths(outline.root, first.path, second.path)
+  if later < earlier + first.size {
+    rest = second.path[first.path.size..]
+    prove first.path + rest == second.path
+    paths.walk_on(outline.root, first.path, rest)
+    paths.node_is_inside(first.node, rest)
+  }
+}
