@@ -101,6 +101,7 @@ pub fn shrink<E>(original: Node, rules: Rules, test: fn(Node) -> Outcome fails E
   }
 
   if find_flaw(original, rules) is some(flaw) { fail StartError.malformed(flaw) }
+  proof slots.obeying_is_shaped(original, rules.root, rules)
   failure = match run_test(original, test) {
     :failed(how) => how
     :passed => fail StartError.original_passes
@@ -114,10 +115,13 @@ pub fn shrink<E>(original: Node, rules: Rules, test: fn(Node) -> Outcome fails E
   while plan.next() is some(change) {
     // A tree that was tested before would have the same fingerprint now, and so be skipped.
     invariant every run_test(shown, _) returned _ { seen.has(fingerprint.of(shown)) }
+    invariant plan.is_for(best.tree, rules) and slots.is_shaped(best.tree, rules)
     invariant replayed(original, best.reductions) == best.tree
     invariant every stage in stages(original, best.reductions) {
       run_test(stage) returned :failed(failure)
     }
+
+    decreases (node_count(best.tree), plan.sweeps_left(), plan.targets_left(), plan.moves_left())
 
     candidate = mending.candidate(best.tree, change, rules, fillers) else continue
     reduction = Reduction {
