@@ -2,6 +2,7 @@
 //
 // A function that takes a closure is proved for the closures that it's given. So this one gives
 // `shrink` a test that may answer anything, change its mind, or fail.
+import ./src/tree
 import ./treeshrink { Node, Outcome, Rules, Shrunk }
 
 pub data Broken {}
@@ -41,6 +42,11 @@ pub fn shrink_with_any_test(original: Node, rules: Rules) -> Shrunk {
   claim before AnyTest.run(_) { AnyTest.run never returned :stop }
   claim if succeeds { result.was_stopped == AnyTest.run returned :stop }
   claim if succeeds { result.test_count == AnyTest.run.calls.size }
+
+  // The search ends, and only a tree that's too large for memory or too deep for the stack can make
+  // it panic.
+  claim terminates
+  claim never panics except [tree.add_counts, "deep recursion"]
 
   treeshrink.shrink(original, rules, root => AnyTest.run(root))
 }

@@ -115,6 +115,7 @@ pub fn shrink<E>(original: Node, rules: Rules, test: fn(Node) -> Outcome fails E
   while plan.next() is some(change) {
     // A tree that was tested before would have the same fingerprint now, and so be skipped.
     invariant every run_test(shown, _) returned _ { seen.has(fingerprint.of(shown)) }
+    invariant best.test_count == seen.size
     invariant plan.is_for(best.tree, rules) and slots.is_shaped(best.tree, rules)
     invariant replayed(original, best.reductions) == best.tree
     invariant every stage in stages(original, best.reductions) {
