@@ -60,6 +60,7 @@ pub fn Fillers.new(original: Node, rules: Rules) -> Fillers {
   // A filler may have been built before a child that ties with the one that it took. So each is
   // built again, after all that are smaller.
   for entry in fillers.by_kind.entry_list().sorted_by(entry => entry.value.size) {
+    // No filler grows, so they stay minimal.
     invariant every name, was in settled.by_kind {
       fillers.by_kind.get(name) is some(now) and now.size <= was.size
     }

@@ -58,10 +58,7 @@ pub fn candidate(root: Node, change: Edit, rules: Rules, fillers: Fillers) -> Ca
       }
 
       spec before = draft.tree
-      proof {
-        repair_removes_uses(before, repair, rules)
-        editing.edit_keeps_shape(before, repair, rules)
-      }
+      proof repair_removes_uses(before, repair, rules)
 
       draft = draft.after(repair)
       prove every later in at + 1..round.size {

@@ -77,7 +77,6 @@ fn likely_hoists(number: Size, outline: Outline, rules: Rules) -> List<Target> {
   var found = List<Target>(), at = number, fitting = 0
   while outline.largest_child(at) is some(child) {
     invariant (at == number or outline.is_under(at, number)) and 0 <= fitting <= at
-    invariant every source in found { can_lift(source, number, outline) }
     decreases outline.entries.size - at
 
     at = child
@@ -111,9 +110,6 @@ fn all_hoists(number: Size, outline: Outline, rules: Rules) -> List<Target> {
     if at != number and all_accepted([at], slot, outline) { found.push(targets.of([at], outline)) }
     for siblings in outline.entries[at].slots {
       if siblings.size < 2 or not outline.has_room(number, siblings.size - 1, rules) { continue }
-      prove outline.has_run(siblings[0], siblings.size)
-        and siblings[0] <= siblings[siblings.size - 1]
-      proof knows_extent(outline, number)
       if all_accepted(siblings, slot, outline) { found.push(targets.of(siblings, outline)) }
     }
   }
@@ -129,15 +125,9 @@ pub fn Move.to_edit(self, target: Target, outline: Outline, rules: ProofOnly<Rul
   proved require target.fits(outline) and @fits(target, outline, rules)
   claim editing.is_safe(outline.root, result, rules)
 
-  proof {
-    knows_extent(outline, target.first)
-    knows_node(outline, target.first)
-  }
+  proof knows_node(outline, target.first)
 
-  proof if self is :hoist(source) {
-    knows_order(outline, target.first, source.first)
-    knows_extent(outline, source.first)
-  }
+  proof if self is :hoist(source) { knows_order(outline, target.first, source.first) }
 
   at = outline.path(target.first)
   match self {

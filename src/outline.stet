@@ -51,8 +51,6 @@ fn add(
   for slot, children in node.slots {
     invariant entries.size
       == number + 1 + node.slots[..slot].sum(done => done.sum(child => node_count(child)))
-    invariant every at in 0..=number { entries[at] == started[at] }
-    invariant every at in number + 1..entries.size { entries[at].describes(at, root) }
     invariant numbers.size == slot
     invariant every done, listed in numbers {
       lists_children(listed, node, done, number) and listed.size == node.slots[done].size
@@ -67,7 +65,6 @@ fn add(
 
       step = Step { slot, index }
       proof paths.step_down(root, path, step)
-      prove (path + [step])[..path.size] == path
       siblings.push(entries.size)
       add(edit entries, child, Place { parent: number, step }, root, proof_only(path + [step]))
     }

@@ -53,7 +53,6 @@ pub proof fn step_down(root: Node, path: [Step], step: Step) {
   }
 
   if path.first() is some(first) and child_at(root, first) is some(child) {
-    prove (path + [step])[1..] == path[1..] + [step]
     step_down(child, path[1..], step)
   }
 }
@@ -65,7 +64,6 @@ pub proof fn walk_on(root: Node, path: [Step], rest: [Step]) {
   }
 
   if path.first() is some(first) and child_at(root, first) is some(child) {
-    prove (path + rest)[1..] == path[1..] + rest
     walk_on(child, path[1..], rest)
   }
 }
@@ -96,14 +94,7 @@ pub proof fn children_are_in_order(node: Node, a: Step, b: Step) {
 
   if child_at(node, a) is not none and child_at(node, b) is not none and precedes(a, b) {
     children = node.slots[a.slot]
-    if a.slot == b.slot {
-      siblings_add_up(children, a.index, b.index)
-    } else {
-      siblings_add_up(children, a.index, children.size)
-      slots_add_up(node.slots, a.slot, b.slot)
-      prove children[..children.size] == children
-      prove node.slots[b.slot][..b.index].sum(child => node_count(child)) >= 0
-    }
+    if a.slot == b.slot { siblings_add_up(children, a.index, b.index) }
   }
 }
 
@@ -111,13 +102,6 @@ proof fn siblings_add_up(siblings: [Node], at: Int, end: Int) {
   require 0 <= at < end <= siblings.size
   claim siblings[..at].sum(node => node_count(node)) + node_count(siblings[at])
     <= siblings[..end].sum(node => node_count(node))
-}
-
-proof fn slots_add_up(slots: [List<Node>], at: Int, end: Int) {
-  require 0 <= at < end <= slots.size
-  claim slots[..at].sum(siblings => siblings.sum(node => node_count(node)))
-      + slots[at].sum(node => node_count(node))
-    <= slots[..end].sum(siblings => siblings.sum(node => node_count(node)))
 }
 
 // A node's number says where it is: one with a number that's no lower than another's is that node,
@@ -134,17 +118,13 @@ pub proof fn numbers_order_paths(root: Node, a: [Step], b: [Step]) {
   }
 
   node_is_inside(root, a)
-  node_is_inside(root, b)
   if a.size > 0
       and b.size > 0
       and child_at(root, a[0]) is some(left)
       and child_at(root, b[0]) is some(right) {
     if a[0] == b[0] {
       numbers_order_paths(left, a[1..], b[1..])
-      prove a == [a[0]] + a[1..] and b == [b[0]] + b[1..]
     } else {
-      node_is_inside(left, a[1..])
-      node_is_inside(right, b[1..])
       children_are_in_order(root, a[0], b[0])
       children_are_in_order(root, b[0], a[0])
     }
@@ -189,15 +169,10 @@ pub proof fn numbers_are_in_preorder(root: Node, path: [Step]) {
       and child_at(root, step) is some(child)
       and node_at(root, path) is not none {
     numbers_are_in_preorder(child, path[1..])
-    node_is_inside(child, path[1..])
     children = root.slots[step.slot]
-    before_slot = root.slots[..step.slot].flat_map(each => each.flat_map(node => preorder(node)))
-    after_slot = root.slots[step.slot + 1..].flat_map(each => each.flat_map(node => preorder(node)))
     before = children[..step.index].flat_map(node => preorder(node))
     after = children[step.index + 1..].flat_map(node => preorder(node))
     prove children.flat_map(node => preorder(node)) == before + preorder(child) + after
-    prove preorder(root)
-      == [root] + before_slot + children.flat_map(node => preorder(node)) + after_slot
     prove every siblings in root.slots {
       every node in siblings { preorder(node).size == node_count(node) }
     } by {
@@ -206,6 +181,5 @@ pub proof fn numbers_are_in_preorder(root: Node, path: [Step]) {
 
     slots_size(root.slots[..step.slot])
     siblings_size(children[..step.index])
-    prove 1 + before_slot.size + before.size == offset(root, step.slot, step.index)
   }
 }

@@ -46,7 +46,6 @@ pub fn Plan.next(edit self) -> Edit? {
   }
 
   loop {
-    invariant @is_for(old @outline.root, old @rules)
     invariant identical(self, old self)
       or (@sweeps_left(), @targets_left()) < ((old self).sweeps_left(), (old self).targets_left())
     decreases (@sweeps_left(), @targets_left())

@@ -33,7 +33,6 @@ pub fn list(outline: Outline) -> List<Target> {
 
     proof {
       knows_node(outline, number)
-      knows_children(outline, number)
       knows_siblings(outline, number)
     }
 
@@ -53,9 +52,6 @@ fn add_runs(edit targets: List<Target>, siblings: [Size], outline: Outline) {
   while half < siblings.size {
     // A short run at the end has already been added at a smaller width.
     for start in 0..siblings.size - half by 2 * half {
-      spec end = min(start + 2 * half, siblings.size)
-      prove outline.has_run(siblings[end - 1], 1)
-      prove outline.has_run(siblings[start], end - start)
       targets.push(of(siblings[start..min(start + 2 * half, siblings.size)], outline))
     }
 

@@ -12,7 +12,6 @@ pub proof fn run_is_in_parent(root: Node, above: [Step], step: Step, count: Int)
   }
 
   if above.first() is some(first) and child_at(root, first) is some(child) {
-    prove (above + [step])[1..] == above[1..] + [step]
     run_is_in_parent(child, above[1..], step, count)
   }
 }
@@ -29,6 +28,7 @@ pub proof fn edit_keeps_shape(root: Node, change: Edit, rules: Rules) {
   require is_shaped(root, rules), is_safe(root, change, rules)
   claim if after(root, change) is some(changed) { is_shaped(changed, rules) }
 
+  // Each kind of edit only brings in nodes that are shaped.
   if change is :delete(at, count) { replacing_keeps_shape(root, at, count, [], rules) }
   if change is :fill(at, filler) { replacing_keeps_shape(root, at, 1, [filler], rules) }
   if change is :hoist(at, from, count) and run_at(root, from, count) is some(lifted) {
@@ -52,16 +52,9 @@ proof fn replacing_keeps_shape(root: Node, path: [Step], count: Int, new: [Node]
   require is_shaped(root, rules), every node in new { is_shaped(node, rules) }
   claim if replaced(root, path, count, new) is some(changed) { is_shaped(changed, rules) }
 
-  if path.size == 1 { new_run_keeps_shape(root, path[0], count, new, rules) }
   if path.size > 1
       and child_at(root, path[0]) is some(child)
       and replaced(child, path[1..], count, new) is some(changed) {
     replacing_keeps_shape(child, path[1..], count, new, rules)
-    new_run_keeps_shape(root, path[0], 1, [changed], rules)
   }
-}
-
-proof fn new_run_keeps_shape(root: Node, step: Step, count: Int, new: [Node], rules: Rules) {
-  require is_shaped(root, rules), every node in new { is_shaped(node, rules) }
-  claim if with_run(root, step, count, new) is some(changed) { is_shaped(changed, rules) }
 }

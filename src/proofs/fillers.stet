@@ -65,10 +65,6 @@ proof fn settled_is_minimal(
 
     slot_costs_no_more(fillers, kind.slots[at], children)
   }
-
-  prove kind.slots.sum(slot => fillers.cost(slot))
-    <= other.slots.sum(children => children.sum(child => node_count(child)))
-  prove fillers.cannot_improve(other.kind, most, rules)
 }
 
 proof fn slot_costs_no_more(fillers: Fillers, slot: Slot, children: [Node]) {
@@ -81,8 +77,5 @@ proof fn slot_costs_no_more(fillers: Fillers, slot: Slot, children: [Node]) {
 
   if fillers.smallest(slot) is some(least) {
     prove every child in children { least.size <= node_count(child) }
-    prove children.size * least.size <= children.sum(child => node_count(child))
-  } else {
-    prove if children.size > 0 { slot.accepts.has(children[0].kind) }
   }
 }

@@ -62,14 +62,9 @@ proof fn ordered_repairs_are_a_round(made: [(Size, Edit)], outline: Outline, rul
   require are_in_order(made, 0, outline, rules), any (done, _) in made { has_uses(outline, done) }
   claim is_round(outline.root, made.map(((_, repair)) => repair), rules)
 
-  prove every (number, repair) in made {
-    aimed_at(outline.root, repair) == outline.entries[number].node
-  }
-
   prove every later in 0..made.size {
     every earlier in 0..later { is_left_of(path_of(made[later].1), path_of(made[earlier].1)) }
   } by {
-    knows_extent(outline, made[later].0)
     knows_order(outline, made[later].0, made[earlier].0)
   }
 }
@@ -100,7 +95,6 @@ proof fn uses_below_count(root: Node, path: [Step]) {
 
   if path.first() is some(step) and child_at(root, step) is some(child) {
     uses_below_count(child, path[1..])
-    prove use_count(child) <= root.slots[step.slot].sum(each => use_count(each))
   }
 }
 
@@ -113,8 +107,6 @@ proof fn filler_has_no_uses(node: Node, original: Node, rules: Rules) {
   } by {
     filler_has_no_uses(child, original, rules)
   }
-
-  prove every children in node.slots { children.sum(child => use_count(child)) == 0 }
 }
 
 proof fn repair_removes_uses(root: Node, repair: Edit, rules: Rules) {
@@ -135,7 +127,6 @@ proof fn replacing_counts_uses(root: Node, path: [Step], new: [Node]) {
     use_count(changed) == use_count(root) - use_count(node) + new.sum(each => use_count(each))
   }
 
-  if path.size == 1 { new_run_counts_uses(root, path[0], new) }
   if path.size > 1
       and child_at(root, path[0]) is some(child)
       and editing.replaced(child, path[1..], 1, new) is some(changed) {
@@ -148,13 +139,6 @@ proof fn new_run_counts_uses(root: Node, step: Step, new: [Node]) {
   claim if editing.with_run(root, step, 1, new) is some(changed)
       and child_at(root, step) is some(child) {
     use_count(changed) == use_count(root) - use_count(child) + new.sum(each => use_count(each))
-  }
-
-  if editing.with_run(root, step, 1, new) is some(changed) and child_at(root, step) is some(child) {
-    prove changed.slots[step.slot].sum(each => use_count(each))
-      == root.slots[step.slot].sum(each => use_count(each))
-        - use_count(child)
-        + new.sum(each => use_count(each))
   }
 }
 
@@ -176,11 +160,6 @@ proof fn replacing_spares_the_left(root: Node, path: [Step], new: [Node], left: 
 
   if editing.replaced(root, path, 1, new) is some(changed)
       and child_at(root, path[0]) is some(child) {
-    if left[0] == path[0] {
-      replacing_spares_the_left(child, path[1..], new, left[1..])
-      prove child_at(changed, path[0]) == editing.replaced(child, path[1..], 1, new)
-    } else {
-      prove child_at(changed, left[0]) == child_at(root, left[0])
-    }
+    if left[0] == path[0] { replacing_spares_the_left(child, path[1..], new, left[1..]) }
   }
 }

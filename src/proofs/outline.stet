@@ -54,11 +54,8 @@ pub proof fn knows_parent(outline: Outline, number: Int) {
 
   if entry.place is some(place) {
     above = entry.path[..entry.path.size - 1]
-    prove above + [place.step] == entry.path
     paths.step_down(outline.root, above, place.step)
-    paths.node_is_inside(outline.root, above)
     if node_at(outline.root, above) is some(parent) { paths.child_is_inside(parent, place.step) }
-    prove outline.entries[place.parent].describes(place.parent, outline.root)
     paths.numbers_order_paths(outline.root, above, outline.entries[place.parent].path)
   }
 }
@@ -78,11 +75,8 @@ proof fn knows_child(outline: Outline, number: Size, step: Step) {
   prove entry.describes(number, outline.root)
   paths.step_down(outline.root, entry.path, step)
   paths.child_is_inside(entry.node, step)
-  knows_extent(outline, number)
-  prove child == number + offset(entry.node, step.slot, step.index)
   prove outline.entries[child].describes(child, outline.root)
   paths.numbers_order_paths(outline.root, entry.path + [step], outline.entries[child].path)
-  prove (entry.path + [step])[..entry.path.size] == entry.path
 }
 
 pub proof fn knows_children(outline: Outline, number: Size) {
@@ -117,7 +111,6 @@ pub proof fn knows_node(outline: Outline, number: Size) {
   require number < outline.entries.size
   claim outline.has_run(number, 1)
 
-  knows_extent(outline, number)
   editing.node_is_a_run(outline.root, outline.entries[number].path)
 }
 
@@ -153,7 +146,6 @@ proof fn knows_run(outline: Outline, number: Size, first: Step, last: Step) {
   prove entry.describes(number, outline.root)
   knows_child(outline, number, first)
   knows_parent(outline, siblings[first.index])
-  paths.children_are_in_order(entry.node, first, last)
   editing.run_is_in_parent(outline.root, entry.path, first, last.index - first.index + 1)
 }
 
@@ -171,11 +163,9 @@ pub proof fn knows_order(outline: Outline, earlier: Size, later: Size) {
     paths.is_left_of(first.path, second.path)
   }
 
-  prove first.describes(earlier, outline.root) and second.describes(later, outline.root)
   paths.numbers_order_paths(outline.root, first.path, second.path)
   if later < earlier + first.size {
     rest = second.path[first.path.size..]
-    prove first.path + rest == second.path
     paths.walk_on(outline.root, first.path, rest)
     paths.node_is_inside(first.node, rest)
   }
