@@ -7,9 +7,9 @@ part proofs/mending
 import ./editing
 import ./edits { Edit }
 import ./fillers { Fillers }
+import ./filling
 import ./grammar { Rules }
 import ./names { Users }
-import ./filling
 import ./outline { Outline, knows_children, knows_extent, knows_order, knows_parent }
 import ./paths { child_at, is_left_of, node_at }
 import ./slots { is_shaped }
@@ -43,31 +43,48 @@ pub fn candidate(root: Node, change: Edit, rules: Rules, fillers: Fillers) -> Ca
     must_go = stranded(draft.tree, outline, dangling)
     spec first = dangling.entry_list()[0]
     proof user_has_uses(outline, first.value[0], first.key)
-    round = try repairs(outline, must_go, rules, fillers)
-    for at, repair in round {
-      invariant editing.after_all(root, draft.edits) == draft.tree and is_shaped(draft.tree, rules)
-      invariant every later in at..round.size {
-        aimed_at(draft.tree, round[later]) == aimed_at(outline.root, round[later])
-      }
+    draft = draft.after_round(try repairs(outline, must_go, rules, fillers), proof_only(rules))
+  }
+}
 
-      invariant use_count(draft.tree) <= use_count(outline.root)
-      invariant every done in 0..at {
-        if removes_a_use(outline.root, round[done]) {
-          use_count(draft.tree) < use_count(outline.root)
-        }
-      }
-
-      spec before = draft.tree
-      proof repair_removes_uses(before, repair, rules)
-
-      draft = draft.after(repair)
-      prove every later in at + 1..round.size {
-        aimed_at(draft.tree, round[later]) == aimed_at(before, round[later])
-      } by {
-        repair_spares_the_left(before, repair, path_of(round[later]), rules)
-      }
+// Makes a round of repairs. Each leaves the later ones' nodes alone, and at least one removes a
+// use.
+fn Candidate.after_round(take self, round: [Edit], rules: ProofOnly<Rules>) -> Candidate {
+  spec start = old @tree
+  proved require is_shaped(start, rules) and is_round(start, round, rules)
+  claim is_shaped(result.tree, rules) and use_count(result.tree) < use_count(start)
+  claim every root: Node {
+    if editing.after_all(root, old @edits) == start {
+      editing.after_all(root, result.edits) == result.tree
     }
   }
+
+  for at, repair in round {
+    invariant every root: Node {
+      if editing.after_all(root, old @edits) == start { editing.after_all(root, @edits) == @tree }
+    }
+
+    invariant is_shaped(@tree, rules) and use_count(@tree) <= use_count(start)
+    invariant every later in at..round.size {
+      aimed_at(@tree, round[later]) == aimed_at(start, round[later])
+    }
+
+    invariant every done in 0..at {
+      if removes_a_use(start, round[done]) { use_count(@tree) < use_count(start) }
+    }
+
+    spec before = @tree
+    proof repair_removes_uses(before, repair, rules)
+    proof editing.edit_keeps_shape(before, repair, rules)
+    self = @after(repair)
+    prove every later in at + 1..round.size {
+      aimed_at(@tree, round[later]) == aimed_at(before, round[later])
+    } by {
+      repair_spares_the_left(before, repair, path_of(round[later]), rules)
+    }
+  }
+
+  self
 }
 
 fn Candidate.after(take self, change: Edit) -> Candidate {

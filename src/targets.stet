@@ -1,5 +1,5 @@
 // The parts of a tree that a sweep attacks, and the order that it takes them in.
-import ./outline { Outline, knows_children, knows_extent, knows_node, knows_siblings }
+import ./outline { Outline, knows_extent, knows_node, knows_siblings }
 
 // A run of `count` siblings that starts at node number `first`, and has `size` nodes in all.
 pub data Target { first: Size, count: Size, size: Size }
