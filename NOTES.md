@@ -16,6 +16,9 @@
 5. My test never sees the same tree twice.
 6. The reductions that I'm told of, made in order on my tree, give the tree that I get back.
 7. Unless I stop it, it doesn't finish while one more deletion, hoist or filler would keep the failure.
+8. Each edit that I'm told of does what its name says, and a filler is as small as its kind can be.
+9. Large subtrees are tackled before small ones.
+10. The search ends, and doesn't panic on any tree that fits in memory and on the stack.
 
 ## Other rules
 - A step has to lower the node count, so a leaf is never swapped for another leaf on its own, and a

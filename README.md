@@ -62,14 +62,14 @@ which has one list of children for each of its kind's slots. Leave built-in name
 
 **The test** returns `:passed`, `:failed(text)` or `:stop`. A candidate is kept only if its text equals
 the original's, so leave line numbers and addresses out of it. `:stop` returns the smallest tree so far,
-which is how to set a deadline or a limit on tests. If the test itself fails, so does `shrink`, and the
-progress is lost.
+which is how to set a deadline or a limit on tests. If the test itself fails or panics, so does `shrink`,
+and the progress is lost, so in a long run have the test catch its failures and answer `:stop`.
 
 ## What you get
 | Call | Result |
 |-|-|
 | `shrink(tree, rules, test)` | The small `tree`, its `failure`, the `reductions`, the `test_count`, and whether it `was_stopped`. Fails with a `StartError` if the original is malformed, or the test doesn't say that it fails. |
-| `apply(tree, edits)` | The tree after one reduction's `edits`, so that you can replay the steps. |
+| `apply(tree, edits)` | The tree after one reduction's `edits`, so that you can replay the steps. It's none if an edit names a node that isn't there, has a count of 0, hoists from outside the node that it replaces, or wouldn't leave one root. |
 | `find_flaw(tree, rules)` | Where and how a tree breaks the rules, or none. |
 
 If an edit removes a definition, the same reduction fills or deletes the nodes that used it. Those are
@@ -82,22 +82,46 @@ failure. A smaller tree may still exist, if it takes several changes at once to 
 Each candidate takes time in proportion to the tree, about a millisecond at 5,000 nodes, on top of your
 test. Finding a dozen nodes scattered among 5,000 to 10,000 took 60 to 800 tests. The last sweep tries
 every hoist, which is about the result's size times its depth, so a bug that needs a chain 300 deep took
-45,000 tests. Trees are walked by recursion, and one that's 100,000 levels deep works, but 300,000
-exhausts the stack and panics.
+45,000 tests. Trees are walked by recursion. One that's 100,000 levels deep works, but 150,000
+exhausted the stack and panicked, while the original was being checked and before the first test.
 
 ## What's proved
-These hold for any tree, rules and test, in calls that don't panic:
+These hold for any tree, rules and test. [proved.stet](proved.stet) states the ones about your test, of
+that test's own calls.
 - The test only sees trees that obey the slot rules and have no dangling names. Each candidate is
   checked first, and that check, `find_flaw`, is proved to accept exactly those trees.
-- The test never sees the same tree twice. That's proved of the one helper that calls it.
-- The test gave the same failure text for the result as for the original.
+- The test never sees the same tree twice, and isn't called again once it has said to stop.
+  `test_count` and `was_stopped` are true to its calls.
+- The test gave the same failure text for the original, for the tree after every reduction, and for the
+  result.
 - Each reduction leaves fewer nodes, and reports the true counts.
-- Making the reductions' edits in order on the original gives the result. That each kind of edit does
-  what its name says is only tested.
+- Making the reductions' edits in order on the original gives the result, where each edit means what
+  [src/editing.stet](src/editing.stet) says. A deletion removes one or more siblings, a hoist lifts
+  descendants of the node that it replaces, a fill replaces one node, and nothing else changes. `apply`
+  does exactly that, and returns none for anything else.
 - A well-formed tree that fails the test is never refused.
+- The filler that's worked out for a kind has no names and obeys the slot rules. No other such subtree
+  of that kind is smaller, among those whose kinds all have a filler text. If there is one that's no
+  larger than the original, the kind gets a filler. Which text it borrows, and that the search goes on
+  to try it, are only tested.
+- The search ends, if each call of your test does. That doesn't say how soon.
+- `shrink` and `find_flaw` don't panic unless your test does, the tree is too deep for the stack, or
+  memory runs out. Every index and sum is covered, apart from a count of more than 2^56 nodes or names,
+  which is checked at run time. `apply` and `find_flaw` end too, and `apply` can only run out of stack
+  or memory.
+
+`stet add` still counts the package's run-time checks and loops, since it doesn't read claims.
+`stet prove deps` proves the claims in your own project.
 
 ## What's only tested
-That the search ends, takes large parts first, and leaves nothing that one more step could remove; that
-fillers are minimal; how dangling uses are mended; and where a flaw is said to be. Random rules, trees
-and erratic tests are compared with a plain model in tests/, and test/large.stet runs the hardest shapes
-at full size. Indexes and sums in the search are checked at run time.
+No proof says that the search makes progress, so these rest on tests. Random rules, trees and erratic
+tests are compared with a plain model in tests/, which has its own edits, fillers and mending.
+- Every deletion, hoist and filler that would make the result smaller was tested, after any mending.
+  That also relies on SHA-256, since a tree whose hash has been seen is skipped.
+- Large parts go first. Up to the first reduction, no part is tried until the deletion and the smallest
+  filler of each larger subtree have been. After it, no step takes a small part while a larger one could
+  just be deleted. That's checked on trees with no uses, up to the first hoist of several siblings.
+- Each step mends its dangling uses as NOTES.md says, and uses the model's fillers, texts and ties.
+
+Examples alone cover where a flaw is said to be, which rules `Rules.new` refuses, and the messages.
+test/large.stet runs the hardest shapes at full size, and limits how many tests each takes.
