@@ -116,8 +116,9 @@ that test's own calls.
 ## What's only tested
 No proof says that the search makes progress, so these rest on tests. Random rules, trees and erratic
 tests are compared with a plain model in tests/, which has its own edits, fillers and mending.
-- Every deletion, hoist and filler that would make the result smaller was tested, after any mending.
-  That also relies on SHA-256, since a tree whose hash has been seen is skipped.
+- Unless the search was stopped, it tested every deletion, hoist and filler that would make the result
+  smaller, keeps to the slot rules and can be mended. That also relies on SHA-256, since a tree whose
+  hash has been seen is skipped.
 - Large parts go first. Up to the first reduction, no part is tried until the deletion and the smallest
   filler of each larger subtree have been. After it, no step takes a small part while a larger one could
   just be deleted. That's checked on trees with no uses, up to the first hoist of several siblings.
