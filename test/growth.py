@@ -1,0 +1,39 @@
+#!/usr/bin/env python3
+# Checks how the package's work grows with the tree, on the families in tests/growth.tests.
+# `stet eval --cost` counts the work, so the machine's speed and load make no difference.
+import re
+import subprocess
+import sys
+
+# Work that grows as size^power takes 4^power times as much on a tree that's four times the size.
+# Twice that is allowed, which is halfway to the next power.
+SIZES = (128, 512)
+LINEAR = 1
+
+CASES = [
+    ("first_candidates(:twice, :in_link, :after_node, {size})", LINEAR),
+    ("first_candidates(:once, :in_required_child, :earlier, {size})", LINEAR),
+]
+
+
+def costs(lines):
+    command = ["stet", "eval", "tests/growth.tests", "--cost"]
+    printed = subprocess.run(command, input="\n".join(lines), text=True, capture_output=True)
+
+    # A line that panics or fails doesn't end in `=> true`.
+    found = re.findall(r"=> true\n\s+cost: (\d+) units of work", printed.stdout)
+    if len(found) != len(lines):
+        sys.exit(f"not every line was true:\n{printed.stdout}{printed.stderr}")
+    return [int(units) for units in found]
+
+
+work = costs([call.format(size=size) for call, _ in CASES for size in SIZES])
+too_steep = 0
+for (call, power), small, large in zip(CASES, work[::2], work[1::2]):
+    most = 2 * 4**power
+    is_too_steep = large > most * small
+    too_steep += is_too_steep
+    verdict = f", but {most} is the limit" if is_too_steep else ""
+    print(f"{call.format(size='n')}: {large / small:.1f} times the work{verdict}")
+
+sys.exit(f"{too_steep} of {len(CASES)} grow too fast" if too_steep else 0)

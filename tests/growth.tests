@@ -1,0 +1,58 @@
+// Families of trees that can be built at any size. test/growth.py counts the work that each takes
+// at two sizes, to see how fast it grows. Each call that it makes returns whether it did its job.
+import treeshrink { Kind, Node, Reach, Rules, Slot, shrink }
+
+// How the links of a chain are named. With `twice`, another scope has a chain with the same names.
+type Naming = once | twice | all_alike
+
+// Where a link uses the name that it depends on.
+type Use = in_link | in_required_child | in_child_with_filler
+
+// Whether a link depends on the one before it or the one after it, and how far its name reaches.
+type Order = after_node | earlier | later
+
+fn chain_rules(order: Order) -> Rules {
+  items: List<Text> = ["scope", "link", "holder", "fillable"]
+  reach: Reach = if order == :after_node { :after_node } else { :whole_scope }
+  Rules.new(
+    ["scope"],
+    [
+      Kind { name: "scope", slots: [Slot.many("items", items)], is_scope: true },
+      Kind { name: "link", reach },
+      Kind { name: "holder", slots: [Slot.one("value", ["use"])], reach },
+      Kind { name: "fillable", slots: [Slot.one("value", ["use", "constant"])], reach },
+      Kind { name: "use" },
+      Kind { name: "constant", filler_text: "0" },
+    ],
+  )
+}
+
+fn link(at: Int, naming: Naming, use: Use) -> Node {
+  defines: List<Text> = [if naming == :all_alike { "x" } else { "x{at}" }]
+  if at == 0 { return Node { kind: "link", defines } }
+  uses: List<Text> = [if naming == :all_alike { "x" } else { "x{at - 1}" }]
+  child = Node { kind: "use", uses }
+  match use {
+    :in_link => Node { kind: "link", defines, uses }
+    :in_required_child => Node { kind: "holder", defines, slots: [[child]] }
+    :in_child_with_filler => Node { kind: "fillable", defines, slots: [[child]] }
+  }
+}
+
+fn scope(take items: List<Node>) -> Node { Node { kind: "scope", slots: [items] } }
+
+// Tries ten candidates for a chain of definitions, each of which uses its neighbor.
+fn first_candidates(naming: Naming, use: Use, order: Order, length: Size) -> Bool {
+  var links = List.filled_by(length, at => link(at, naming, use))
+  if order == :later { links.reverse() }
+  chain = scope(links)
+  original = if naming == :twice { scope([chain, chain]) } else { chain }
+
+  var calls = 0
+  shrunk = shrink(original, chain_rules(order), _ => {
+    calls += 1
+    if calls == 1 { :failed("crash") } else if calls <= 10 { :passed } else { :stop }
+  })
+
+  shrunk.was_stopped
+}
