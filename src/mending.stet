@@ -28,6 +28,9 @@ pub fn candidate(root: Node, change: Edit, rules: Rules, fillers: Fillers) -> Ca
   claim terminates
   claim never panics except [add_counts, "deep recursion"]
 
+  // An outline costs a walk of the whole tree, so the dangling uses can't each have their own.
+  claim Outline.new.calls.size <= 1
+
   var draft = Candidate { tree: root, edits: [] }.after(change)
   proof editing.edit_keeps_shape(root, change, rules)
 

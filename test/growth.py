@@ -10,9 +10,12 @@ import sys
 SIZES = (128, 512)
 LINEAR = 1
 
+# A candidate takes time in proportion to the tree, however its names depend on each other.
 CASES = [
-    ("first_candidates(:twice, :in_link, :after_node, {size})", LINEAR),
-    ("first_candidates(:once, :in_required_child, :earlier, {size})", LINEAR),
+    (f"first_candidates(:{naming}, :{use}, :{order}, {{size}})", LINEAR)
+    for naming in ("once", "twice", "all_alike")
+    for use in ("in_link", "in_required_child", "in_child_with_filler")
+    for order in ("after_node", "earlier", "later")
 ]
 
 
