@@ -32,8 +32,8 @@
 - A node with a dangling use is replaced by its slot's smallest filler if that's no larger. Otherwise
   it's deleted, or else the same is tried on its parent. If that reaches a root with no filler, the
   candidate is dropped untested.
-- Mending goes in rounds. A round takes the nodes with a dangling use together with those that use a name
-  that only they or their descendants define, and compares a filler with a node as it was before the round.
+- Mending carries on through the uses of any definitions that it removes. It compares a filler with a
+  node as it was before any mending.
 - A use may come to refer to another definition of the same name, and a name may be defined twice.
 - The test is taken to be repeatable: its one answer for a tree is final. The same tree, rules and
   answers always give the same result.

@@ -4,16 +4,16 @@
 // required node would stay for good, since filling it alone doesn't lower the node count.
 part proofs/mending
 
+import ./bindings { Bindings, are_below }
 import ./editing
 import ./edits { Edit }
-import ./fillers { Fillers }
-import ./filling
+import ./fillers { Filler, Fillers }
 import ./grammar { Rules }
-import ./names { Users }
+import ./names
 import ./outline { Outline, knows_children, knows_extent, knows_order, knows_parent }
 import ./paths { child_at, is_left_of, node_at }
 import ./slots { is_shaped }
-import ./tree { Node, Step, add_counts, node_count }
+import ./tree { Node, Step, add_counts }
 
 // A tree, and the edits that made it from the one before.
 pub data Candidate { tree: Node, edits: List<Edit> }
@@ -31,59 +31,44 @@ pub fn candidate(root: Node, change: Edit, rules: Rules, fillers: Fillers) -> Ca
   // An outline costs a walk of the whole tree, so the dangling uses can't each have their own.
   claim Outline.new.calls.size <= 1
 
-  var draft = Candidate { tree: root, edits: [] }.after(change)
+  draft = Candidate { tree: root, edits: [] }.after(change)
   proof editing.edit_keeps_shape(root, change, rules)
+  if names.dangling(draft.tree, rules).is_empty() { return draft }
 
-  // A repair may take more definitions with it. But it never adds a use, so this ends.
-  loop {
-    invariant editing.after_all(root, draft.edits) == draft.tree and is_shaped(draft.tree, rules)
-    decreases use_count(draft.tree)
-
-    dangling = names.dangling(draft.tree, rules)
-    if dangling.is_empty() { return draft }
-    outline = Outline(draft.tree)
-    proof paths.preorder_size(draft.tree)
-    must_go = stranded(draft.tree, outline, dangling)
-    spec first = dangling.entry_list()[0]
-    proof user_has_uses(outline, first.value[0], first.key)
-    draft = draft.after_round(try repairs(outline, must_go, rules, fillers), proof_only(rules))
-  }
+  outline = Outline(draft.tree)
+  must_go = stranded(draft.tree, outline, rules, fillers)
+  draft.after_repairs(try repairs(outline, must_go, rules, fillers), proof_only(rules))
 }
 
-// Makes a round of repairs. Each leaves the later ones' nodes alone, and at least one removes a
-// use.
-fn Candidate.after_round(take self, round: [Edit], rules: ProofOnly<Rules>) -> Candidate {
+// Makes some repairs, each of which leaves the later ones' nodes alone.
+fn Candidate.after_repairs(take self, changes: [Edit], rules: ProofOnly<Rules>) -> Candidate {
   spec start = old @tree
-  proved require is_shaped(start, rules) and is_round(start, round, rules)
-  claim is_shaped(result.tree, rules) and use_count(result.tree) < use_count(start)
+  proved require is_shaped(start, rules) and are_repairs(start, changes, rules)
+  claim is_shaped(result.tree, rules)
   claim every root: Node {
     if editing.after_all(root, old @edits) == start {
       editing.after_all(root, result.edits) == result.tree
     }
   }
 
-  for at, repair in round {
+  for at, repair in changes {
     invariant every root: Node {
       if editing.after_all(root, old @edits) == start { editing.after_all(root, @edits) == @tree }
     }
 
-    invariant is_shaped(@tree, rules) and use_count(@tree) <= use_count(start)
-    invariant every later in at..round.size {
-      aimed_at(@tree, round[later]) == aimed_at(start, round[later])
-    }
-
-    invariant every done in 0..at {
-      if removes_a_use(start, round[done]) { use_count(@tree) < use_count(start) }
+    invariant is_shaped(@tree, rules)
+    invariant every later in at..changes.size {
+      aimed_at(@tree, changes[later]) == aimed_at(start, changes[later])
     }
 
     spec before = @tree
-    proof repair_removes_uses(before, repair, rules)
+    proof editing.node_is_a_run(before, path_of(repair))
     proof editing.edit_keeps_shape(before, repair, rules)
     self = @after(repair)
-    prove every later in at + 1..round.size {
-      aimed_at(@tree, round[later]) == aimed_at(before, round[later])
+    prove every later in at + 1..changes.size {
+      aimed_at(@tree, changes[later]) == aimed_at(before, changes[later])
     } by {
-      repair_spares_the_left(before, repair, path_of(round[later]), rules)
+      repair_spares_the_left(before, repair, path_of(changes[later]), rules)
     }
   }
 
@@ -99,132 +84,76 @@ fn Candidate.after(take self, change: Edit) -> Candidate {
   self
 }
 
-// How many times a name is defined, how many of those are in nodes that must go, and what uses it.
-type Name { definitions: Size = 0, lost: Size = 0, users: List<Size> = [] }
-
-// Marks the nodes that have a dangling use, and then those whose name loses its last definition
-// when the marked ones go. Later rounds would find those too, but a chain would take a round for
-// each link.
-fn stranded(root: Node, outline: Outline, dangling: Users) -> List<Bool> {
-  proved require outline.root == root
-  proved require every _, found in dangling {
-    every number in found { number < outline.entries.size }
-  }
-
+// Marks the nodes that must go. Those are the ones with a dangling use, and then each that's below
+// a marked node, uses a name that only marked nodes give it, or has a slot that they'd leave too
+// empty.
+fn stranded(root: Node, outline: Outline, rules: Rules, fillers: Fillers) -> List<Bool> {
+  proved require outline.root == root and is_shaped(root, rules)
   claim result.size == outline.entries.size
-  claim every _, found in dangling {
-    every number in found { result[number] }
-  }
 
-  var nodes = List<read Node>(), by_name = Map<Str, Name>()
-  list_nodes(root, edit nodes)
-  for number, node in nodes {
-    invariant every _, known in by_name {
-      every user in known.users { user < nodes.size }
-    }
-
-    for name in node.defines {
-      edit known = by_name.get_or_insert(name, Name {})
-      known.definitions = add_counts(known.definitions, 1)
-    }
-
-    for name in node.uses { by_name.get_or_insert(name, Name {}).users.push(number) }
-  }
-
-  var must_go = List.filled(nodes.size, false), waiting = dangling.values().flat_map(found => found)
-  spec seeds = waiting
+  var bound = Bindings(root, outline, rules), waiting = bound.dangling()
+  var must_go = List.filled(outline.entries.size, false), deleted_from = Map<(Size, Size), Size>()
   while waiting.pop() is some(number) {
-    invariant must_go.size == nodes.size and every user in waiting { user < nodes.size }
-    invariant every _, known in by_name {
-      every user in known.users { user < nodes.size }
-    }
-
-    invariant every seed in seeds { must_go[seed] or waiting.has(seed) }
+    invariant must_go.size == outline.entries.size and bound.node_count() == must_go.size
+    invariant are_below(waiting, must_go.size)
     decreases (must_go.count(is_marked => not is_marked), waiting.size)
 
     if must_go[number] { continue }
     must_go[number] = true
-    proof knows_children(outline, number)
-    for children in outline.entries[number].slots { waiting.extend(children) }
-    for name in nodes[number].defines {
-      edit known = by_name.get_or_insert(name, Name {})
-      known.lost = add_counts(known.lost, 1)
-      if known.lost == known.definitions { waiting.extend(known.users) }
+    proof {
+      knows_children(outline, number)
+      knows_parent(outline, number)
     }
+
+    waiting.extend(bound.remove(number))
+    for children in outline.entries[number].slots { waiting.extend(children) }
+
+    place = outline.entries[number].place else continue
+    if must_go[place.parent] or stand_in(number, outline, rules, fillers) is not none { continue }
+    edit deleted = deleted_from.get_or_insert((place.parent, place.step.slot), 0)
+    deleted = add_counts(deleted, 1)
+    if not outline.has_room(number, -deleted, rules) { waiting.push(place.parent) }
   }
 
   must_go
 }
 
-fn list_nodes(node: Node, edit nodes: List<read Node>) {
-  from node
-  claim nodes.size == old nodes.size + node_count(node)
+// Returns the filler that would replace a node that must go, or none if it would be deleted. A
+// filler comes first because it disturbs less, such as how many arguments a call has.
+fn stand_in(number: Size, outline: Outline, rules: Rules, fillers: Fillers) -> read Filler? {
+  from outline, fillers, rules
+  proved require number < outline.entries.size and is_shaped(outline.root, rules)
+  claim if result is some(filler) { is_shaped(filler.node, fillers.rules) }
 
-  nodes.push(node)
-  for children in node.slots {
-    for child in children { list_nodes(child, edit nodes) }
-  }
+  filler = try fillers.smallest(outline.slot_of(number, rules))
+  if filler.size <= outline.entries[number].size { filler } else { none }
 }
 
-// Replaces each node that must go with a filler that's no larger, or else deletes it, or
-// else does one of those to its nearest ancestor that allows it. A filler comes first because it
-// disturbs less, such as how many arguments a call has.
-fn repairs(
-  outline: Outline,
-  take must_go: List<Bool>,
-  rules: Rules,
-  fillers: Fillers,
-) -> List<Edit>? {
+// Fills or deletes each of the outermost nodes that must go. Returns none if that's the root, and
+// it has no filler.
+fn repairs(outline: Outline, must_go: [Bool], rules: Rules, fillers: Fillers) -> List<Edit>? {
   proved require is_shaped(outline.root, rules) and identical(fillers.rules, rules)
   proved require must_go.size == outline.entries.size
-  proved require any number in 0..must_go.size { must_go[number] and has_uses(outline, number) }
-  claim if result is some(round) { is_round(outline.root, round, rules) }
+  claim if result is some(changes) { are_repairs(outline.root, changes, rules) }
 
-  // Going backward, each node comes before its parent, and no edit moves a node that's yet to come.
-  var made = List<(Size, Edit)>(), deleted_from = Map<(Size, Size), Size>()
-  for number, entry in reverse outline.entries {
-    invariant must_go.size == outline.entries.size
-    invariant are_in_order(made, number, outline, rules)
-    invariant (any left in 0..number { must_go[left] and has_uses(outline, left) })
-      or any (done, _) in made { has_uses(outline, done) }
+  var made = List<(Size, Edit)>(), done: Size = 0
+  for number, entry in outline.entries {
+    invariant are_in_order(made, done, outline, rules)
 
-    if not must_go[number] { continue }
-
-    // Repairs below this node are about to go with it.
-    spec had_uses = any (done, _) in made { has_uses(outline, done) }
-    while made.last() is some((below, _)) and below < number + entry.size {
-      invariant are_in_order(made, number + 1, outline, rules)
-      invariant not had_uses
-        or has_uses(outline, number)
-        or any (done, _) in made { has_uses(outline, done) }
-
-      proof ancestor_has_uses(outline, number, below)
-      _ = made.pop()
-    }
-
+    if number < done or not must_go[number] { continue }
     proof knows_extent(outline, number)
-    if fillers.smallest(outline.slot_of(number, rules)) is some(filler)
-        and filler.size <= entry.size {
-      proof filler_has_no_uses(filler.node, fillers.original, rules)
+    if stand_in(number, outline, rules, fillers) is some(filler) {
       made.push((number, :fill(outline.path(number), filler.node)))
-      continue
-    }
-
-    place = try entry.place
-    edit deleted = deleted_from.get_or_insert((place.parent, place.step.slot), 0)
-    proof {
-      knows_parent(outline, number)
-      ancestor_has_uses(outline, place.parent, number)
-    }
-
-    if outline.has_room(number, -deleted - 1, rules) {
-      deleted = add_counts(deleted, 1)
+    } else if entry.place is not none {
       made.push((number, :delete(outline.path(number), 1)))
     } else {
-      must_go[place.parent] = true
+      return none
     }
+
+    done = number + entry.size
   }
 
-  proof ordered_repairs_are_a_round(made, outline, rules)
-  made.map(((_, repair)) => repair)
+  // They're made from right to left, so that none moves a node that's yet to come.
+  proof ordered_repairs_fit(made, done, outline, rules)
+  made.map(((_, repair)) => repair).reversed()
 }

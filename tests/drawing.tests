@@ -72,9 +72,9 @@ pub fn tree_without_uses(edit rng: Rng, plain: Model, rough_size: Int) -> Node {
 }
 
 // Makes a well-formed tree. On the way, it checks that the package and the model agree on each use.
-pub fn tree_with_uses(edit rng: Rng, plain: Model, rules: Rules) -> Node {
+pub fn tree_with_uses(edit rng: Rng, plain: Model, rules: Rules, tries: Size = 16) -> Node {
   var root = tree_without_uses(edit rng, plain, 12)
-  for _ in 0..16 {
+  for _ in 0..tries {
     var changed = copy root
     add_use(edit rng, edit changed)
     is_well_formed = plain.is_well_formed(changed)

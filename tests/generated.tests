@@ -66,3 +66,21 @@ test "every rule holds, for any rules, tree and test" (seed: u64) {
     expect shown.has("{candidate}")
   }
 }
+
+test "each deletion is mended as the model says, in trees that are full of uses" (seed: u64) {
+  var rng = random.new(seed)
+  plain = random_model(edit rng)
+  rules = Rules.new(plain.roots, plain.kinds)
+  original = tree_with_uses(edit rng, plain, rules, tries: 200)
+  var shown = List<Node>()
+  _ = shrink(original, rules, root => {
+    shown.push(root)
+    if root == original { :failed("the bug") } else { :passed }
+  })
+
+  fillers = plain.fillers(original)
+  for each in model.flat_list(original) {
+    changed = model.edited(original, :delete(each.path, 1)) else continue
+    if plain.mended(changed, fillers) is some(candidate) { expect shown.has(candidate) }
+  }
+}

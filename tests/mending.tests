@@ -71,3 +71,28 @@ test "a definition that the root uses is kept" {
   shrunk = shrink(original, link_rules(), _ => :failed("crash"))
   expect shrunk.tree.slots == [[link("b", [])]]
 }
+
+test "a filler is compared with a node as it was before any mending" {
+  kinds = [
+    Kind { name: "page", slots: [Slot.many("items", ["link", "group", "list", "box"])] },
+    Kind { name: "link" },
+    Kind { name: "group", slots: [Slot.many("links", ["link"], min: 1)] },
+    Kind { name: "list", slots: [Slot.many("links", ["link"])] },
+    Kind { name: "box", slots: [Slot.many("dots", ["dot"], min: 2)], filler_text: "" },
+    Kind { name: "dot", filler_text: "" },
+  ]
+
+  // Without a, the group goes, and then so does the list. That's only as large as a box while it
+  // still has its links.
+  group = Node { kind: "group", defines: ["g"], slots: [[link("b", ["a"])]] }
+  list = Node { kind: "list", uses: ["g"], slots: [[link("c", ["a"]), link("d", ["a"])]] }
+  original = page([link("a", []), link("x", []), group, list])
+  box = Node { kind: "box", slots: [[Node { kind: "dot" }, Node { kind: "dot" }]] }
+  wanted = page([link("x", []), box])
+  shrunk = shrink(original, Rules.new(["page"], kinds), root => {
+    if root == original or root == wanted { :failed("crash") } else { :passed }
+  })
+
+  expect shrunk.reductions.map(step => step.edits.map(change => "{change}"))
+    == [["delete /0.0", "fill /0.2 with box", "delete /0.1"]]
+}

@@ -26,6 +26,8 @@ pub fn flat_list(root: Node) -> List<Flat> {
   flat
 }
 
+fn numbers_of(flat: [Flat]) -> List<Int> { List.filled_by(flat.size, number => number) }
+
 pub fn count(root: Node) -> Int { flat_list(root).size }
 
 // Returns the tree after an edit, or none if that isn't an edit of this tree.
@@ -78,21 +80,17 @@ fn rebuilt(flat: [Flat], number: Int, gone: [Int], new: [Node]) -> List<Node> {
 }
 
 pub fn Model.is_well_formed(self, root: Node) -> Bool {
-  @obeys_slots(root) and @dangling(flat_list(root)).is_empty()
+  flat = flat_list(root)
+  @obeys_slots(root) and numbers_of(flat).all(user => @sees_its_names(user, flat, []))
 }
 
 pub fn Model.obeys_slots(self, root: Node) -> Bool {
   @roots.has(root.kind) and flat_list(root).all(each => @fills_its_slots(each.node))
 }
 
-// Returns the numbers of the nodes that use a name that they can't see.
-fn Model.dangling(self, flat: [Flat]) -> List<Int> {
-  var users = List<Int>()
-  for user, each in flat {
-    if not each.node.uses.all(name => @is_visible(name, user, flat)) { users.push(user) }
-  }
-
-  users
+// Whether each name that a node uses has a definition that isn't in one of the nodes that are gone.
+fn Model.sees_its_names(self, user: Int, flat: [Flat], gone: [Int]) -> Bool {
+  flat[user].node.uses.all(name => @is_visible(name, user, flat, gone))
 }
 
 fn Model.fills_its_slots(self, node: Node) -> Bool {
@@ -107,10 +105,10 @@ fn Model.fills_its_slots(self, node: Node) -> Bool {
   true
 }
 
-// Looks at every definition in turn, where the package makes one pass with a set for each scope.
-fn Model.is_visible(self, name: Text, user: Int, flat: [Flat]) -> Bool {
+// Looks at every definition in turn, where the package makes one pass.
+fn Model.is_visible(self, name: Text, user: Int, flat: [Flat], gone: [Int]) -> Bool {
   for definer, each in flat {
-    if not each.node.defines.has(name) { continue }
+    if gone.has(definer) or not each.node.defines.has(name) { continue }
     scope = each.ancestors.last_where(at => @kind(flat[at].node.kind).is_scope)
     if scope is some(at) and not flat[user].ancestors.has(at) { continue }
     has_ended = definer < user and not flat[user].ancestors.has(definer)
@@ -181,58 +179,55 @@ fn replacements(node: Node, fillers: [Node]) -> List<List<Node>> {
 // be mended.
 pub fn Model.mended(self, root: Node, fillers: [Node]) -> Node? {
   if not @obeys_slots(root) { return none }
-  var draft = copy root
+  flat = flat_list(root)
+  var gone = List<Int>()
   loop {
-    flat = flat_list(draft)
-    dangling = @dangling(flat)
-    if dangling.is_empty() { return draft }
-    draft = try @repaired(flat, 0, @roots, with_dependents(flat, dangling), fillers)
+    now_gone = numbers_of(flat).filter(number => @must_go(number, flat, gone, fillers))
+    if now_gone == gone { return @repaired(flat, 0, gone, fillers) }
+    gone = now_gone
   }
 }
 
-// Adds the nodes that are below one that must go, or use a name that only such nodes define.
-fn with_dependents(flat: [Flat], must_go: [Int]) -> List<Int> {
-  var all = copy must_go
-  loop {
-    var kept_names = List<Text>()
-    for number, each in flat {
-      if not all.has(number) { kept_names.extend(each.node.defines) }
-    }
-
-    size_before = all.size
-    for number, each in flat {
-      is_below = each.ancestors.any(at => all.has(at))
-      if is_below or not each.node.uses.all(name => kept_names.has(name)) {
-        all.push_unique(number)
-      }
-    }
-
-    if all.size == size_before { return all }
-  }
+// Whether a node can't stay once some others have gone.
+fn Model.must_go(self, number: Int, flat: [Flat], gone: [Int], fillers: [Node]) -> Bool {
+  if flat[number].ancestors.any(at => gone.has(at)) { return true }
+  not @sees_its_names(number, flat, gone)
+    or not @fills_its_slots(@with_repaired_children(flat, number, gone, fillers))
 }
 
-// Returns what stands in a node's place after a round of mending, or none if it's deleted. This
-// builds a new tree from the top, where the package makes a list of edits from the bottom.
-fn Model.repaired(
+// Returns what stands in a node's place after mending, or none if it's deleted. This builds a new
+// tree, where the package makes a list of edits.
+fn Model.repaired(self, flat: [Flat], number: Int, gone: [Int], fillers: [Node]) -> Node? {
+  if not gone.has(number) { return @with_repaired_children(flat, number, gone, fillers) }
+  filler = try smallest(@accepted_at(flat[number], flat), fillers)
+  if count(filler) <= count(flat[number].node) { filler } else { none }
+}
+
+fn Model.with_repaired_children(
   self,
   flat: [Flat],
   number: Int,
-  accepts: [Text],
-  must_go: [Int],
+  gone: [Int],
   fillers: [Node],
-) -> Node? {
-  slots = @kind(flat[number].node.kind).slots
-  var node = Node { ..flat[number].node, slots: List.filled(slots.size, []) }
+) -> Node {
+  var node = Node { ..flat[number].node, slots: List.filled(flat[number].node.slots.size, []) }
   for child, each in flat {
     if each.ancestors.last() == number and each.path.last() is some(step) {
-      kept = @repaired(flat, child, slots[step.slot].accepts, must_go, fillers) else continue
+      kept = @repaired(flat, child, gone, fillers) else continue
       node.slots[step.slot].push(kept)
     }
   }
 
-  if not must_go.has(number) and @fills_its_slots(node) { return node }
-  filler = try smallest(accepts, fillers)
-  if count(filler) <= count(flat[number].node) { filler } else { none }
+  node
+}
+
+// The kinds that could stand in a node's place.
+pub fn Model.accepted_at(self, each: Flat, flat: [Flat]) -> List<Text> {
+  if each.ancestors.last() is some(parent) and each.path.last() is some(step) {
+    @kind(flat[parent].node.kind).slots[step.slot].accepts
+  } else {
+    @roots
+  }
 }
 
 pub fn smallest(accepts: [Text], fillers: [Node]) -> Node? {

@@ -18,12 +18,7 @@ fn target_size(root: Node, change: Edit) -> Int {
 // A node's deletion, and its slot's smallest filler if that's smaller than the node.
 fn first_tries(plain: Model, flat: [Flat], each: Flat, fillers: [Node]) -> List<Edit> {
   var tries: List<Edit> = [:delete(each.path, 1)]
-  accepts = if each.ancestors.last() is some(parent) and each.path.last() is some(step) {
-    plain.kind(flat[parent].node.kind).slots[step.slot].accepts
-  } else {
-    plain.roots
-  }
-
+  accepts = plain.accepted_at(each, flat)
   if model.smallest(accepts, fillers) is some(filler) and count(filler) < count(each.node) {
     tries.push(:fill(each.path, filler))
   }
