@@ -18,6 +18,8 @@ CASES = [
     for order in ("after_node", "earlier", "later")
 ]
 
+CASES += [("check_nested_lets({size})", LINEAR)]
+
 
 def costs(lines):
     command = ["stet", "eval", "tests/growth.tests", "--cost"]

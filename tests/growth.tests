@@ -1,6 +1,6 @@
 // Families of trees that can be built at any size. test/growth.py counts the work that each takes
 // at two sizes, to see how fast it grows. Each call that it makes returns whether it did its job.
-import treeshrink { Kind, Node, Reach, Rules, Slot, shrink }
+import treeshrink { Kind, Node, Reach, Rules, Slot, find_flaw, shrink }
 
 // How the links of a chain are named. With `twice`, another scope has a chain with the same names.
 type Naming = once | twice | all_alike
@@ -55,4 +55,14 @@ fn first_candidates(naming: Naming, use: Use, order: Order, length: Size) -> Boo
   })
 
   shrunk.was_stopped
+}
+
+// Checks `let x0 in let x1 in ...`, whose innermost body uses every name.
+fn check_nested_lets(depth: Size) -> Bool {
+  var root = scope(List.filled_by(depth, at => Node { kind: "link", uses: ["x{at}"] }))
+  for at in 0..depth {
+    root = scope([Node { kind: "link", defines: ["x{at}"] }, root])
+  }
+
+  find_flaw(root, chain_rules(:after_node)) is none
 }
