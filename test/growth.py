@@ -18,7 +18,14 @@ CASES = [
     for order in ("after_node", "earlier", "later")
 ]
 
-CASES += [("check_nested_lets({size})", LINEAR)]
+# So does checking a tree, however deep it is and wherever its names and its flaws are.
+CASES += [("check_nested_lets({size})", LINEAR), ("check_misfit(16 * {size})", LINEAR)]
+CASES += [
+    (f"check_nest(:{definitions}, :{uses}, :{order}, {{size}})", LINEAR)
+    for definitions in ("at_top", "at_each_level", "nowhere")
+    for uses in ("at_bottom", "at_each_level")
+    for order in ("after_node", "earlier", "later")
+]
 
 
 def costs(lines):

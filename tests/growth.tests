@@ -66,3 +66,33 @@ fn check_nested_lets(depth: Size) -> Bool {
 
   find_flaw(root, chain_rules(:after_node)) is none
 }
+
+// Where the names in a nest of scopes are defined, if they are, and where they're used.
+type Definitions = at_top | at_each_level | nowhere
+type Uses = at_bottom | at_each_level
+
+// Checks a nest of scopes that has a name for each level.
+fn check_nest(definitions: Definitions, uses: Uses, order: Order, depth: Size) -> Bool {
+  definers = List.filled_by(depth, at => Node { kind: "link", defines: ["x{at}"] })
+  users = List.filled_by(depth, at => Node { kind: "link", uses: ["x{at}"] })
+  var root = scope(if uses == :at_bottom { users } else { [] })
+  for at in 0..depth {
+    var items = List<Node>()
+    if definitions == :at_each_level { items.push(definers[at]) }
+    if definitions == :at_top and at == depth - 1 { items.extend(definers) }
+    if uses == :at_each_level { items.push(users[at]) }
+    items.push(root)
+    if order == :later { items.reverse() }
+    root = scope(items)
+  }
+
+  (find_flaw(root, chain_rules(order)) is none) == (definitions != :nowhere)
+}
+
+// Finds the path to a node of an unknown kind, at the bottom of a nest.
+fn check_misfit(depth: Size) -> Bool {
+  var root = Node { kind: "unknown" }
+  for _ in 0..depth { root = scope([root]) }
+
+  find_flaw(root, chain_rules(:earlier))?.path.size == depth
+}
