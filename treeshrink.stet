@@ -10,8 +10,6 @@ import ./src/flaws
 import ./src/grammar
 import ./src/mending
 import ./src/names
-import ./src/outline { Outline }
-import ./src/paths
 import ./src/plan { Plan }
 import ./src/scoping
 import ./src/slots
@@ -191,16 +189,11 @@ pub spec fn is_well_formed(root: Node, rules: Rules) -> Bool {
 pub fn find_flaw(root: Node, rules: Rules) -> Flaw? {
   claim (result is none) == is_well_formed(root, rules)
   claim terminates
-  claim never panics except [tree.add_counts, "deep recursion"]
+  claim never panics except ["deep recursion"]
 
-  if slots.find_flaw(root, rules.root, rules) is some(flaw) { return flaw }
+  if slots.find_flaw(root, rules.root, rules) is some(found) { return found.flaw() }
   proof slots.obeying_is_shaped(root, rules.root, rules)
-  proof paths.preorder_size(root)
-  for name, users in names.dangling(root, rules) {
-    return Flaw { path: Outline(root).path(users[0]), reason: :undefined_name(name) }
-  }
-
-  none
+  names.find_flaw(root, rules).map(found => found.flaw())
 }
 
 // Makes some edits in order, without checking the rules. Returns none if one of them refers to a

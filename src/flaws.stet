@@ -10,6 +10,16 @@ pub type Reason =
   | wrong_child_count(slot: Text, found: Size)
   | undefined_name(Text)
 
+// A flaw on its way out of a walk. Its steps lead upward, so that adding one doesn't move the rest.
+pub data Trail { reason: Reason, steps_up: List<Step> = [] }
+
+pub fn Trail.up(take self, step: Step) -> Trail {
+  @steps_up.push(step)
+  self
+}
+
+pub fn Trail.flaw(self) -> Flaw { Flaw { path: @steps_up.reversed(), reason: @reason } }
+
 Flaw is Shown {
   fn text(self) -> Text {
     why = match @reason {

@@ -33,7 +33,7 @@ pub fn candidate(root: Node, change: Edit, rules: Rules, fillers: Fillers) -> Ca
 
   draft = Candidate { tree: root, edits: [] }.after(change)
   proof editing.edit_keeps_shape(root, change, rules)
-  if names.dangling(draft.tree, rules).is_empty() { return draft }
+  if names.find_flaw(draft.tree, rules) is none { return draft }
 
   outline = Outline(draft.tree)
   must_go = stranded(draft.tree, outline, rules, fillers)

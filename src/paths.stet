@@ -27,10 +27,6 @@ pub spec fn offset(node: Node, slot: Int, index: Int) -> Int {
     + children[..index].sum(child => node_count(child))
 }
 
-pub spec fn preorder(node: Node) -> [Node] {
-  [node] + node.slots.flat_map(children => children.flat_map(child => preorder(child)))
-}
-
 // Whether the subtree at one path ends before the subtree at another begins.
 pub spec fn is_left_of(a: [Step], b: [Step]) -> Bool {
   if a.is_empty() or b.is_empty() { return false }
@@ -128,58 +124,5 @@ pub proof fn numbers_order_paths(root: Node, a: [Step], b: [Step]) {
       children_are_in_order(root, a[0], b[0])
       children_are_in_order(root, b[0], a[0])
     }
-  }
-}
-
-pub proof fn preorder_size(node: Node) {
-  claim preorder(node).size == node_count(node)
-
-  prove every children in node.slots {
-    every child in children { preorder(child).size == node_count(child) }
-  } by {
-    preorder_size(child)
-  }
-
-  slots_size(node.slots)
-}
-
-proof fn slots_size(slots: [List<Node>]) {
-  require every siblings in slots {
-    every node in siblings { preorder(node).size == node_count(node) }
-  }
-
-  claim slots.flat_map(siblings => siblings.flat_map(node => preorder(node))).size
-    == slots.sum(siblings => siblings.sum(node => node_count(node)))
-
-  if slots.last() is some(last) {
-    siblings_size(last)
-    slots_size(slots[..slots.size - 1])
-  }
-}
-
-proof fn siblings_size(siblings: [Node]) {
-  require every node in siblings { preorder(node).size == node_count(node) }
-  claim siblings.flat_map(node => preorder(node)).size == siblings.sum(node => node_count(node))
-}
-
-pub proof fn numbers_are_in_preorder(root: Node, path: [Step]) {
-  claim if node_at(root, path) is some(node) { preorder(root).get(number_at(root, path)) == node }
-
-  if path.first() is some(step)
-      and child_at(root, step) is some(child)
-      and node_at(root, path) is not none {
-    numbers_are_in_preorder(child, path[1..])
-    children = root.slots[step.slot]
-    before = children[..step.index].flat_map(node => preorder(node))
-    after = children[step.index + 1..].flat_map(node => preorder(node))
-    prove children.flat_map(node => preorder(node)) == before + preorder(child) + after
-    prove every siblings in root.slots {
-      every node in siblings { preorder(node).size == node_count(node) }
-    } by {
-      preorder_size(node)
-    }
-
-    slots_size(root.slots[..step.slot])
-    siblings_size(children[..step.index])
   }
 }

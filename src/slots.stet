@@ -1,5 +1,5 @@
 // Checks a tree against the slot rules.
-import ./flaws { Flaw }
+import ./flaws { Trail }
 import ./grammar { Rules, Slot }
 import ./paths
 import ./tree { Node, Step }
@@ -16,29 +16,28 @@ pub spec fn obeys(node: Node, slot: Slot, rules: Rules) -> Bool {
     }
 }
 
-// Returns the first flaw in a node that's in `slot`, or below it. Its path starts at that node.
-pub fn find_flaw(node: Node, slot: Slot, rules: Rules) -> Flaw? {
+// Returns the first flaw in a node that's in `slot`, or below it.
+pub fn find_flaw(node: Node, slot: Slot, rules: Rules) -> Trail? {
   claim (result is none) == obeys(node, slot, rules)
 
   if not (slot.accepts.has(node.kind) and rules.kinds.has(node.kind)) {
-    return Flaw { path: [], reason: :kind_not_accepted(node.kind, slot.name) }
+    return Trail { reason: :kind_not_accepted(node.kind, slot.name) }
   }
 
   expected = rules.kinds[node.kind].slots
   if node.slots.size != expected.size {
-    return Flaw { path: [], reason: :wrong_slot_count(node.kind, expected.size, node.slots.size) }
+    return Trail { reason: :wrong_slot_count(node.kind, expected.size, node.slots.size) }
   }
 
   for at, children in node.slots {
     inner = expected[at]
     if not inner.allows_count(children.size) {
-      return Flaw { path: [], reason: :wrong_child_count(inner.name, children.size) }
+      return Trail { reason: :wrong_child_count(inner.name, children.size) }
     }
 
     for index, child in children {
-      var flaw = find_flaw(child, inner, rules) else continue
-      flaw.path.insert(0, Step { slot: at, index })
-      return flaw
+      found = find_flaw(child, inner, rules) else continue
+      return found.up(Step { slot: at, index })
     }
   }
 

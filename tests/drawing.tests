@@ -79,6 +79,7 @@ pub fn tree_with_uses(edit rng: Rng, plain: Model, rules: Rules, tries: Size = 1
     add_use(edit rng, edit changed)
     is_well_formed = plain.is_well_formed(changed)
     expect (find_flaw(changed, rules) is none) == is_well_formed
+    expect find_flaw(changed, rules)?.path == plain.first_dangling(changed)
     if is_well_formed { root = changed }
   }
 

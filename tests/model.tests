@@ -80,8 +80,13 @@ fn rebuilt(flat: [Flat], number: Int, gone: [Int], new: [Node]) -> List<Node> {
 }
 
 pub fn Model.is_well_formed(self, root: Node) -> Bool {
+  @obeys_slots(root) and @first_dangling(root) is none
+}
+
+// Returns the path to the first node that uses a name that it can't see.
+pub fn Model.first_dangling(self, root: Node) -> List<Step>? {
   flat = flat_list(root)
-  @obeys_slots(root) and numbers_of(flat).all(user => @sees_its_names(user, flat, []))
+  flat[try numbers_of(flat).find_where(user => not @sees_its_names(user, flat, []))].path
 }
 
 pub fn Model.obeys_slots(self, root: Node) -> Bool {
