@@ -8,7 +8,7 @@ import sys
 # Work that grows as size^power takes 4^power times as much on a tree that's four times the size.
 # Twice that is allowed, which is halfway to the next power.
 SIZES = (128, 512)
-LINEAR = 1
+LINEAR, QUADRATIC = 1, 2
 
 # A candidate takes time in proportion to the tree, however its names depend on each other.
 CASES = [
@@ -26,6 +26,8 @@ CASES += [
     for uses in ("at_bottom", "at_each_level")
     for order in ("after_node", "earlier", "later")
 ]
+
+CASES += [("shrink_parentheses({size} / 2)", QUADRATIC)]
 
 
 def costs(lines):

@@ -96,3 +96,17 @@ fn check_misfit(depth: Size) -> Bool {
 
   find_flaw(root, chain_rules(:earlier))?.path.size == depth
 }
+
+// Shrinks parentheses that are nested twice as deep as it takes to overflow a parser's stack.
+fn shrink_parentheses(depth: Size) -> Bool {
+  terms: List<Text> = ["parentheses", "number"]
+  kinds = [Kind { name: "parentheses", slots: [Slot.one("term", terms)] }, Kind { name: "number" }]
+  var original = Node { kind: "number" }
+  for _ in 0..2 * depth { original = Node { kind: "parentheses", slots: [[original]] } }
+
+  shrunk = shrink(original, Rules.new(terms, kinds), root => {
+    if root.size() > depth { :failed("stack overflow") } else { :passed }
+  })
+
+  shrunk.tree.size() == depth + 1
+}
