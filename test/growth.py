@@ -27,7 +27,16 @@ CASES += [
     for order in ("after_node", "earlier", "later")
 ]
 
+# A tree that repeats itself has few different candidates, about as many as it has nodes. The work
+# has to go by those, and not by all the edits that lead to them.
 CASES += [("shrink_parentheses({size} / 2)", QUADRATIC)]
+CASES += [
+    (f"exhaust(:{unit}, {{size}} / 4)", QUADRATIC)
+    for unit in (
+        "wrapper", "left_operand", "right_operand", "middle_operand", "two_kinds", "with_use",
+        "else_if", "sibling",
+    )
+]
 
 
 def costs(lines):

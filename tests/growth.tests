@@ -110,3 +110,56 @@ fn shrink_parentheses(depth: Size) -> Bool {
 
   shrunk.tree.size() == depth + 1
 }
+
+// What a tree is made of, again and again.
+type Unit =
+  | wrapper
+  | left_operand
+  | right_operand
+  | middle_operand
+  | two_kinds
+  | with_use
+  | else_if
+  | sibling
+
+fn unit_rules() -> Rules {
+  terms: List<Text> = ["leaf", "wrapper", "pair", "triple", "outer", "if", "list"]
+  Rules.new(terms, [
+    Kind { name: "leaf" },
+    Kind { name: "wrapper", slots: [Slot.one("term", terms)] },
+    Kind { name: "pair", slots: [Slot.one("left", terms), Slot.one("right", terms)] },
+    Kind { name: "triple", slots: [Slot { name: "terms", accepts: terms, min: 3, max: 3 }] },
+    Kind { name: "outer", slots: [Slot.one("inner", ["inner"])] },
+    Kind { name: "inner", slots: [Slot.one("term", terms)] },
+    Kind { name: "if", slots: [Slot.many("then", terms), Slot.many("else", terms)] },
+    Kind { name: "list", slots: [Slot.many("terms", terms)] },
+  ])
+}
+
+fn repeated(unit: Unit, times: Size) -> Node {
+  leaf = Node { kind: "leaf" }
+  if times == 0 { return Node { kind: "list", defines: ["x"], slots: [[]] } }
+  rest = repeated(unit, times - 1)
+  match unit {
+    :wrapper => Node { kind: "wrapper", slots: [[rest]] }
+    :left_operand => Node { kind: "pair", slots: [[rest], [leaf]] }
+    :right_operand => Node { kind: "pair", slots: [[leaf], [rest]] }
+    :middle_operand => Node { kind: "triple", slots: [[leaf, rest, leaf]] }
+    :two_kinds => Node { kind: "outer", slots: [[Node { kind: "inner", slots: [[rest]] }]] }
+    :with_use => Node { kind: "wrapper", uses: ["x"], slots: [[rest]] }
+    :else_if => Node { kind: "if", slots: [[leaf, leaf], [rest]] }
+    :sibling => Node { ..rest, slots: [rest.slots[0] + [leaf]] }
+  }
+}
+
+// Tries everything on a tree that repeats itself, from which nothing can go.
+fn exhaust(unit: Unit, times: Size) -> Bool {
+  original = repeated(unit, times)
+  shrunk = shrink(original, unit_rules(), root => if root == original {
+    :failed("crash")
+  } else {
+    :passed
+  })
+
+  shrunk.tree == original
+}
