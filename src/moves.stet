@@ -4,6 +4,7 @@ import ./edits { Edit }
 import ./fillers { Filler, Fillers }
 import ./grammar { Rules, Slot }
 import ./outline { Outline, knows_children, knows_extent, knows_node, knows_order, knows_siblings }
+import ./shapes { Shapes }
 import ./slots { is_shaped }
 import ./targets { Target }
 
@@ -20,12 +21,14 @@ pub fn list(
   target: Target,
   effort: Effort,
   outline: Outline,
+  shapes: Shapes,
   rules: Rules,
   fillers: Fillers,
 ) -> List<Move> {
   proved require target.fits(outline)
     and is_shaped(outline.root, rules)
     and identical(fillers.rules, rules)
+    and shapes.size() == outline.entries.size
   claim every move in result { move.fits(target, outline, rules) }
 
   proof knows_extent(outline, target.first)
@@ -39,8 +42,8 @@ pub fn list(
   }
 
   lifted = match effort {
-    :quick => likely_hoists(target.first, outline, rules)
-    :thorough => all_hoists(target.first, outline, rules)
+    :quick => likely_hoists(target.first, outline, shapes, rules)
+    :thorough => all_hoists(target.first, outline, shapes, rules)
   }
 
   for source in lifted { moves.push(:hoist(source)) }
@@ -69,8 +72,8 @@ fn fillers_for(slot: Slot, effort: Effort, fillers: Fillers) -> List<Filler> {
 
 // Follows the largest child down from a node, and picks the 1st, 2nd, 4th, 8th and so on of the
 // descendants that fit. A chain of n nodes then takes about (log n)^2 tests to shorten.
-fn likely_hoists(number: Size, outline: Outline, rules: Rules) -> List<Target> {
-  proved require number < outline.entries.size and is_shaped(outline.root, rules)
+fn likely_hoists(number: Size, outline: Outline, shapes: Shapes, rules: Rules) -> List<Target> {
+  proved require number < outline.entries.size == shapes.size() and is_shaped(outline.root, rules)
   claim every source in result { can_lift(source, number, outline) }
 
   slot = outline.slot_of(number, rules)
@@ -83,20 +86,49 @@ fn likely_hoists(number: Size, outline: Outline, rules: Rules) -> List<Target> {
     proof knows_node(outline, child)
     if not all_accepted([child], slot, outline) { continue }
     fitting += 1
-    if fitting.is_power_of_two() { found.push(targets.of([child], outline)) }
+    if fitting.is_power_of_two() and not is_likely_above(child, number, outline, shapes, rules) {
+      found.push(targets.of([child], outline))
+    }
   }
 
   found
 }
 
-// Returns each descendant that fits in a node's place, and each slot's whole contents that do.
-fn all_hoists(number: Size, outline: Outline, rules: Rules) -> List<Target> {
-  proved require number < outline.entries.size and is_shaped(outline.root, rules)
+// Whether an ancestor has a likely hoist that gives the same tree as lifting `source` to `number`.
+// Only one whose slot accepts the same kinds is sure to have picked it.
+fn is_likely_above(
+  source: Size,
+  number: Size,
+  outline: Outline,
+  shapes: Shapes,
+  rules: Rules,
+) -> Bool {
+  proved require outline.is_under(source, number) and shapes.size() == outline.entries.size
+  proved require is_shaped(outline.root, rules)
+
+  accepts = outline.slot_of(number, rules).accepts
+  var hoist = (source, number)
+  while shapes.like_parents(hoist.0, hoist.1, outline) is some(above) {
+    invariant hoist.0 <= source and hoist.1 <= number
+    decreases hoist.1
+
+    hoist = above
+    if outline.slot_of(hoist.1, rules).accepts == accepts { return true }
+  }
+
+  false
+}
+
+// Returns each descendant that fits in a node's place, and each slot's whole contents that do. It
+// leaves out any that's equal to an earlier one, or gives the same tree as a hoist to the node's
+// parent, which a sweep comes to first.
+fn all_hoists(number: Size, outline: Outline, shapes: Shapes, rules: Rules) -> List<Target> {
+  proved require number < outline.entries.size == shapes.size() and is_shaped(outline.root, rules)
   claim every source in result { can_lift(source, number, outline) }
 
   proof knows_extent(outline, number)
   slot = outline.slot_of(number, rules)
-  var found = List<Target>()
+  var found = List<Target>(), lifted = Set<List<Size>>()
   for at in number..number + outline.entries[number].size {
     invariant every source in found { can_lift(source, number, outline) }
 
@@ -107,10 +139,18 @@ fn all_hoists(number: Size, outline: Outline, rules: Rules) -> List<Target> {
     }
 
     proof if at > number { knows_order(outline, number, at) }
-    if at != number and all_accepted([at], slot, outline) { found.push(targets.of([at], outline)) }
+    if at != number
+        and shapes.like_parents(at, number, outline) is none
+        and all_accepted([at], slot, outline)
+        and lifted.add(shapes.of([at])) {
+      found.push(targets.of([at], outline))
+    }
+
     for siblings in outline.entries[at].slots {
       if siblings.size < 2 or not outline.has_room(number, siblings.size - 1, rules) { continue }
-      if all_accepted(siblings, slot, outline) { found.push(targets.of(siblings, outline)) }
+      if all_accepted(siblings, slot, outline) and lifted.add(shapes.of(siblings)) {
+        found.push(targets.of(siblings, outline))
+      }
     }
   }
 

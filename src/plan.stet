@@ -6,6 +6,7 @@ import ./fillers { Fillers }
 import ./grammar { Rules }
 import ./moves { Effort, Move }
 import ./outline { Outline }
+import ./shapes { Shapes }
 import ./slots { is_shaped }
 import ./targets { Target }
 import ./tree { Node }
@@ -14,6 +15,7 @@ pub type Plan {
   rules: Rules,
   fillers: Fillers,
   outline: Outline,
+  shapes: Shapes,
   targets: List<Target>,
 
   // The sweep has started on this many targets. `moves` has what's left to try on the last of them.
@@ -23,6 +25,7 @@ pub type Plan {
   has_sweep_shrunk: Bool = false,
 }
   claim is_shaped(@outline.root, @rules) and identical(@fillers.rules, @rules)
+  claim @shapes.size() == @outline.entries.size
   claim @started <= @targets.size and every target in @targets { target.fits(@outline) }
   claim every move in @moves {
     @started > 0 and move.fits(@targets[@started - 1], @outline, @rules)
@@ -33,7 +36,7 @@ pub fn Plan.new(root: Node, rules: Rules, fillers: Fillers) -> Plan {
   claim result.is_for(root, rules)
 
   outline = Outline(root)
-  Plan { rules, fillers, targets: targets.list(outline), outline }
+  Plan { rules, fillers, targets: targets.list(outline), outline, shapes: Shapes(root) }
 }
 
 // Returns none when there's nothing left to try.
@@ -56,7 +59,10 @@ pub fn Plan.next(edit self) -> Edit? {
 
     if @started == @targets.size and not @start_sweep() { return none }
     target = @targets[@started]
-    for move in moves.list(target, @effort, @outline, @rules, @fillers) { @moves.push_back(move) }
+    for move in moves.list(target, @effort, @outline, @shapes, @rules, @fillers) {
+      @moves.push_back(move)
+    }
+
     @started += 1
   }
 }
@@ -82,6 +88,7 @@ pub fn Plan.accept(edit self, root: Node) {
 
   done = @targets[@started - 1]
   @outline = Outline(root)
+  @shapes = Shapes(root)
   @targets = targets.list(@outline)
   @targets.retain(target => target.rank() >= done.rank() and not target.surrounds(done.first))
   @started = 0

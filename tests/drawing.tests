@@ -1,7 +1,7 @@
 // Draws random rules, and random trees that obey them.
 import random { Rng }
 import treeshrink { Kind, Node, Rules, Slot, find_flaw }
-import ./model { Model }
+import ./model { Model, count, flat_list }
 
 // Each slot's first kind comes before its owner, so that a tree can always be brought to an end.
 pub fn random_model(edit rng: Rng) -> Model {
@@ -81,6 +81,30 @@ pub fn tree_with_uses(edit rng: Rng, plain: Model, rules: Rules, tries: Size = 1
     expect (find_flaw(changed, rules) is none) == is_well_formed
     expect find_flaw(changed, rules)?.path == plain.first_dangling(changed)
     if is_well_formed { root = changed }
+  }
+
+  root
+}
+
+// Makes a well-formed tree with parts that are equal, or nearly so. It copies subtrees to other
+// places, often inside themselves, and now and then changes the copy a little.
+pub fn repeating_tree(edit rng: Rng, plain: Model) -> Node {
+  var root = tree_without_uses(edit rng, plain, 3)
+  for _ in 0..30 {
+    flat = flat_list(root)
+    var copied = copy flat[rng.below(flat.size)].node
+    match rng.below(8) {
+      0 => copied.text = random_text(edit rng)
+      1 => copied.defines = random_names(edit rng)
+      2 => copied.uses = random_names(edit rng)
+      3 => copied.kind = plain.kinds[rng.below(plain.kinds.size)].name
+      4 => copied.slots.reverse()
+      5 => for edit children in copied.slots { children.reverse() }
+      else => {}
+    }
+
+    changed = model.edited(root, :fill(flat[rng.below(flat.size)].path, copied)) else continue
+    if count(changed) <= 25 and plain.is_well_formed(changed) { root = changed }
   }
 
   root

@@ -2,7 +2,7 @@
 import random
 import treeshrink { Node, Outcome, Rules, apply, shrink }
 import xxh
-import ./drawing { random_model, random_text, tree_with_uses }
+import ./drawing { random_model, random_text, repeating_tree, tree_with_uses }
 import ./language
 import ./model { count }
 
@@ -82,5 +82,22 @@ test "each deletion is mended as the model says, in trees that are full of uses"
   for each in model.flat_list(original) {
     changed = model.edited(original, :delete(each.path, 1)) else continue
     if plain.mended(changed, fillers) is some(candidate) { expect shown.has(candidate) }
+  }
+}
+
+test "no candidate is mistaken for another, in trees that repeat themselves" (seed: u64) {
+  var rng = random.new(seed)
+  plain = random_model(edit rng)
+  original = repeating_tree(edit rng, plain)
+  var shown = List<Node>()
+  _ = shrink(original, Rules.new(plain.roots, plain.kinds), root => {
+    shown.push(root)
+    if root == original { :failed("the bug") } else { :passed }
+  })
+
+  fillers = plain.fillers(original)
+  for neighbor in model.neighbors(original, fillers) {
+    if neighbor.size() >= original.size() { continue }
+    if plain.mended(neighbor, fillers) is some(candidate) { expect shown.has(candidate) }
   }
 }

@@ -61,3 +61,34 @@ test "a large part is tried again after a small change has freed it" {
     shrink(stages[0], rules(), root => if stages.has(root) { :failed("crash") } else { :passed })
   expect shrunk.tree == stages[2] and shrunk.reductions.size == 2
 }
+
+// Nests `-!f(...)` some number of times.
+fn nested_calls(times: Size) -> Node {
+  var root = Node { kind: "number" }
+  for _ in 0..times {
+    for kind in ["arguments", "call", "not", "minus"] { root = Node { kind, slots: [[root]] } }
+  }
+
+  root
+}
+
+test "a repeating chain shrinks within 200 tests, though only one slot skips whole repeats" {
+  terms: List<Text> = ["minus", "not", "call", "number"]
+  kinds = [
+    Kind { name: "minus", slots: [Slot.one("operand", terms)] },
+    Kind { name: "not", slots: [Slot.one("operand", terms)] },
+    Kind { name: "call", slots: [Slot.one("arguments", ["arguments"])] },
+    Kind { name: "arguments", slots: [Slot.one("only", terms)] },
+    Kind { name: "number" },
+  ]
+
+  var calls = 0
+  shrunk = shrink(nested_calls(100), Rules.new(terms, kinds), root => {
+    calls += 1
+    if calls > 200 { return :stop }
+    times = root.size() / 4
+    if times >= 20 and root == nested_calls(times) { :failed("crash") } else { :passed }
+  })
+
+  expect shrunk.tree == nested_calls(20)
+}
