@@ -1,6 +1,6 @@
 // Checks on random rules and trees that the search tackles large subtrees first.
 import random
-import treeshrink { Edit, Node, Rules, Step, shrink }
+import treeshrink { Edit, Kind, Node, Rules, Slot, Step, shrink }
 import ./drawing { random_model, tree_with_uses, tree_without_uses }
 import ./model { Flat, Model, count, flat_list }
 
@@ -81,4 +81,25 @@ test "no step settles for a small part while a larger one could just be deleted"
     if change is :hoist(_, _, lifted) and lifted > 1 { break }
     current = model.edited(current, change) else panic("it doesn't fit")
   }
+}
+
+// In these rules any node can be deleted. Nothing has a filler, since every node has a name.
+fn part_rules() -> Rules {
+  Rules.new(["part"], [Kind { name: "part", slots: [Slot.many("parts", ["part"])] }])
+}
+
+fn part(name: Str, parts: [Node] = []) -> Node {
+  Node { kind: "part", defines: [name], slots: [copy parts] }
+}
+
+test "a large part is still tried first after mending has moved it" {
+  cites = Node { ..part("cites"), uses: ["note1"] }
+  notes = ["note1", "note2"].map(name => part(name, [part("text"), part("text")]))
+  original = part("a", [part("a", [cites]), notes[0], notes[1], part("a")])
+  shrunk = shrink(original, part_rules(), root => {
+    if needed_count(root) == 3 { :failed("the bug") } else { :passed }
+  })
+
+  expect shrunk.reductions.map(step => step.edits.map(change => "{change}"))
+    == [["delete /0.1", "delete /0.0/0.0"], ["delete /0.1"]]
 }
