@@ -1,5 +1,5 @@
 // Checks on random rules and trees that the search tackles large subtrees first.
-import random
+import random { Rng }
 import treeshrink { Edit, Kind, Node, Rules, Slot, Step, shrink }
 import ./drawing { random_model, tree_with_uses, tree_without_uses }
 import ./model { Flat, Model, count, flat_list }
@@ -102,4 +102,48 @@ test "a large part is still tried first after mending has moved it" {
 
   expect shrunk.reductions.map(step => step.edits.map(change => "{change}"))
     == [["delete /0.1", "delete /0.0/0.0"], ["delete /0.1"]]
+}
+
+// Draws a tree in which some leaves are needed, and each other part has a name of its own.
+fn random_part(edit rng: Rng, depth: Int, edit name_count: Size) -> Node {
+  if depth >= 2 and rng.below(6) == 0 { return part("a") }
+  name = "n{name_count}"
+  name_count += 1
+  var parts = List<Node>()
+  for _ in 0..if depth == 0 { 6 } else if depth < 3 { rng.below(4) } else { 0 } {
+    parts.push(random_part(edit rng, depth + 1, edit name_count))
+  }
+
+  part(name, parts)
+}
+
+// Only parts with nothing that's needed get uses, so any such part can be deleted at any time.
+fn add_citations(edit rng: Rng, edit node: Node, name_count: Size) {
+  if needed_count(node) == 0 and rng.below(2) == 0 { node.uses.push("n{rng.below(name_count)}") }
+  for edit child in node.slots[0] { add_citations(edit rng, edit child, name_count) }
+}
+
+test "no step settles for a small part, wherever mending has moved the large ones" (seed: u64) {
+  var rng = random.new(seed), name_count: Size = 0
+  var original = random_part(edit rng, 0, edit name_count)
+  for edit child in original.slots[0] { add_citations(edit rng, edit child, name_count) }
+
+  // The root is needed too, so that its name stays.
+  original.defines.push("a")
+  needed = needed_count(original)
+  shrunk = shrink(original, part_rules(), root => {
+    if needed_count(root) == needed { :failed("the bug") } else { :passed }
+  })
+
+  var current = copy original
+  for reduction in shrunk.reductions {
+    reached = target_size(current, reduction.edits[0])
+    for each in flat_list(current) {
+      if needed_count(each.node) == 0 { expect count(each.node) <= reached }
+    }
+
+    for change in reduction.edits {
+      current = model.edited(current, change) else panic("it doesn't fit")
+    }
+  }
 }
