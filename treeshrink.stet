@@ -122,7 +122,7 @@ pub fn shrink<E>(original: Node, rules: Rules, test: fn(Node) -> Outcome fails E
 
     decreases (node_count(best.tree), plan.sweeps_left(), plan.targets_left(), plan.moves_left())
 
-    candidate = mending.candidate(best.tree, change, rules, fillers) else continue
+    candidate = mending.candidate(best.tree, change, plan.site(), rules, fillers) else continue
     reduction = Reduction {
       edits: candidate.edits,
       size_before: best.tree.size(),
@@ -137,7 +137,7 @@ pub fn shrink<E>(original: Node, rules: Rules, test: fn(Node) -> Outcome fails E
     best.test_count += 1
     match run_test(candidate.tree, test) {
       :failed(how) if how == failure => {
-        plan.accept(candidate.tree)
+        plan.accept(candidate.tree, candidate.site)
         best.tree = candidate.tree
         best.reductions.push(reduction)
       }

@@ -15,12 +15,19 @@ import ./paths { child_at, is_left_of, node_at }
 import ./slots { is_shaped }
 import ./tree { Node, Step, add_counts }
 
-// A tree, and the edits that made it from the one before.
-pub data Candidate { tree: Node, edits: List<Edit> }
+// A tree, and the edits that made it from the one before. `site` is how many of its nodes come
+// before the place of the first edit, in preorder.
+pub data Candidate { tree: Node, edits: List<Edit>, site: Size }
 
-// Makes an edit that keeps to the slot rules, and mends what it breaks. Returns none if a dangling
-// use can't be removed.
-pub fn candidate(root: Node, change: Edit, rules: Rules, fillers: Fillers) -> Candidate? {
+// Makes an edit at node number `site` that keeps to the slot rules, and mends what it breaks.
+// Returns none if a dangling use can't be removed.
+pub fn candidate(
+  root: Node,
+  change: Edit,
+  site: Size,
+  rules: Rules,
+  fillers: Fillers,
+) -> Candidate? {
   proved require is_shaped(root, rules) and editing.is_safe(root, change, rules)
   proved require identical(fillers.rules, rules)
   claim if result is some(made) { editing.after_all(root, made.edits) == made.tree }
@@ -31,13 +38,18 @@ pub fn candidate(root: Node, change: Edit, rules: Rules, fillers: Fillers) -> Ca
   // An outline costs a walk of the whole tree, so the dangling uses can't each have their own.
   claim Outline.new.calls.size <= 1
 
-  draft = Candidate { tree: root, edits: [] }.after(change)
+  var draft = Candidate { tree: root, edits: [], site }.after(change)
   proof editing.edit_keeps_shape(root, change, rules)
   if names.find_flaw(draft.tree, rules) is none { return draft }
 
   outline = Outline(draft.tree)
   must_go = stranded(draft.tree, outline, rules, fillers)
-  draft.after_repairs(try repairs(outline, must_go, rules, fillers), proof_only(rules))
+  made = try repairs(outline, must_go, rules, fillers)
+  draft.site = site_after(made, site, must_go, outline)
+
+  // They're made from right to left, so that none moves a node that's yet to come.
+  proof ordered_repairs_fit(made, outline, rules)
+  draft.after_repairs(made.map(((_, repair)) => repair).reversed(), proof_only(rules))
 }
 
 // Makes some repairs, each of which leaves the later ones' nodes alone.
@@ -129,16 +141,22 @@ fn stand_in(number: Size, outline: Outline, rules: Rules, fillers: Fillers) -> r
   if filler.size <= outline.entries[number].size { filler } else { none }
 }
 
-// Fills or deletes each of the outermost nodes that must go. Returns none if that's the root, and
-// it has no filler.
-fn repairs(outline: Outline, must_go: [Bool], rules: Rules, fillers: Fillers) -> List<Edit>? {
+// Returns each of the outermost nodes that must go, with the edit that fills or deletes it. Returns
+// none if that's the root, and it has no filler.
+fn repairs(
+  outline: Outline,
+  must_go: [Bool],
+  rules: Rules,
+  fillers: Fillers,
+) -> List<(Size, Edit)>? {
   proved require is_shaped(outline.root, rules) and identical(fillers.rules, rules)
   proved require must_go.size == outline.entries.size
-  claim if result is some(changes) { are_repairs(outline.root, changes, rules) }
+  claim if result is some(made) { are_in_order(made, outline, rules) }
 
   var made = List<(Size, Edit)>(), done: Size = 0
   for number, entry in outline.entries {
-    invariant are_in_order(made, done, outline, rules)
+    invariant are_in_order(made, outline, rules)
+    invariant every (earlier, _) in made { earlier + outline.entries[earlier].size <= done }
 
     if number < done or not must_go[number] { continue }
     proof knows_extent(outline, number)
@@ -153,7 +171,19 @@ fn repairs(outline: Outline, must_go: [Bool], rules: Rules, fillers: Fillers) ->
     done = number + entry.size
   }
 
-  // They're made from right to left, so that none moves a node that's yet to come.
-  proof ordered_repairs_fit(made, done, outline, rules)
-  made.map(((_, repair)) => repair).reversed()
+  made
+}
+
+// Counts the nodes that will come before `site` once the repairs are made.
+fn site_after(made: [(Size, Edit)], site: Size, must_go: [Bool], outline: Outline) -> Size {
+  proved require every (number, _) in made { number < outline.entries.size }
+
+  var before: Size = must_go.first_items(site).count(goes => not goes)
+  for (number, repair) in made {
+    if repair is :fill(_, filler) and number + outline.entries[number].size <= site {
+      before = add_counts(before, Size(filler.size()))
+    }
+  }
+
+  before
 }

@@ -79,14 +79,21 @@ fn Plan.start_sweep(edit self) -> Bool {
   true
 }
 
-// Moves on to the tree that the latest edit led to. The sweep carries on from the same rank, and
-// leaves out the targets around the edit, however small they've become. All of those have just been
-// tried, and would mostly be refused again.
-pub fn Plan.accept(edit self, root: Node) {
+// The number of the node that the latest edit was aimed at.
+pub fn Plan.site(self) -> Size {
+  proved require @has_begun()
+
+  @targets[@started - 1].first
+}
+
+// Moves on to the tree that the latest edit led to, where mending may have moved it to another
+// `site`. The sweep carries on from there, and leaves out the targets around the edit, however
+// small they've become. All of those have just been tried, and would mostly be refused again.
+pub fn Plan.accept(edit self, root: Node, site: Size) {
   proved require @has_begun() and is_shaped(root, @rules)
   claim @is_for(root, old @rules)
 
-  done = @targets[@started - 1]
+  done = Target { ..@targets[@started - 1], first: site }
   @outline = Outline(root)
   @shapes = Shapes(root)
   @targets = targets.list(@outline)

@@ -32,7 +32,7 @@ pub fn Node.size(self) -> Int {
 // Adds two counts of things that are in memory. The prover doesn't know that memory runs out long
 // before these overflow, so this is the one panic that the claims allow.
 pub inline fn add_counts(a: Size, b: Size) -> Size {
-  Size.of(a + b) else panic("a tree has more nodes or names than memory can hold")
+  Size.of(a + b) else panic("a tree has more nodes than memory can hold")
 }
 
 pub spec fn node_count(node: Node) -> Int {

@@ -30,11 +30,10 @@ spec fn are_repairs(root: Node, changes: [Edit], rules: Rules) -> Bool {
     }
 }
 
-// Whether these are repairs of separate subtrees, from left to right, which all end by `end`.
-spec fn are_in_order(made: [(Size, Edit)], end: Int, outline: Outline, rules: Rules) -> Bool {
+// Whether these are repairs of separate subtrees, from left to right.
+spec fn are_in_order(made: [(Size, Edit)], outline: Outline, rules: Rules) -> Bool {
   (every (number, repair) in made {
     number < outline.entries.size
-      and number + outline.entries[number].size <= end
       and path_of(repair) == outline.entries[number].path
       and is_repair(repair, rules)
   })
@@ -45,8 +44,8 @@ spec fn are_in_order(made: [(Size, Edit)], end: Int, outline: Outline, rules: Ru
     }
 }
 
-proof fn ordered_repairs_fit(made: [(Size, Edit)], end: Int, outline: Outline, rules: Rules) {
-  require are_in_order(made, end, outline, rules)
+proof fn ordered_repairs_fit(made: [(Size, Edit)], outline: Outline, rules: Rules) {
+  require are_in_order(made, outline, rules)
   claim are_repairs(outline.root, made.map(((_, repair)) => repair).reversed(), rules)
 
   prove every later in 0..made.size {
