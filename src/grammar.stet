@@ -59,9 +59,17 @@ RulesError is Shown {
 
 // `roots` names the kinds that a whole tree can have.
 pub fn Rules.new(roots: [Text], kinds: [Kind]) -> Rules fails RulesError {
+  // Trees are judged by just the rules that were given.
+  claim if succeeds {
+    result.root.accepts == roots
+      and (every kind in kinds { result.kinds.get(kind.name) == kind })
+      and every _, kind in result.kinds { kinds.has(kind) }
+  }
+
   var by_name = Map<Text, Kind>()
-  for kind in kinds {
+  for at, kind in kinds {
     invariant every name, known in by_name { known.name == name and kinds.has(known) }
+    invariant every done in kinds[..at] { by_name.get(done.name) == done }
 
     if by_name.has(kind.name) { fail :repeated_kind(kind.name) }
     by_name[kind.name] = kind
