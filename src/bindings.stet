@@ -3,7 +3,7 @@
 // A definition reaches a range of node numbers, and two such ranges are either apart or one is
 // inside the other. So each mention of a name only has to watch the nearest definition around it.
 import ./grammar { Rules }
-import ./outline { Outline, knows_extent, knows_parent }
+import ./outline { Outline, knows_parent }
 import ./slots { is_shaped }
 import ./tree { Node, node_count }
 
@@ -78,10 +78,7 @@ fn list_mentions(root: Node, outline: Outline, rules: Rules) -> List<Mention> {
   // `scopes` has the scope that each node's children are in.
   var mentions = List<Mention>(), scopes = List<Span>()
   for number, entry in outline.entries {
-    invariant scopes.size == number and every mention in mentions { mention.node < nodes.size }
-
     proof {
-      knows_extent(outline, number)
       knows_parent(outline, number)
       slots.descendant_is_shaped(root, entry.path, rules)
     }
@@ -134,7 +131,6 @@ pub fn Bindings.remove(edit self, node: Size) -> List<Size> {
   var waiting = copy @by_node[node], users = List<Size>()
   for at in waiting { @is_standing[at] = false }
   while waiting.pop() is some(at) {
-    invariant are_below(waiting, @links.size) and are_below(users, @node_count())
     decreases (@is_lost.count(is_lost => not is_lost), waiting.size)
 
     link = @links[at]

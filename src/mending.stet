@@ -64,11 +64,6 @@ fn Candidate.after_repairs(take self, changes: [Edit], rules: ProofOnly<Rules>) 
   }
 
   for at, repair in changes {
-    invariant every root: Node {
-      if editing.after_all(root, old @edits) == start { editing.after_all(root, @edits) == @tree }
-    }
-
-    invariant is_shaped(@tree, rules)
     invariant every later in at..changes.size {
       aimed_at(@tree, changes[later]) == aimed_at(start, changes[later])
     }
@@ -155,7 +150,6 @@ fn repairs(
 
   var made = List<(Size, Edit)>(), done: Size = 0
   for number, entry in outline.entries {
-    invariant are_in_order(made, outline, rules)
     invariant every (earlier, _) in made { earlier + outline.entries[earlier].size <= done }
 
     if number < done or not must_go[number] { continue }

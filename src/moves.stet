@@ -109,7 +109,6 @@ fn is_likely_above(
   accepts = outline.slot_of(number, rules).accepts
   var hoist = (source, number)
   while shapes.like_parents(hoist.0, hoist.1, outline) is some(above) {
-    invariant hoist.0 <= source and hoist.1 <= number
     decreases hoist.1
 
     hoist = above

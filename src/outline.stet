@@ -46,7 +46,6 @@ fn add(
 
   number = entries.size
   entries.push(Entry { kind: node.kind, size: 1, place, slots: [], node: proof_only(node), path })
-  spec started = entries
   var numbers = List<List<Size>>()
   for slot, children in node.slots {
     invariant entries.size
@@ -59,7 +58,6 @@ fn add(
     var siblings = List<Size>()
     for index, child in children {
       invariant entries.size == number + offset(node, slot, index) and entries.size > number
-      invariant every at in 0..=number { entries[at] == started[at] }
       invariant every at in number + 1..entries.size { entries[at].describes(at, root) }
       invariant siblings.size == index and lists_children(siblings, node, slot, number)
 
