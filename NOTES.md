@@ -7,6 +7,13 @@
   they're worked out from the slot rules, with texts from the input unless a kind gives its own.
 - **What is failing "the same way"?** The test describes each failure in a text, and that has to
   equal the text that it gave for the original tree.
+- **Should every run of siblings be tried?** Two neighbors that can only go together may stay, depending
+  on where they stand. Trying every run would find them, but takes half a million tests for a result with
+  1,000 children in one slot.
+- **Is the last sweep worth it on a very deep result?** It tries every hoist, which is over half a million
+  tests at a depth of 1,000. Stopping sooner would give up rule 7.
+- **Should a caller be able to stop the search between tests, or keep the progress if the test fails?**
+  Today only the test's `:stop` does either. Each would change `shrink`'s signature.
 
 ## Rules that must always hold
 1. My test never sees a tree that breaks the slot rules.
@@ -15,7 +22,8 @@
 4. Every reduction leaves fewer nodes than there were before it.
 5. My test never sees the same tree twice.
 6. The reductions that I'm told of, made in order on my tree, give the tree that I get back.
-7. Unless I stop it, it doesn't finish while one more deletion, hoist or filler would keep the failure.
+7. Unless I stop it, it doesn't finish while deleting one more subtree, or one more hoist or filler,
+   would keep the failure.
 8. Each edit that I'm told of does what its name says, and a filler is as small as its kind can be.
 9. Large subtrees are tackled before small ones.
 10. The search ends, and doesn't panic on any tree that fits in memory and on the stack.
@@ -26,7 +34,8 @@
 - The search sweeps the tree from its largest parts to its smallest, where a part is a subtree or a run
   of siblings. A large part that a later step frees waits for the next sweep, and so do most hoists and
   all but a slot's smallest filler.
-- A hoist lifts one descendant, or all the children of one slot if there's room for them.
+- A run of siblings is 2, 4, 8 or more of them, and starts at a multiple of that width. The last run in
+  a slot may be shorter.
 - If two fillers are equally small, a slot takes the kind that it lists first, even inside a filler. If
   two borrowed texts are equally short, the one that comes first in the tree is used.
 - A node with a dangling use is replaced by its slot's smallest filler if that's no larger. Otherwise

@@ -75,21 +75,37 @@ and the progress is lost, so in a long run have the test catch its failures and 
 If an edit removes a definition, the same reduction fills or deletes the nodes that used it. Those are
 its later `edits`.
 
-Unless it was stopped, no single deletion, hoist or filler makes the result smaller and keeps the
-failure. A smaller tree may still exist, if it takes several changes at once to reach.
+Unless it was stopped, none of these makes the result smaller and keeps the failure:
+- deleting one subtree
+- hoisting one descendant, or all the children of one slot
+- putting a kind's filler in place of a larger subtree
+
+A smaller tree may still exist. Only some runs of siblings are tried together, so a `push` and a `pop`
+that can only go as a pair may stay, even if they're next to each other.
 
 ## What it costs
-Each candidate takes time in proportion to the tree, about a millisecond at 5,000 nodes, on top of your
-test. Finding a dozen nodes scattered among 5,000 to 10,000 took 60 to 800 tests. The last sweep tries
-every hoist, which is about the result's size times its depth, so a bug that needs a chain 300 deep took
-45,000 tests. Trees are walked by recursion. One that's 100,000 levels deep works, but 150,000
-exhausted the stack and panicked, while the original was being checked and before the first test.
+Each candidate takes time in proportion to the tree and the paths of its edits, a few milliseconds at
+5,000 nodes, on top of your test. Finding a dozen nodes scattered among 5,000 to 10,000 took 60 to 800
+tests.
+
+A result that's very deep is slow to finish. The last sweep tries every hoist that gives a different
+tree, which can be the result's size times its depth, so a bug that needs a chain 300 deep took 45,000
+tests.
+
+A deadline can be overrun, since the test isn't asked about a candidate that it has seen or that can't be
+mended. That's usually a few seconds at most. But where the bug needs every level of a nest, and each
+level uses a name from the one above and has no filler for it, the wait was 10 s at a depth of 300, and
+minutes at 1,000.
+
+Trees are walked by recursion. One that's 200,000 levels deep works, but 400,000 exhausted the stack and
+panicked, while the original was being checked and before the first test.
 
 ## What's proved
 These hold for any tree, rules and test. [proved.stet](proved.stet) states the ones about your test, of
 that test's own calls.
 - The test only sees trees that obey the slot rules and have no dangling names. Each candidate is
-  checked first, and that check, `find_flaw`, is proved to accept exactly those trees.
+  checked first, and that check, `find_flaw`, is proved to accept exactly those trees. `Rules.new` keeps
+  just the rules that you gave it.
 - The test never sees the same tree twice, and isn't called again once it has said to stop.
   `test_count` and `was_stopped` are true to its calls.
 - The test gave the same failure text for the original, for the tree after every reduction, and for the
@@ -106,9 +122,8 @@ that test's own calls.
   to try it, are only tested.
 - The search ends, if each call of your test does. That doesn't say how soon.
 - `shrink` and `find_flaw` don't panic unless your test does, the tree is too deep for the stack, or
-  memory runs out. Every index and sum is covered, apart from a count of more than 2^56 nodes or names,
-  which is checked at run time. `apply` and `find_flaw` end too, and `apply` can only run out of stack
-  or memory.
+  memory runs out. Every index and sum is covered, apart from a count of more than 2^56 nodes, which is
+  checked at run time. `apply` and `find_flaw` end too, and can only run out of stack or memory.
 
 `stet add` still counts the package's run-time checks and loops, since it doesn't read claims.
 `stet prove deps` proves the claims in your own project.
@@ -116,13 +131,17 @@ that test's own calls.
 ## What's only tested
 No proof says that the search makes progress, so these rest on tests. Random rules, trees and erratic
 tests are compared with a plain model in tests/, which has its own edits, fillers and mending.
-- Unless the search was stopped, it tested every deletion, hoist and filler that would make the result
-  smaller, keeps to the slot rules and can be mended. That also relies on SHA-256, since a tree whose
-  hash has been seen is skipped.
+- Unless the search was stopped, it tested each of the three kinds of change that are listed above,
+  wherever that keeps to the slot rules and can be mended. That also relies on SHA-256, since a tree
+  whose hash has been seen is skipped.
 - Large parts go first. Up to the first reduction, no part is tried until the deletion and the smallest
   filler of each larger subtree have been. After it, no step takes a small part while a larger one could
-  just be deleted. That's checked on trees with no uses, up to the first hoist of several siblings.
+  just be deleted. That's checked on trees with no uses, up to the first hoist of several siblings, and
+  on trees full of uses whose slots have no limits.
 - Each step mends its dangling uses as NOTES.md says, and uses the model's fillers, texts and ties.
+- A dangling name is reported at its first use.
 
-Examples alone cover where a flaw is said to be, which rules `Rules.new` refuses, and the messages.
-test/large.stet runs the hardest shapes at full size, and limits how many tests each takes.
+Examples alone cover where a broken slot rule is said to be, which rules `Rules.new` refuses, and the
+messages. test/large.stet runs the hardest shapes at full size, and limits how many tests each takes.
+test/growth.py limits how fast the work between tests grows, on chains of names, nested scopes and trees
+that repeat themselves.
