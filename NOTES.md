@@ -1,19 +1,10 @@
 # Notes
 
 ## Open questions
-- **Where is a name "defined"?** SPEC.md doesn't mention scopes. By default a name that's defined
-  anywhere counts everywhere, as a document's ids do. Rules can add scopes and definition before use.
-- **Where do fillers come from?** SPEC.md doesn't list them among what the maintainer supplies, so
-  they're worked out from the slot rules, with texts from the input unless a kind gives its own.
-- **What is failing "the same way"?** The test describes each failure in a text, and that has to
-  equal the text that it gave for the original tree.
 - **Should every run of siblings be tried?** Two neighbors that can only go together may stay, depending
   on where they stand. Trying every run would find them, but takes half a million tests for a result with
   1,000 children in one slot.
-- **Is the last sweep worth it on a very deep result?** It tries every hoist, which is over half a million
-  tests at a depth of 1,000. Stopping sooner would give up rule 7.
-- **Should a caller be able to stop the search between tests, or keep the progress if the test fails?**
-  Today only the test's `:stop` does either. Each would change `shrink`'s signature.
+- **Should a caller be able to stop the search between tests?** Today only the test's `:stop` stops it.
 
 ## Rules that must always hold
 1. My test never sees a tree that breaks the slot rules.
@@ -29,6 +20,11 @@
 10. The search ends, and doesn't panic on any tree that fits in memory and on the stack.
 
 ## Other rules
+- Names are global unless the rules give scopes.
+- Fillers are worked out from the slot rules, with texts from the input unless a kind gives its own.
+- A tree fails in the same way if the test's text for it equals the text for the original.
+- The last sweep tries every hoist, however deep the result is.
+- If the test itself fails, so does `shrink`.
 - A step has to lower the node count, so a leaf is never swapped for another leaf on its own, and a
   node's text is never shortened. A step's first edit has to lower the count by itself, before any mending.
 - The search sweeps the tree from its largest parts to its smallest, where a part is a subtree or a run
