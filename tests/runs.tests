@@ -1,0 +1,95 @@
+// Neighboring siblings that can only be deleted together.
+import random { Rng }
+import treeshrink { Kind, Node, Outcome, Reduction, Rules, Shrunk, Slot, Step, shrink }
+
+fn block_rules(least: Size = 0) -> Rules {
+  Rules.new(
+    ["block"],
+    [
+      Kind { name: "block", slots: [Slot.many("code", ["instruction"], min: least)] },
+      Kind { name: "instruction" },
+    ],
+  )
+}
+
+fn block(code: Str) -> Node {
+  Node { kind: "block", slots: [code.words().map(text => Node { kind: "instruction", text })] }
+}
+
+fn run_code(root: Node) -> Outcome {
+  var depth = 0
+  for instruction in root.slots[0] {
+    depth += Int(instruction.text == "push") - Int(instruction.text == "pop")
+    if depth < 0 { break }
+  }
+
+  if depth != 0 { return :failed("unbalanced") }
+  if root.slots[0].count(each => each.text == "bug") == 2 { :failed("crash") } else { :passed }
+}
+
+fn shrunk_code(code: Str) -> Text {
+  shrink(block(code), block_rules(), run_code).tree.slots[0].map(each => each.text).join(" ")
+}
+
+test "a push and a pop go together if they're neighbors" {
+  expect shrunk_code("push pop bug bug") == "bug bug"
+  expect shrunk_code("bug push pop bug") == "bug bug"
+  expect shrunk_code("bug push push pop pop bug") == "bug bug"
+  expect shrunk_code("push bug pop bug") == "push bug pop bug"
+}
+
+test "a run isn't deleted if that would leave its slot too empty" {
+  original = block("bug push pop bug")
+  shrunk = shrink(original, block_rules(least: 3), root => {
+    expect root.slots[0].size >= 3
+    run_code(root)
+  })
+
+  expect shrunk.tree == original
+}
+
+fn balanced_code(edit rng: Rng, length: Size) -> Text {
+  var code = "", depth = 0
+  for done in 0..length {
+    pushes = depth == 0 or (depth < length - done and rng.below(2) == 0)
+    code.add(if pushes { "push " } else { "pop " })
+    depth += if pushes { 1 } else { -1 }
+  }
+
+  code
+}
+
+test "nothing is left of the balanced code around two bugs" (seed: u64) {
+  var rng = random.new(seed)
+  expect shrunk_code(List.filled_by(3, _ => balanced_code(edit rng, 200)).join("bug ")) == "bug bug"
+}
+
+// Shrinks the first of some blocks, with a test that fails on just those.
+fn shrink_among(failing: [Node]) -> Shrunk {
+  shrink(failing[0], block_rules(), root => {
+    if failing.has(root) { :failed("crash") } else { :passed }
+  })
+}
+
+fn numbers(first: Size, last: Size) -> Text {
+  List.filled_by(last - first + 1, at => "{first + at} ").join("")
+}
+
+test "a long run in a small slot goes as one deletion" {
+  shrunk = shrink_among([block("bug a b c d e f g bug"), block("bug bug")])
+  expect shrunk.tree == block("bug bug")
+  expect shrunk.reductions == [
+    Reduction { edits: [:delete([Step { slot: 0, index: 1 }], 7)], size_before: 10, size_after: 3 },
+  ]
+}
+
+test "a run of four goes from the middle of a large slot" {
+  without = block(numbers(1, 49) + numbers(54, 100))
+  expect shrink_among([block(numbers(1, 100)), without]).tree == without
+}
+
+test "a slot of 1,000 from which nothing can go takes 5,000 tests at most" {
+  original = block(numbers(1, 1_000))
+  shrunk = shrink_among([original])
+  expect shrunk.tree == original and not shrunk.was_stopped and shrunk.test_count <= 5_000
+}
