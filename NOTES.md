@@ -1,9 +1,6 @@
 # Notes
 
 ## Open questions
-- **Should every run of siblings be tried?** Two neighbors that can only go together may stay, depending
-  on where they stand. Trying every run would find them, but takes half a million tests for a result with
-  1,000 children in one slot.
 - **Should a caller be able to stop the search between tests?** Today only the test's `:stop` stops it.
 
 ## Rules that must always hold
@@ -13,8 +10,9 @@
 4. Every reduction leaves fewer nodes than there were before it.
 5. My test never sees the same tree twice.
 6. The reductions that I'm told of, made in order on my tree, give the tree that I get back.
-7. Unless I stop it, it doesn't finish while deleting one more subtree, or one more hoist or filler,
-   would keep the failure.
+7. Unless I stop it, it doesn't finish while deleting one more subtree or run of siblings, or one more
+   hoist or filler, would keep the failure. That's any run in a slot that holds 32 children or fewer,
+   and any run of up to four in a slot that holds more, wherever it starts.
 8. Each edit that I'm told of does what its name says, and a filler is as small as its kind can be.
 9. Large subtrees are tackled before small ones.
 10. The search ends, and doesn't panic on any tree that fits in memory and on the stack.

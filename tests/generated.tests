@@ -80,8 +80,11 @@ test "each deletion is mended as the model says, in trees that are full of uses"
 
   fillers = plain.fillers(original)
   for each in model.flat_list(original) {
-    changed = model.edited(original, :delete(each.path, 1)) else continue
-    if plain.mended(changed, fillers) is some(candidate) { expect shown.has(candidate) }
+    // No slot that's drawn is too large for all of its runs to be tried.
+    for length in 1..=32 {
+      changed = model.edited(original, :delete(each.path, length)) else break
+      if plain.mended(changed, fillers) is some(candidate) { expect shown.has(candidate) }
+    }
   }
 }
 

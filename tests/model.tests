@@ -152,7 +152,8 @@ fn Model.filler(self, name: Text, nameless: [Node], inside: List<Text>) -> Node?
   node
 }
 
-// Returns every tree, well formed or not, that's one deletion, hoist or filler away.
+// Returns every tree, well formed or not, that's one deletion, hoist or filler away. A deletion
+// takes a subtree, or a run of siblings within the limits of rule 7.
 pub fn neighbors(root: Node, fillers: [Node]) -> List<Node> {
   replacements(root, fillers).filter(nodes => nodes.size == 1).map(nodes => nodes[0])
 }
@@ -172,6 +173,13 @@ fn replacements(node: Node, fillers: [Node]) -> List<List<Node>> {
       for replacement in replacements(child, fillers) {
         var changed = copy node
         changed.slots[at] = children[..index] + replacement + children[index + 1..]
+        found.push([changed])
+      }
+
+      for end in index + 2..=children.size {
+        if children.size > 32 and end - index > 4 { continue }
+        var changed = copy node
+        changed.slots[at] = children[..index] + children[end..]
         found.push([changed])
       }
     }

@@ -1,6 +1,7 @@
 // Neighboring siblings that can only be deleted together.
 import random { Rng }
 import treeshrink { Kind, Node, Outcome, Reduction, Rules, Shrunk, Slot, Step, shrink }
+import ./model
 
 fn block_rules(least: Size = 0) -> Rules {
   Rules.new(
@@ -27,9 +28,8 @@ fn run_code(root: Node) -> Outcome {
   if root.slots[0].count(each => each.text == "bug") == 2 { :failed("crash") } else { :passed }
 }
 
-fn shrunk_code(code: Str) -> Text {
-  shrink(block(code), block_rules(), run_code).tree.slots[0].map(each => each.text).join(" ")
-}
+fn code_of(root: Node) -> Text { root.slots[0].map(each => each.text).join(" ") }
+fn shrunk_code(code: Str) -> Text { code_of(shrink(block(code), block_rules(), run_code).tree) }
 
 test "a push and a pop go together if they're neighbors" {
   expect shrunk_code("push pop bug bug") == "bug bug"
@@ -92,4 +92,19 @@ test "a slot of 1,000 from which nothing can go takes 5,000 tests at most" {
   original = block(numbers(1, 1_000))
   shrunk = shrink_among([original])
   expect shrunk.tree == original and not shrunk.was_stopped and shrunk.test_count <= 5_000
+}
+
+test "every run within the limits is tried, whatever size a slot has come down to" {
+  size = each(0..=37)
+  needed = block(numbers(1, size))
+  var shown = Set<Text>()
+  shrunk = shrink(block(numbers(1, size + each(0, 40))), block_rules(), root => {
+    shown.add(code_of(root))
+    if root.slots[0].first_items(size) == needed.slots[0] { :failed("crash") } else { :passed }
+  })
+
+  expect shrunk.tree == needed
+  for neighbor in model.neighbors(needed, []) {
+    if neighbor.kind == "block" { expect shown.has(code_of(neighbor)) }
+  }
 }
