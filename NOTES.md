@@ -28,8 +28,8 @@
 - The search sweeps the tree from its largest parts to its smallest, where a part is a subtree or a run
   of siblings. A large part that a later step frees waits for the next sweep, and so do most hoists and
   all but a slot's smallest filler.
-- A run of siblings is 2, 4, 8 or more of them, and starts at a multiple of that width. The last run in
-  a slot may be shorter.
+- Every sweep tries runs of 2, 4, 8 or more siblings that start at a multiple of that width, where the
+  last in a slot may be shorter. The other runs of rule 7 wait until a sweep has found nothing.
 - If two fillers are equally small, a slot takes the kind that it lists first, even inside a filler. If
   two borrowed texts are equally short, the one that comes first in the tree is used.
 - A node with a dangling use is replaced by its slot's smallest filler if that's no larger. Otherwise

@@ -77,16 +77,22 @@ its later `edits`.
 
 Unless it was stopped, none of these makes the result smaller and keeps the failure:
 - deleting one subtree
+- deleting any run of neighboring siblings, in a slot that holds 32 children or fewer
+- deleting any run of up to four neighboring siblings, in a slot that holds more
 - hoisting one descendant, or all the children of one slot
 - putting a kind's filler in place of a larger subtree
 
-A smaller tree may still exist. Only some runs of siblings are tried together, so a `push` and a `pop`
-that can only go as a pair may stay, even if they're next to each other.
+A smaller tree may still exist. Siblings that aren't neighbors aren't tried together, so a `push` and a
+`pop` that can only go as a pair stay if there's something between them that has to.
 
 ## What it costs
 Each candidate takes time in proportion to the tree and the paths of its edits, a few milliseconds at
 5,000 nodes, on top of your test. Finding a dozen nodes scattered among 5,000 to 10,000 took 60 to 800
 tests.
+
+Runs of siblings add to the last sweep. A slot of 32 that all have to stay takes about 530 tests, and a
+larger one a little over four for each child. Stack code of 5,000 instructions, which could only go in
+balanced runs, came down to two in 2,000 to 2,500 tests.
 
 A result that's very deep is slow to finish. The last sweep tries every hoist that gives a different
 tree, which can be the result's size times its depth, so a bug that needs a chain 300 deep took 45,000
@@ -131,8 +137,9 @@ that test's own calls.
 ## What's only tested
 No proof says that the search makes progress, so these rest on tests. Random rules, trees and erratic
 tests are compared with a plain model in tests/, which has its own edits, fillers and mending.
-- Unless the search was stopped, it tested each of the three kinds of change that are listed above,
-  wherever that keeps to the slot rules and can be mended. That also relies on SHA-256, since a tree
+- Unless the search was stopped, it tested each of the changes that are listed above, wherever that
+  keeps to the slot rules and can be mended. Drawn slots are small, so the limits on runs are checked
+  on plain blocks of up to 37 children, and by examples. All this also relies on SHA-256, since a tree
   whose hash has been seen is skipped.
 - Large parts go first. Up to the first reduction, no part is tried until the deletion and the smallest
   filler of each larger subtree have been. After it, no step takes a small part while a larger one could

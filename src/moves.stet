@@ -6,14 +6,11 @@ import ./grammar { Rules, Slot }
 import ./outline { Outline, knows_children, knows_extent, knows_node, knows_order, knows_siblings }
 import ./shapes { Shapes }
 import ./slots { is_shaped }
-import ./targets { Target }
+import ./targets { Effort, Target }
 
 // An edit of a target, without its paths. In a deep tree those are long, so they're only worked out
 // when the move's turn comes.
 pub type Move = delete | hoist(Target) | fill(Filler)
-
-// A node has as many hoists as descendants, so trying them all has to wait until the tree is small.
-pub type Effort = quick | thorough
 
 // Returns the moves that keep to the slot rules and leave fewer nodes, those that leave fewest
 // first.

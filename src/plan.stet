@@ -4,11 +4,11 @@ import ./editing
 import ./edits { Edit }
 import ./fillers { Fillers }
 import ./grammar { Rules }
-import ./moves { Effort, Move }
+import ./moves { Move }
 import ./outline { Outline }
 import ./shapes { Shapes }
 import ./slots { is_shaped }
-import ./targets { Target }
+import ./targets { Effort, Target }
 import ./tree { Node }
 
 pub type Plan {
@@ -36,7 +36,7 @@ pub fn Plan.new(root: Node, rules: Rules, fillers: Fillers) -> Plan {
   claim result.is_for(root, rules)
 
   outline = Outline(root)
-  Plan { rules, fillers, targets: targets.list(outline), outline, shapes: Shapes(root) }
+  Plan { rules, fillers, targets: targets.list(outline, :quick), outline, shapes: Shapes(root) }
 }
 
 // Returns none when there's nothing left to try.
@@ -74,7 +74,7 @@ fn Plan.start_sweep(edit self) -> Bool {
   if not @has_sweep_shrunk and @effort == :thorough { return false }
   @effort = if @has_sweep_shrunk { :quick } else { :thorough }
   @has_sweep_shrunk = false
-  @targets = targets.list(@outline)
+  @targets = targets.list(@outline, @effort)
   @started = 0
   true
 }
@@ -96,7 +96,7 @@ pub fn Plan.accept(edit self, root: Node, site: Size) {
   done = Target { ..@targets[@started - 1], first: site }
   @outline = Outline(root)
   @shapes = Shapes(root)
-  @targets = targets.list(@outline)
+  @targets = targets.list(@outline, @effort)
   @targets.retain(target => target.rank() >= done.rank() and not target.surrounds(done.first))
   @started = 0
   @moves.clear()

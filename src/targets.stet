@@ -1,6 +1,15 @@
 // The parts of a tree that a sweep attacks, and the order that it takes them in.
 import ./outline { Outline, knows_extent, knows_node, knows_siblings }
 
+// A thorough sweep tries every run in a slot of up to `small_slot` children, and every run of up to
+// `short_run` in a larger one, where trying them all would take a quadratic number of tests.
+const small_slot = 32
+const short_run = 4
+
+// A node has as many hoists as descendants, and is in many runs, so trying them all has to wait
+// until the tree is small.
+pub type Effort = quick | thorough
+
 // A run of `count` siblings that starts at node number `first`, and has `size` nodes in all.
 pub data Target { first: Size, count: Size, size: Size }
 
@@ -21,9 +30,8 @@ pub fn Target.rank(self) -> (Int, Int) { (-@size, @first) }
 // Whether a node is in this target, without being its first.
 pub fn Target.surrounds(self, number: Size) -> Bool { @first < number < @first + @size }
 
-// Returns every node, and runs of 2, 4, 8 and so on in every slot, in order of rank. A run starts
-// at a multiple of its width, so that deleting one doesn't regroup the others that are as wide.
-pub fn list(outline: Outline) -> List<Target> {
+// Returns every node, and the runs that a sweep tries in each slot, in order of rank.
+pub fn list(outline: Outline, effort: Effort) -> List<Target> {
   claim every target in result { target.fits(outline) }
   claim result.size > 0
 
@@ -37,22 +45,37 @@ pub fn list(outline: Outline) -> List<Target> {
     }
 
     targets.push(of([number], outline))
-    for siblings in entry.slots { add_runs(edit targets, siblings, outline) }
+    for siblings in entry.slots { add_runs(edit targets, siblings, effort, outline) }
   }
 
   targets.sort_by(target => target.rank())
   targets
 }
 
-fn add_runs(edit targets: List<Target>, siblings: [Size], outline: Outline) {
+fn add_runs(edit targets: List<Target>, siblings: [Size], effort: Effort, outline: Outline) {
   proved require outline.are_siblings(siblings) and every target in targets { target.fits(outline) }
   claim targets.size >= old targets.size and every target in targets { target.fits(outline) }
 
+  // Runs up to this long are tried wherever they start.
+  longest = match effort {
+    :quick => 1
+    :thorough => if siblings.size <= small_slot { siblings.size } else { short_run }
+  }
+
+  for count in 2..=longest {
+    for start in 0..=siblings.size - count {
+      targets.push(of(siblings[start..start + count], outline))
+    }
+  }
+
+  // Longer ones are 2, 4, 8 or more wide. Each starts at a multiple of its width, so that deleting
+  // one doesn't regroup the others that are as wide.
   var half = 1
   while half < siblings.size {
     // A short run at the end has already been added at a smaller width.
     for start in 0..siblings.size - half by 2 * half {
-      targets.push(of(siblings[start..min(start + 2 * half, siblings.size)], outline))
+      run = siblings[start..min(start + 2 * half, siblings.size)]
+      if run.size > longest { targets.push(of(run, outline)) }
     }
 
     half *= 2

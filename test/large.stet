@@ -1,5 +1,6 @@
 // Shrinks trees of 5,000 nodes or more in the shapes that are hardest for the search, and checks
 // both the result and how many tests it took.
+import random
 import treeshrink { Kind, Node, Outcome, Rules, Slot }
 
 const size = 5_000
@@ -51,6 +52,33 @@ fn has_middle_link(root: Node) -> Bool {
   root.slots.any(items => items.any(item => item.defines.has("n{wanted.size + 499}")))
 }
 
+// Two bugs in stack code, whose other instructions can only go in runs that are balanced.
+fn stack_code() -> Node {
+  var rng = random.new(1), code = List<Text>()
+  for stretch in 0..3 {
+    if stretch > 0 { code.push("bug") }
+    var depth = 0
+    for left in reverse 0..size / 3 {
+      pushes = depth == 0 or (depth < left and rng.below(2) == 0)
+      code.push(if pushes { "push" } else { "pop" })
+      depth += if pushes { 1 } else { -1 }
+    }
+  }
+
+  list(code.map(text => Node { kind: "leaf", text }))
+}
+
+fn is_balanced_with_two_bugs(root: Node) -> Bool {
+  [code] = root.slots else return false
+  var depth = 0
+  for instruction in code {
+    depth += Int(instruction.text == "push") - Int(instruction.text == "pop")
+    if depth < 0 { return false }
+  }
+
+  depth == 0 and code.count(instruction => instruction.text == "bug") == 2
+}
+
 fn count_wanted(node: Node) -> Int {
   Int(wanted.has(node.text))
     + node.slots.sum(children => children.sum(child => count_wanted(child)))
@@ -84,8 +112,9 @@ fn main() -> u8 {
     check("balanced", balanced(0, size), 23, 1_000, has_all_wanted),
     check("nested", nested(), 12, 1_000, has_all_wanted),
     check("linked", linked(), 13, 500, has_all_wanted),
-    check("long dependency", linked(), 501, 2_000, has_middle_link),
-    check("nothing can go", wide, size + 1, 4 * size, root => root == wide),
+    check("long dependency", linked(), 501, 3_000, has_middle_link),
+    check("stack code", stack_code(), 3, 3_000, is_balanced_with_two_bugs),
+    check("nothing can go", wide, size + 1, 6 * size, root => root == wide),
   ]
 
   if results.has(false) { 1 } else { 0 }

@@ -36,8 +36,8 @@ test "edits that lead to the same tree only cost one test" {
     if root == original { :failed("crash") } else { :passed }
   })
 
-  expect shown.map(root => root.slots[0].size) == [8, 0, 4, 6, 7]
-  expect shrunk.tree == original and shrunk.reductions.is_empty() and shrunk.test_count == 5
+  expect shown.map(root => root.slots[0].size) == [8, 0, 4, 6, 7, 1, 2, 3, 5]
+  expect shrunk.tree == original and shrunk.reductions.is_empty() and shrunk.test_count == 9
 }
 
 test "the original has to be well formed, and to fail" {
