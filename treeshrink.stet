@@ -63,8 +63,12 @@ StartError is Shown {
 
 // Returns a small tree that fails `test` in the same way as `original`, with the reductions that
 // led to it. If the test itself fails, so does this call.
-pub fn shrink<E>(original: Node, rules: Rules, test: fn(Node) -> Outcome fails E) -> Shrunk
-    fails StartError | E {
+pub fn shrink<E>(
+  original: Node,
+  rules: Rules,
+  test: fn(Node) -> Outcome fails E,
+  should_stop: fn() -> Bool = never_stop,
+) -> Shrunk fails StartError | E {
   // The test only sees well-formed trees, and never the same one twice.
   claim before run_test(shown, _) { is_well_formed(shown, rules) }
   claim before run_test(shown, _) {
@@ -148,6 +152,9 @@ pub fn shrink<E>(original: Node, rules: Rules, test: fn(Node) -> Outcome fails E
 
   best
 }
+
+// The stop check of a caller who gives none.
+pub fn never_stop() -> Bool { false }
 
 // Every call of the test goes through here, so that claims can refer to it.
 fn run_test<E>(root: Node, test: fn(Node) -> Outcome fails E) -> Outcome fails E { test(root) }
