@@ -1,7 +1,7 @@
 # Notes
 
 ## Open questions
-- **Should a caller be able to stop the search between tests?** Today only the test's `:stop` stops it.
+None.
 
 ## Rules that must always hold
 1. My test never sees a tree that breaks the slot rules.
@@ -16,6 +16,11 @@
 8. Each edit that I'm told of does what its name says, and a filler is as small as its kind can be.
 9. Large subtrees are tackled before small ones.
 10. The search ends, and doesn't panic on any tree that fits in memory and on the stack.
+11. Once my tree has been checked and tested, my stop check is asked before each candidate is built,
+    even one that turns out to be a repeat or can't be mended. A yes ends the search as `:stop` does,
+    and neither the check nor the test is called again.
+12. A stop check that never says yes changes nothing: my test sees the same trees in the same order,
+    and I get the same result. Every other rule holds with or without one.
 
 ## Other rules
 - Names are global unless the rules give scopes.

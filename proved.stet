@@ -1,7 +1,9 @@
 // This file is only here for its proofs, and the package's users can't import it.
 //
 // A function that takes a closure is proved for the closures that it's given. So this one gives
-// `shrink` a test that may answer anything, change its mind, or fail.
+// `shrink` a test that may answer anything, change its mind, or fail, and a stop check that may say
+// yes at any time.
+import ./src/mending
 import ./src/tree
 import ./treeshrink { Node, Outcome, Rules, Shrunk }
 
@@ -9,6 +11,14 @@ pub data Broken {}
 
 pub port AnyTest {
   run(root: Node) -> Outcome fails Broken
+}
+
+pub port AnyCheck {
+  should_stop() -> Bool
+}
+
+spec fn was_told_to_stop() -> Bool {
+  AnyTest.run returned :stop or AnyCheck.should_stop returned true
 }
 
 // The claims on `shrink` are about the helper that calls the test. These are about the test's own
@@ -38,9 +48,19 @@ pub fn shrink_with_any_test(original: Node, rules: Rules) -> Shrunk {
     }
   }
 
-  // It isn't called again once it has said to stop, and the result reports its calls truly.
-  claim before AnyTest.run(_) { AnyTest.run never returned :stop }
-  claim if succeeds { result.was_stopped == AnyTest.run returned :stop }
+  // The check isn't asked until the original has been tested. Then no candidate is built unless the
+  // check has been asked since the one before, whatever became of that.
+  claim before AnyCheck.should_stop() { AnyTest.run(original) returned :failed(_) }
+  claim before mending.candidate {
+    AnyCheck.should_stop returned false
+      and not was_told_to_stop()
+      and after mending.candidate returned _ { AnyCheck.should_stop returned false }
+  }
+
+  // Neither is called again once one has said to stop, and the result reports their calls truly.
+  claim before AnyTest.run(_) { not was_told_to_stop() }
+  claim before AnyCheck.should_stop() { not was_told_to_stop() }
+  claim if succeeds { result.was_stopped == was_told_to_stop() }
   claim if succeeds { result.test_count == AnyTest.run.calls.size }
 
   // The search ends, and only a tree that's too large for memory or too deep for the stack can make
@@ -48,5 +68,5 @@ pub fn shrink_with_any_test(original: Node, rules: Rules) -> Shrunk {
   claim terminates
   claim never panics except [tree.add_counts, "deep recursion"]
 
-  treeshrink.shrink(original, rules, root => AnyTest.run(root))
+  treeshrink.shrink(original, rules, root => AnyTest.run(root), () => AnyCheck.should_stop())
 }

@@ -67,6 +67,47 @@ test "every rule holds, for any rules, tree and test" (seed: u64) {
   }
 }
 
+test "a stop check only cuts a search short, and changes nothing if it never says yes" (seed: u64) {
+  var rng = random.new(seed)
+  plain = random_model(edit rng)
+  rules = Rules.new(plain.roots, plain.kinds)
+  original = tree_with_uses(edit rng, plain, rules)
+  odds = 1 + rng.below(12)
+  var all_shown = List<Node>()
+  whole = shrink(original, rules, root => {
+    all_shown.push(root)
+    erratic_test(root, original, [], odds)
+  })
+
+  // The check says yes when it's asked for this time, which may never come.
+  yes_at = 1 + rng.below(4 * all_shown.size)
+  var shown = List<Node>(), asked = 0
+  shrunk = shrink(
+    original,
+    rules,
+    root => {
+      shown.push(root)
+      erratic_test(root, original, [], odds)
+    },
+    should_stop: () => {
+      asked += 1
+      asked == yes_at
+    },
+  )
+
+  expect shrunk.test_count == shown.size and shrunk.was_stopped == (asked == yes_at)
+  if asked < yes_at {
+    expect shown == all_shown and shrunk == whole and asked >= shown.size - 1
+    return
+  }
+
+  expect asked == yes_at and shown.size <= asked and shown == all_shown.first_items(shown.size)
+
+  // No progress is lost.
+  failing = shown.filter(root => erratic_test(root, original, [], odds) == :failed("the bug"))
+  expect shrunk.tree == failing.last() and shrunk.reductions == whole.reductions[..failing.size - 1]
+}
+
 test "each deletion is mended as the model says, in trees that are full of uses" (seed: u64) {
   var rng = random.new(seed)
   plain = random_model(edit rng)
