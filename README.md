@@ -62,13 +62,23 @@ which has one list of children for each of its kind's slots. Leave built-in name
 
 **The test** returns `:passed`, `:failed(text)` or `:stop`. A candidate is kept only if its text equals
 the original's, so leave line numbers and addresses out of it. `:stop` returns the smallest tree so far,
-which is how to set a deadline or a limit on tests. If the test itself fails or panics, so does `shrink`,
-and the progress is lost, so in a long run have the test catch its failures and answer `:stop`.
+which is how to set a limit on tests. If the test itself fails or panics, so does `shrink`, and the
+progress is lost, so in a long run have the test catch its failures and answer `:stop`.
+
+**A stop check** is optional, and is how to set a deadline. The test can't keep one, since the search may
+go a long time without calling it.
+```stet
+deadline = Clock.monotonic() + 30s
+shrunk = treeshrink.shrink(original, rules, run, should_stop: () => Clock.monotonic() >= deadline)
+```
+The original is checked and tested first. After that, the check is asked before each candidate is built,
+even one that turns out to be a repeat or can't be mended. A yes ends the search as `:stop` does. Asking
+isn't counted in `test_count`. The check can't fail, so have it catch any failure and choose an answer.
 
 ## What you get
 | Call | Result |
 |-|-|
-| `shrink(tree, rules, test)` | The small `tree`, its `failure`, the `reductions`, the `test_count`, and whether it `was_stopped`. Fails with a `StartError` if the original is malformed, or the test doesn't say that it fails. |
+| `shrink(tree, rules, test, should_stop)` | The small `tree`, its `failure`, the `reductions`, the `test_count`, and whether it `was_stopped`. Fails with a `StartError` if the original is malformed, or the test doesn't say that it fails. |
 | `apply(tree, edits)` | The tree after one reduction's `edits`, so that you can replay the steps. It's none if an edit names a node that isn't there, has a count of 0, hoists from outside the node that it replaces, or wouldn't leave one root. |
 | `find_flaw(tree, rules)` | Where and how a tree breaks the rules, or none. |
 
@@ -98,22 +108,23 @@ A result that's very deep is slow to finish. The last sweep tries every hoist th
 tree, which can be the result's size times its depth, so a bug that needs a chain 300 deep took 45,000
 tests.
 
-A deadline can be overrun, since the test isn't asked about a candidate that it has seen or that can't be
-mended. That's usually a few seconds at most. But where the bug needs every level of a nest, and each
-level uses a name from the one above and has no filler for it, the wait was 10 s at a depth of 300, and
-minutes at 1,000.
+A stop check can't interrupt your test or the building of a candidate, so a deadline can be overrun by
+one of each.
 
 Trees are walked by recursion. One that's 200,000 levels deep works, but 400,000 exhausted the stack and
 panicked, while the original was being checked and before the first test.
 
 ## What's proved
-These hold for any tree, rules and test. [proved.stet](proved.stet) states the ones about your test, of
-that test's own calls.
+These hold for any tree, rules, test and stop check. [proved.stet](proved.stet) states the ones about your
+test and your check, of their own calls.
 - The test only sees trees that obey the slot rules and have no dangling names. Each candidate is
   checked first, and that check, `find_flaw`, is proved to accept exactly those trees. `Rules.new` keeps
   just the rules that you gave it.
-- The test never sees the same tree twice, and isn't called again once it has said to stop.
-  `test_count` and `was_stopped` are true to its calls.
+- The test never sees the same tree twice.
+- The stop check isn't asked until the original has failed the test. No candidate is built unless the
+  check has said no since the one before.
+- Neither the test nor the check is called again once one of them has said to stop, and `was_stopped`
+  says whether one did. `test_count` is the number of the test's calls.
 - The test gave the same failure text for the original, for the tree after every reduction, and for the
   result.
 - Each reduction leaves fewer nodes, and reports the true counts.
@@ -126,10 +137,10 @@ that test's own calls.
   of that kind is smaller, among those whose kinds all have a filler text. If there is one that's no
   larger than the original, the kind gets a filler. Which text it borrows, and that the search goes on
   to try it, are only tested.
-- The search ends, if each call of your test does. That doesn't say how soon.
-- `shrink` and `find_flaw` don't panic unless your test does, the tree is too deep for the stack, or
-  memory runs out. Every index and sum is covered, apart from a count of more than 2^56 nodes, which is
-  checked at run time. `apply` and `find_flaw` end too, and can only run out of stack or memory.
+- The search ends, if each call of your test and your check does. That doesn't say how soon.
+- `shrink` and `find_flaw` don't panic unless your test or your check does, the tree is too deep for the
+  stack, or memory runs out. Every index and sum is covered, apart from a count of more than 2^56 nodes,
+  which is checked at run time. `apply` and `find_flaw` end too, and can only run out of stack or memory.
 
 `stet add` still counts the package's run-time checks and loops, since it doesn't read claims.
 `stet prove deps` proves the claims in your own project.
@@ -146,9 +157,11 @@ tests are compared with a plain model in tests/, which has its own edits, filler
   just be deleted. That's checked on trees with no uses, up to the first hoist of several siblings, and
   on trees full of uses whose slots have no limits.
 - Each step mends its dangling uses as NOTES.md says, and uses the model's fillers, texts and ties.
+- A stop check that never says yes changes nothing. One that does gives the start of the same search,
+  with the smallest failing tree that the test has seen.
 - A dangling name is reported at its first use.
 
 Examples alone cover where a broken slot rule is said to be, which rules `Rules.new` refuses, and the
 messages. test/large.stet runs the hardest shapes at full size, and limits how many tests each takes.
 test/growth.py limits how fast the work between tests grows, on chains of names, nested scopes and trees
-that repeat themselves.
+that repeat themselves. test/deadline.stet checks a deadline by the real clock.

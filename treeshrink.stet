@@ -44,7 +44,8 @@ pub data Shrunk {
   // How many times the test was called, including once for the original tree.
   test_count: Size = 1,
 
-  // Whether the test said to stop, in which case the tree may still have parts that don't matter.
+  // Whether the test or the stop check said to stop, in which case the tree may still have parts
+  // that don't matter.
   was_stopped: Bool = false,
 }
 
@@ -63,6 +64,9 @@ StartError is Shown {
 
 // Returns a small tree that fails `test` in the same way as `original`, with the reductions that
 // led to it. If the test itself fails, so does this call.
+//
+// Once the original has been tested, `should_stop` is asked before each candidate is built, even
+// one that the test won't see. A yes ends the search, as the test's `:stop` does.
 pub fn shrink<E>(
   original: Node,
   rules: Rules,
@@ -126,6 +130,7 @@ pub fn shrink<E>(
 
     decreases (node_count(best.tree), plan.sweeps_left(), plan.targets_left(), plan.moves_left())
 
+    if should_stop() { return Shrunk { ..best, was_stopped: true } }
     candidate = mending.candidate(best.tree, change, plan.site(), rules, fillers) else continue
     reduction = Reduction {
       edits: candidate.edits,
