@@ -30,13 +30,14 @@ CASES += [
 # A tree that repeats itself has few different candidates, about as many as it has nodes. The work
 # has to go by those, and not by all the edits that lead to them.
 CASES += [("shrink_parentheses({size} / 2)", QUADRATIC)]
-CASES += [
-    (f"exhaust(:{unit}, {{size}} / 4)", QUADRATIC)
-    for unit in (
-        "wrapper", "left_operand", "right_operand", "middle_operand", "two_kinds", "with_use",
-        "else_if", "sibling",
-    )
-]
+NESTS = (
+    "wrapper", "left_operand", "right_operand", "middle_operand", "two_kinds", "with_use", "else_if"
+)
+CASES += [(f"exhaust(:{unit}, {{size}} / 4)", QUADRATIC) for unit in (*NESTS, "sibling")]
+
+# The work from one stop check to the next is in proportion to the tree, however few candidates
+# there are to be found.
+CASES += [(f"stop_early(:{unit}, 16 * {{size}})", LINEAR) for unit in NESTS]
 
 
 def costs(lines):

@@ -163,3 +163,20 @@ fn exhaust(unit: Unit, times: Size) -> Bool {
 
   shrunk.tree == original
 }
+
+// Searches such a tree until a stop check says yes, the thirtieth time that it's asked.
+fn stop_early(unit: Unit, times: Size) -> Bool {
+  original = repeated(unit, times)
+  var asked = 0
+  shrunk = shrink(
+    original,
+    unit_rules(),
+    root => if root == original { :failed("crash") } else { :passed },
+    should_stop: () => {
+      asked += 1
+      asked == 30
+    },
+  )
+
+  shrunk.was_stopped
+}
