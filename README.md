@@ -72,8 +72,9 @@ deadline = Clock.monotonic() + 30s
 shrunk = treeshrink.shrink(original, rules, run, should_stop: () => Clock.monotonic() >= deadline)
 ```
 The original is checked and tested first. After that, the check is asked before each candidate is built,
-even one that turns out to be a repeat or can't be mended. A yes ends the search as `:stop` does. Asking
-isn't counted in `test_count`. The check can't fail, so have it catch any failure and choose an answer.
+even one that turns out to be a repeat or can't be mended, and during a long look for the next. A yes ends
+the search as `:stop` does. Asking isn't counted in `test_count`. The check can't fail, so have it catch
+any failure and choose an answer.
 
 ## What you get
 | Call | Result |
@@ -163,5 +164,5 @@ tests are compared with a plain model in tests/, which has its own edits, filler
 
 Examples alone cover where a broken slot rule is said to be, which rules `Rules.new` refuses, and the
 messages. test/large.stet runs the hardest shapes at full size, and limits how many tests each takes.
-test/growth.py limits how fast the work between tests grows, on chains of names, nested scopes and trees
-that repeat themselves. test/deadline.stet checks a deadline by the real clock.
+test/growth.py limits how fast the work between tests and between stop checks grows, on chains of names,
+nested scopes and trees that repeat themselves. test/deadline.stet checks a deadline by the real clock.

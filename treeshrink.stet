@@ -66,7 +66,8 @@ StartError is Shown {
 // led to it. If the test itself fails, so does this call.
 //
 // Once the original has been tested, `should_stop` is asked before each candidate is built, even
-// one that the test won't see. A yes ends the search, as the test's `:stop` does.
+// one that the test won't see, and during a long look for the next. A yes ends the search, as the
+// test's `:stop` does.
 pub fn shrink<E>(
   original: Node,
   rules: Rules,
@@ -118,7 +119,7 @@ pub fn shrink<E>(
   var seen = Set.of([fingerprint.of(original)])
   fillers = Fillers(original, rules)
   var plan = Plan(original, rules, fillers)
-  while plan.next() is some(change) {
+  while plan.next() is some(turn) {
     // A tree that was tested before would have the same fingerprint now, and so be skipped.
     invariant every run_test(shown, _) returned _ { seen.has(fingerprint.of(shown)) }
     invariant best.test_count == seen.size
@@ -131,6 +132,7 @@ pub fn shrink<E>(
     decreases (node_count(best.tree), plan.sweeps_left(), plan.targets_left(), plan.moves_left())
 
     if should_stop() { return Shrunk { ..best, was_stopped: true } }
+    :attempt(change) = turn else continue
     candidate = mending.candidate(best.tree, change, plan.site(), rules, fillers) else continue
     reduction = Reduction {
       edits: candidate.edits,

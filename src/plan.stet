@@ -11,6 +11,13 @@ import ./slots { is_shaped }
 import ./targets { Effort, Target }
 import ./tree { Node }
 
+// Finding a target's moves can mean looking through all of it, and any number of targets in a row
+// may have none. So the plan pauses after each of those that has more nodes than this, which gives
+// its caller a chance to stop.
+const small_target = 100
+
+pub type Turn = attempt(Edit) | pause
+
 pub type Plan {
   rules: Rules,
   fillers: Fillers,
@@ -40,13 +47,12 @@ pub fn Plan.new(root: Node, rules: Rules, fillers: Fillers) -> Plan {
 }
 
 // Returns none when there's nothing left to try.
-pub fn Plan.next(edit self) -> Edit? {
+pub fn Plan.next(edit self) -> Turn? {
   claim terminates
   claim never panics
   claim @is_for(old @outline.root, old @rules)
-  claim if result is some(change) {
-    editing.is_safe(@outline.root, change, @rules) and @has_begun() and @is_ahead_of(old self)
-  }
+  claim if result is not none { @has_begun() and @is_ahead_of(old self) }
+  claim if result is some(:attempt(change)) { editing.is_safe(@outline.root, change, @rules) }
 
   loop {
     invariant identical(self, old self)
@@ -54,7 +60,7 @@ pub fn Plan.next(edit self) -> Edit? {
     decreases (@sweeps_left(), @targets_left())
 
     if @moves.pop_front() is some(move) {
-      return move.to_edit(@targets[@started - 1], @outline, proof_only(@rules))
+      return :attempt(move.to_edit(@targets[@started - 1], @outline, proof_only(@rules)))
     }
 
     if @started == @targets.size and not @start_sweep() { return none }
@@ -64,6 +70,7 @@ pub fn Plan.next(edit self) -> Edit? {
     }
 
     @started += 1
+    if @moves.is_empty() and target.size > small_target { return :pause }
   }
 }
 
