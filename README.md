@@ -103,17 +103,19 @@ tests.
 
 Runs of siblings add to the last sweep. A slot of 32 that all have to stay takes about 530 tests, and a
 larger one a little over four for each child. Stack code of 5,000 instructions, which could only go in
-balanced runs, came down to two in 2,000 to 2,500 tests.
+balanced runs, came down to two in 2,000 to 2,500 tests and about a second. With 2,500 pushes and then
+2,500 pops it took as many tests but 95 s, since a candidate that's a repeat still has to be built.
 
 A result that's very deep is slow to finish. The last sweep tries every hoist that gives a different
 tree, which can be the result's size times its depth, so a bug that needs a chain 300 deep took 45,000
 tests.
 
 A stop check can't interrupt your test or the building of a candidate, so a deadline can be overrun by
-one of each.
+one of each. Apart from the test, the longest wait between checks was 0.2 s at a depth of 100,000, and
+0.7 s where one candidate had to mend a use at each of 5,000 levels.
 
-Trees are walked by recursion. One that's 200,000 levels deep works, but 400,000 exhausted the stack and
-panicked, while the original was being checked and before the first test.
+Trees are walked by recursion. One that's 100,000 levels deep works, but 125,000 exhausted the stack and
+panicked, before the first candidate.
 
 ## What's proved
 These hold for any tree, rules, test and stop check. [proved.stet](proved.stet) states the ones about your
