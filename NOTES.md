@@ -1,7 +1,9 @@
 # Notes
 
 ## Open questions
-None.
+- Is it all right that a pattern which takes a `Slot` or a `Kind` apart, and lists every field, now needs a
+  `..`? The ticket only excuses programs that list every flaw or error. But surroundings have to be kept in
+  some record, and Stet refuses such a pattern once its record has a new field. I've taken it to be fine.
 
 ## Rules that must always hold
 1. My test never sees a tree that breaks the slot rules.
@@ -11,9 +13,11 @@ None.
 5. My test never sees the same tree twice.
 6. The reductions that I'm told of, made in order on my tree, give the tree that I get back.
 7. Unless I stop it, it doesn't finish while deleting one more subtree or run of siblings, or one more
-   hoist or filler, would keep the failure. That's any run in a slot that holds 32 children or fewer,
-   and any run of up to four in a slot that holds more, wherever it starts.
-8. Each edit that I'm told of does what its name says, and a filler is as small as its kind can be.
+   hoist, once mended, or one more filler that fits its place, would keep the failure. That's any run
+   in a slot that holds 32 children or fewer, and any run of up to four in a slot that holds more,
+   wherever it starts.
+8. Each edit that I'm told of does what its name says, and a filler is as small as its kind can be
+   in that place.
 9. Large subtrees are tackled before small ones.
 10. The search ends, and doesn't panic on any tree that fits in memory and on the stack.
 11. Once my tree has been checked and tested, my stop check is asked before each candidate is built,
@@ -21,10 +25,21 @@ None.
     and neither the check nor the test is called again.
 12. A stop check that never says yes changes nothing: my test sees the same trees in the same order,
     and I get the same result. Every other rule holds with or without one.
+13. My test never sees a tree with a misplaced node, and I never get one back. A node is misplaced if
+    it's outside a surrounding that its kind needs, or inside one that it bans. Every other rule holds
+    with surroundings as without.
 
 ## Other rules
 - Names are global unless the rules give scopes.
 - Fillers are worked out from the slot rules, with texts from the input unless a kind gives its own.
+- A filler has to fit its place, so that none of its nodes is misplaced there. What its own slots open
+  and close counts. A kind's filler and a slot's smallest are chosen among those that fit.
+- A node is inside a surrounding if the nearest slot above it that opens or closes it opens it. The slot
+  that holds the node counts, and its own slots don't. The root is inside none.
+- Rules are refused if a slot both opens and closes a surrounding, a kind both needs and bans one, or one
+  is needed, banned or closed but no slot opens it. A mistake in the kinds or the counts is reported first.
+- A broken slot rule anywhere is reported first, then a dangling name, and then the first misplaced node,
+  parents before children and left to right. Within a node, needs come before bans, each as listed.
 - A tree fails in the same way if the test's text for it equals the text for the original.
 - The last sweep tries every hoist, however deep the result is.
 - If the test itself fails, so does `shrink`.
@@ -38,9 +53,9 @@ None.
   last in a slot may be shorter. The other runs of rule 7 wait until a sweep has found nothing.
 - If two fillers are equally small, a slot takes the kind that it lists first, even inside a filler. If
   two borrowed texts are equally short, the one that comes first in the tree is used.
-- A node with a dangling use is replaced by its slot's smallest filler if that's no larger. Otherwise
-  it's deleted, or else the same is tried on its parent. If that reaches a root with no filler, the
-  candidate is dropped untested.
+- A node with a dangling use, or one that a hoist has misplaced, is replaced by its slot's smallest
+  filler if that's no larger. Otherwise it's deleted, or else the same is tried on its parent. If that
+  reaches a root with no filler, the candidate is dropped untested.
 - Mending carries on through the uses of any definitions that it removes. It compares a filler with a
   node as it was before any mending.
 - A use may come to refer to another definition of the same name, and a name may be defined twice.
