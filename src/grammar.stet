@@ -1,14 +1,34 @@
 // The maintainer's rules: which kinds of node there are, and which children each of them takes.
 
 // A place for children, which holds from `min` to `max` of them. If max is none, there's no limit.
-pub data Slot { name: Text, accepts: List<Text>, min: Size, max: Size? }
+pub data Slot {
+  name: Text,
+  accepts: List<Text>,
+  min: Size,
+  max: Size?,
 
-pub fn Slot.one(name: Str, accepts: [Text]) -> Slot { Slot { name, accepts, min: 1, max: 1 } }
+  // A surrounding is any name, such as "loop". A node is inside one if the nearest slot above it
+  // that opens or closes it opens it.
+  opens: List<Text> = [],
+  closes: List<Text> = [],
+}
 
-pub fn Slot.optional(name: Str, accepts: [Text]) -> Slot { Slot { name, accepts, min: 0, max: 1 } }
+pub fn Slot.one(name: Str, accepts: [Text], opens: [Text] = [], closes: [Text] = []) -> Slot {
+  Slot { name, accepts, min: 1, max: 1, opens, closes }
+}
 
-pub fn Slot.many(name: Str, accepts: [Text], min: Size = 0) -> Slot {
-  Slot { name, accepts, min, max: none }
+pub fn Slot.optional(name: Str, accepts: [Text], opens: [Text] = [], closes: [Text] = []) -> Slot {
+  Slot { name, accepts, min: 0, max: 1, opens, closes }
+}
+
+pub fn Slot.many(
+  name: Str,
+  accepts: [Text],
+  min: Size = 0,
+  opens: [Text] = [],
+  closes: [Text] = [],
+) -> Slot {
+  Slot { name, accepts, min, max: none, opens, closes }
 }
 
 pub fn Slot.allows_count(self, count: Int) -> Bool {
@@ -34,6 +54,11 @@ pub data Kind {
   // The text for a filler of this kind. By default that's the shortest one that the original tree
   // has on such a node, among those that have no names.
   filler_text: Text? = none,
+
+  // The surroundings that such a node has to be inside, and those that it can't be. Its own slots
+  // don't count.
+  needs: List<Text> = [],
+  bans: List<Text> = [],
 }
 
 // `root` is the slot that holds the whole tree.
@@ -46,6 +71,9 @@ pub type RulesError =
   | repeated_kind(Text)
   | unknown_kind(Text)
   | min_above_max(kind: Text, slot: Text)
+  | opened_and_closed(surrounding: Text, kind: Text, slot: Text)
+  | needed_and_banned(surrounding: Text, kind: Text)
+  | never_opened(surrounding: Text)
 
 RulesError is Shown {
   fn text(self) -> Text {
@@ -53,6 +81,13 @@ RulesError is Shown {
       :repeated_kind(name) => "the rules have two kinds named {name}"
       :unknown_kind(name) => "the rules accept {name}, but have no kind with that name"
       :min_above_max(kind, slot) => "the slot {slot} of {kind} has a min that's above its max"
+      :opened_and_closed(surrounding, kind, slot) => {
+        "the slot {slot} of {kind} both opens and closes the surrounding {surrounding}"
+      }
+      :needed_and_banned(surrounding, kind) => {
+        "the kind {kind} both needs and bans the surrounding {surrounding}"
+      }
+      :never_opened(surrounding) => "no slot opens the surrounding {surrounding}"
     }
   }
 }
@@ -87,6 +122,7 @@ pub fn Rules.new(roots: [Text], kinds: [Kind]) -> Rules fails RulesError {
     }
   }
 
+  refuse_bad_surroundings(kinds)
   Rules { root: Slot.one("root", roots), kinds: by_name }
 }
 
@@ -94,5 +130,24 @@ pub fn Rules.new(roots: [Text], kinds: [Kind]) -> Rules fails RulesError {
 fn refuse_unknown(names: [Text], kinds: Map<Text, Kind>) fails RulesError {
   for name in names {
     if not kinds.has(name) { fail :unknown_kind(name) }
+  }
+}
+
+fn refuse_bad_surroundings(kinds: [Kind]) fails RulesError {
+  opened = Set.of(kinds.flat_map(kind => kind.slots.flat_map(slot => slot.opens)))
+  for kind in kinds {
+    for name in kind.needs + kind.bans + kind.slots.flat_map(slot => slot.closes) {
+      if not opened.has(name) { fail :never_opened(name) }
+    }
+
+    for name in kind.needs {
+      if kind.bans.has(name) { fail :needed_and_banned(name, kind.name) }
+    }
+
+    for slot in kind.slots {
+      for name in slot.opens {
+        if slot.closes.has(name) { fail :opened_and_closed(name, kind.name, slot.name) }
+      }
+    }
   }
 }
