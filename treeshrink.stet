@@ -10,9 +10,11 @@ import ./src/flaws
 import ./src/grammar
 import ./src/mending
 import ./src/names
+import ./src/placing
 import ./src/plan { Plan }
 import ./src/scoping
 import ./src/slots
+import ./src/surroundings
 import ./src/tree { node_count }
 
 pub type Node = tree.Node
@@ -194,9 +196,11 @@ spec fn all_shrink(original: Node, reductions: [Reduction]) -> Bool {
     and final.size_after == node_count(end)
 }
 
-// A tree is well formed if it obeys the slot rules and has no dangling names.
+// A tree is well formed if it obeys the slot rules, and has no dangling names or misplaced nodes.
 pub spec fn is_well_formed(root: Node, rules: Rules) -> Bool {
-  slots.obeys(root, rules.root, rules) and scoping.all_defined(root, rules)
+  slots.obeys(root, rules.root, rules)
+    and scoping.all_defined(root, rules)
+    and placing.fits(root, [], rules)
 }
 
 // Returns a way in which a tree breaks the rules, or none if it's well formed.
@@ -207,7 +211,8 @@ pub fn find_flaw(root: Node, rules: Rules) -> Flaw? {
 
   if slots.find_flaw(root, rules.root, rules) is some(found) { return found.flaw() }
   proof slots.obeying_is_shaped(root, rules.root, rules)
-  names.find_flaw(root, rules).map(found => found.flaw())
+  if names.find_flaw(root, rules) is some(found) { return found.flaw() }
+  surroundings.find_flaw(root, rules).map(found => found.flaw())
 }
 
 // Makes some edits in order, without checking the rules. Returns none if one of them refers to a

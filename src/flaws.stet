@@ -9,6 +9,8 @@ pub type Reason =
   | wrong_slot_count(kind: Text, expected: Size, found: Size)
   | wrong_child_count(slot: Text, found: Size)
   | undefined_name(Text)
+  | outside_needed(kind: Text, surrounding: Text)
+  | inside_banned(kind: Text, surrounding: Text)
 
 // A flaw on its way out of a walk. Its steps lead upward, so that adding one doesn't move the rest.
 pub data Trail { reason: Reason, steps_up: List<Step> = [] }
@@ -31,6 +33,8 @@ Flaw is Shown {
         "the slot {slot} can't hold {found.with_noun("child", "children")}"
       }
       :undefined_name(name) => "the name {name} isn't defined"
+      :outside_needed(kind, surrounding) => "the kind {kind} needs the surrounding {surrounding}"
+      :inside_banned(kind, surrounding) => "the kind {kind} bans the surrounding {surrounding}"
     }
 
     "at {tree.path_text(@path)}, {why}"

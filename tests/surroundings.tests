@@ -1,5 +1,10 @@
-import treeshrink { RulesError }
-import ./statements { rules_with }
+import treeshrink { Flaw, Node, Rules, RulesError, Step, find_flaw, shrink }
+import ./language
+import ./statements { parse, rules, rules_with }
+
+fn flaw_text(root: Node, given: Rules) -> Text {
+  if find_flaw(root, given) is some(flaw) { "{flaw}" } else { "well formed" }
+}
 
 test "a surrounding that no slot opens is refused, wherever it's named" {
   expect rules_with("break", kind => { kind.needs = ["lop"] }) fails :never_opened("lop")
@@ -30,4 +35,80 @@ test "a refusal of the rules names the surrounding" {
     == "the kind break both needs and bans the surrounding loop"
   expect "{RulesError.opened_and_closed("loop", "while", "body")}"
     == "the slot body of while both opens and closes the surrounding loop"
+}
+
+test "a misplaced node is a flaw, and an original that has one is refused untested" {
+  (text, expected) = each(
+    ("module[break]", "at /0.0, the kind break needs the surrounding loop"),
+    ("module[while[def[break]]]", "at /0.0/0.0/0.0, the kind break needs the surrounding loop"),
+    (
+      "module[def[if[import]] break]",
+      "at /0.0/0.0/0.0, the kind import bans the surrounding function",
+    ),
+    ("module[while[pass | break]]", "at /0.0/1.0, the kind break needs the surrounding loop"),
+  )
+
+  expect flaw_text(parse(text), rules()) == expected
+  expect shrink(parse(text), rules(), _ => panic("it was tested")) fails :malformed(_)
+}
+
+test "the flaw gives the path, the kind, the surrounding and which rule was broken" {
+  first = Step { slot: 0, index: 0 }
+  expect find_flaw(parse("module[break]"), rules())
+    == Flaw { path: [first], reason: :outside_needed("break", "loop") }
+  expect find_flaw(parse("module[def[import]]"), rules())
+    == Flaw { path: [first, first], reason: :inside_banned("import", "function") }
+}
+
+test "the nearest slot that opens or closes a surrounding decides" {
+  text = each("module[while[while[pass | break]]]", "module[while[def[while[break return]]]]")
+  expect flaw_text(parse(text), rules()) == "well formed"
+}
+
+test "a node's own slots don't count, and the root is inside nothing" {
+  no_nesting = rules_with("def", kind => kind.bans.push("function"))
+  expect flaw_text(parse("module[def[pass]]"), no_nesting) == "well formed"
+  expect flaw_text(parse("module[def[def[import]]]"), no_nesting)
+    == "at /0.0/0.0, the kind def bans the surrounding function"
+
+  rootless = rules_with("module", kind => {
+    kind.needs.push("loop")
+    kind.slots[0].opens.push("loop")
+  })
+
+  expect flaw_text(parse("module[]"), rootless)
+    == "at /, the kind module needs the surrounding loop"
+}
+
+test "a broken slot rule comes first, and then a dangling name, wherever they are" {
+  var root = parse("module[break pass if[]]")
+  root.slots[0][1].uses.push("x")
+  expect flaw_text(root, rules()) == "at /0.2, the slot body can't hold 0 children"
+  _ = root.slots[0].pop()
+  expect flaw_text(root, rules()) == "at /0.1, the name x isn't defined"
+}
+
+test "within a node, needs come before bans, each in the order that they were listed" {
+  (first, second) = each(("loop", "function"), ("function", "loop"))
+  needy = rules_with("call", kind => { kind.needs = [first, second] })
+  expect find_flaw(parse("module[call]"), needy)?.reason == :outside_needed("call", first)
+
+  shy = rules_with("call", kind => { kind.bans = [first, second] })
+  expect find_flaw(parse("module[def[while[call]]]"), shy)?.reason == :inside_banned("call", first)
+
+  both = rules_with("import", kind => kind.needs.push("loop"))
+  expect find_flaw(parse("module[def[import]]"), both)?.reason == :outside_needed("import", "loop")
+}
+
+test "the test never sees a misplaced node, and the result has none" {
+  shrunk = shrink(parse("module[def[pass while[if[bug break]] return]]"), rules(), root => {
+    expect find_flaw(root, rules()) is none
+    has_bug = language.has_node(root, node => {
+      node.kind == "if" and node.slots[0].any(child => child.kind == "break")
+    })
+
+    if has_bug { :failed("crash") } else { :passed }
+  })
+
+  expect shrunk.tree == parse("module[while[if[break]]]")
 }

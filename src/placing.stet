@@ -1,0 +1,29 @@
+// What it means for a tree to have no misplaced nodes. surroundings.stet is proved against this.
+import ./grammar { Rules, Slot }
+import ./tree { Node }
+
+// Whether a subtree has no misplaced node, if its top is `inside` just these surroundings.
+pub spec fn fits(node: Node, inside: [Text], rules: Rules) -> Bool {
+  every name: Text { respects(node, name, inside.has(name), rules) }
+}
+
+// Whether a node and its descendants are all on the right side of one surrounding.
+pub spec fn respects(node: Node, name: Text, is_inside: Bool, rules: Rules) -> Bool {
+  kind = rules.kinds.get(node.kind) else return false
+  (if is_inside { not kind.bans.has(name) } else { not kind.needs.has(name) })
+    and node.slots.size == kind.slots.size
+    and every at, children in node.slots {
+      every child in children {
+        respects(child, name, holds_inside(kind.slots[at], name, is_inside), rules)
+      }
+    }
+}
+
+// Whether the nodes in a slot are inside a surrounding, given whether their parent is.
+pub spec fn holds_inside(slot: Slot, name: Text, is_parent_inside: Bool) -> Bool {
+  if slot.opens.has(name) or slot.closes.has(name) {
+    slot.opens.has(name)
+  } else {
+    is_parent_inside
+  }
+}
