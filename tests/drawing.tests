@@ -109,3 +109,59 @@ pub fn repeating_tree(edit rng: Rng, plain: Model) -> Node {
 
   root
 }
+
+// Adds up to three surroundings to some rules, in such a way that a tree stays well formed.
+pub fn add_surroundings(edit rng: Rng, edit plain: Model, edit root: Node) {
+  plain.surroundings = List.filled_by(1 + rng.below(3), at => "s{at}")
+  for name in plain.surroundings {
+    for edit kind in plain.kinds {
+      for edit slot in kind.slots {
+        match rng.below(4) {
+          0 => slot.opens.push(name)
+          1 => slot.closes.push(name)
+          else => {}
+        }
+      }
+    }
+
+    // Some slot has to open it.
+    edit opener = plain.kinds[1 + rng.below(plain.kinds.size - 1)].slots[0]
+    opener.closes.retain(closed => closed != name)
+    opener.opens.push(name)
+  }
+
+  for _ in 0..rng.below(4) { split_kind(edit rng, edit plain, edit root) }
+
+  for _ in 0..4 * plain.kinds.size {
+    var stricter = copy plain
+    edit kind = stricter.kinds[rng.below(plain.kinds.size)]
+    name = plain.surroundings[rng.below(plain.surroundings.size)]
+    if kind.needs.has(name) or kind.bans.has(name) { continue }
+    if rng.below(2) == 0 { kind.needs.push(name) } else { kind.bans.push(name) }
+
+    // On the way, this checks that the package and the model agree on each need and ban.
+    flaw = stricter.first_misplaced(root)
+    expect find_flaw(root, Rules.new(stricter.roots, stricter.kinds)) == flaw
+    if flaw is none { plain = stricter }
+  }
+}
+
+// Gives one node a kind of its own, which is accepted wherever its old kind is. A kind that's all
+// over the tree could seldom need or ban anything.
+fn split_kind(edit rng: Rng, edit plain: Model, edit root: Node) {
+  flat = flat_list(root)
+  chosen = flat[rng.below(flat.size)]
+  name = "k{plain.kinds.size}"
+  plain.kinds.push(Kind { ..plain.kind(chosen.node.kind), name })
+  if plain.roots.has(chosen.node.kind) { plain.roots.push(name) }
+  for edit kind in plain.kinds {
+    for edit slot in kind.slots {
+      if slot.accepts.has(chosen.node.kind) {
+        slot.accepts.insert(rng.below(slot.accepts.size + 1), name)
+      }
+    }
+  }
+
+  renamed = Node { ..chosen.node, kind: name }
+  root = model.edited(root, :fill(chosen.path, renamed)) else panic("the node isn't there")
+}

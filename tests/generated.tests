@@ -2,7 +2,7 @@
 import random
 import treeshrink { Node, Outcome, Rules, apply, shrink }
 import xxh
-import ./drawing { random_model, random_text, repeating_tree, tree_with_uses }
+import ./drawing { add_surroundings, random_model, random_text, repeating_tree, tree_with_uses }
 import ./language
 import ./model { count }
 
@@ -65,6 +65,19 @@ test "every rule holds, for any rules, tree and test" (seed: u64) {
     expect erratic_test(candidate, original, needed, odds) != :failed("the bug")
     expect shown.has("{candidate}")
   }
+}
+
+test "the test never sees a misplaced node, for any surroundings" (seed: u64) {
+  var rng = random.new(seed), plain = random_model(edit rng)
+  var original = tree_with_uses(edit rng, plain, Rules.new(plain.roots, plain.kinds))
+  add_surroundings(edit rng, edit plain, edit original)
+  odds = 1 + rng.below(12)
+  shrunk = shrink(original, Rules.new(plain.roots, plain.kinds), root => {
+    expect plain.is_well_formed(root)
+    erratic_test(root, original, [], odds)
+  })
+
+  expect plain.is_well_formed(shrunk.tree)
 }
 
 test "a stop check only cuts a search short, and changes nothing if it never says yes" (seed: u64) {

@@ -1,7 +1,7 @@
 // Slow, plain versions of the package's rules, which call none of its logic.
-import treeshrink { Edit, Kind, Node, Slot, Step }
+import treeshrink { Edit, Flaw, Kind, Node, Reason, Slot, Step }
 
-pub data Model { roots: List<Text>, kinds: List<Kind> }
+pub data Model { roots: List<Text>, kinds: List<Kind>, surroundings: List<Text> = [] }
 
 pub fn Model.kind(self, name: Str) -> Kind {
   @kinds.first_where(kind => kind.name == name) else panic("there's no kind {name}")
@@ -80,13 +80,44 @@ fn rebuilt(flat: [Flat], number: Int, gone: [Int], new: [Node]) -> List<Node> {
 }
 
 pub fn Model.is_well_formed(self, root: Node) -> Bool {
-  @obeys_slots(root) and @first_dangling(root) is none
+  @obeys_slots(root) and @first_dangling(root) is none and @first_misplaced(root) is none
 }
 
 // Returns the path to the first node that uses a name that it can't see.
 pub fn Model.first_dangling(self, root: Node) -> List<Step>? {
   flat = flat_list(root)
   flat[try numbers_of(flat).find_where(user => not @sees_its_names(user, flat, []))].path
+}
+
+pub fn Model.first_misplaced(self, root: Node) -> Flaw? {
+  flat = flat_list(root)
+  for each in flat {
+    reason = @misfits(each.node.kind, @inside_at(each, flat)).first() else continue
+    return Flaw { path: each.path, reason }
+  }
+
+  none
+}
+
+// Every reason why a kind can't be inside just these surroundings.
+fn Model.misfits(self, name: Text, inside: [Text]) -> List<Reason> {
+  missing = @kind(name).needs.filter(needed => not inside.has(needed))
+  present = @kind(name).bans.filter(banned => inside.has(banned))
+  missing.map(needed => Reason.outside_needed(name, needed))
+    + present.map(banned => Reason.inside_banned(name, banned))
+}
+
+// The surroundings that a node is inside. This looks up from the node, where the package carries
+// them down from the root.
+pub fn Model.inside_at(self, each: Flat, flat: [Flat]) -> List<Text> {
+  above = List.filled_by(each.path.size, level => {
+    @kind(flat[each.ancestors[level]].node.kind).slots[each.path[level].slot]
+  })
+
+  @surroundings.filter(name => {
+    nearest = above.last_where(slot => slot.opens.has(name) or slot.closes.has(name))
+    nearest is some(slot) and slot.opens.has(name)
+  })
 }
 
 pub fn Model.obeys_slots(self, root: Node) -> Bool {
