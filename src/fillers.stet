@@ -1,77 +1,110 @@
 // Works out the smallest well-formed subtree of each kind, to stand in for parts that are required
-// but don't matter. A filler defines and uses no names, so it can go in any scope.
+// but don't matter. A filler defines and uses no names, so it can go in any scope. But it has to
+// fit the surroundings of its place, so each combination of those has its own.
 part proofs/fillers
 
 import ./filling { could_fill, lends_text }
 import ./grammar { Kind, Rules, Slot }
+import ./placing { fits }
+import ./surroundings { within }
 import ./tree { Node, node_count }
 
 pub type Filler { pub readonly node: Node, pub readonly size: Size }
   claim @size == node_count(@node)
 
 pub type Fillers {
-  by_kind: Map<Text, Filler> = Map(),
+  // The fillers that fit inside each combination of surroundings, by their kinds.
+  tables: Map<List<Text>, Map<Text, Filler>> = Map(),
   pub readonly original: ProofOnly<Node>,
   pub readonly rules: ProofOnly<Rules>,
 }
-  // Each filler is of its kind, has no names and obeys the slot rules.
-  claim every kind, filler in @by_kind {
-    filler.node.kind == kind and could_fill(filler.node, @original, @rules)
+  // Each filler is of its kind, has no names, obeys the slot rules and fits its surroundings.
+  claim every inside, by_kind in @tables {
+    every kind, filler in by_kind {
+      filler.node.kind == kind
+        and could_fill(filler.node, @original, @rules)
+        and fits(filler.node, inside, @rules)
+    }
   }
   claim every method {
     identical(@original, old @original) and identical(@rules, old @rules)
   }
 
-// A kind has no filler if nothing gives it a text, or a slot that it requires can't be filled.
-// Those that would be larger than the original are of no use, and could be huge, so they aren't
-// built.
+// A kind has no filler if nothing gives it a text, it would be misplaced, or a slot that it
+// requires can't be filled. Those that would be larger than the original are of no use, and could
+// be huge, so they aren't built.
 pub fn Fillers.new(original: Node, rules: Rules) -> Fillers {
   claim terminates
   claim never panics except [tree.add_counts, "deep recursion"]
   claim result.original == original and identical(result.rules, rules)
 
-  // Nothing that could fill a place is smaller than the filler of its kind.
-  claim every other: Node {
-    if could_fill(other, original, rules) and node_count(other) <= node_count(original) {
-      result.matches_or_beats(other)
+  // There's a table for the root's place, and for every place that slots lead to from there.
+  claim result.tables.has([]) and result.covers_slots(rules)
+
+  // Nothing that could fill such a place is smaller than the filler of its kind there.
+  claim every inside, _ in result.tables {
+    every other: Node {
+      if could_fill(other, original, rules)
+          and fits(other, inside, rules)
+          and node_count(other) <= node_count(original) {
+        result.matches_or_beats(other, inside)
+      }
     }
   }
 
   texts = find_texts(original, rules)
   most = Size(original.size())
+  places = surroundings.combinations(rules)
+
+  var fillers = Fillers { original: proof_only(original), rules: proof_only(rules) }
+  for inside in places { fillers.tables[inside] = Map() }
 
   // A kind's filler is made of other kinds' fillers, so this repeats until none gets smaller.
-  var fillers = Fillers { original: proof_only(original), rules: proof_only(rules) }
   loop {
     decreases (fillers.room(), fillers.total_size())
 
-    if not fillers.improve(texts, most, rules) { break }
+    if not fillers.improve_all(places, texts, most, rules) { break }
   }
 
   spec settled = fillers
-  prove every other: Node {
-    if could_fill(other, original, rules) and node_count(other) <= most {
-      settled.matches_or_beats(other)
+  prove every inside, _ in settled.tables {
+    every other: Node {
+      if could_fill(other, original, rules)
+          and fits(other, inside, rules)
+          and node_count(other) <= most {
+        settled.matches_or_beats(other, inside)
+      }
     }
   } by {
-    settled_is_minimal(settled, other, texts, most, original, rules)
+    settled_is_minimal(settled, other, inside, texts, most, original, rules)
   }
 
   // A filler may have been built before a child that ties with the one that it took. So each is
   // built again, after all that are smaller.
-  for entry in fillers.by_kind.entry_list().sorted_by(entry => entry.value.size) {
+  for (size, name, inside) in fillers.smallest_first() {
     // No filler grows, so they stay minimal.
-    invariant every name, was in settled.by_kind {
-      fillers.by_kind.get(name) is some(now) and now.size <= was.size
+    invariant every place, by_kind in settled.tables {
+      every kind, was in by_kind {
+        fillers.get(kind, place) is some(now) and now.size <= was.size
+      }
     }
 
-    name = entry.key
-    kind = rules.kinds[name]
-    filler = fillers.build(kind, texts[name], entry.value.size) else continue
-    fillers.by_kind[name] = filler
+    filler = fillers.build(rules.kinds[name], inside, texts[name], size) else continue
+    fillers.tables[inside][name] = filler
   }
 
   fillers
+}
+
+// Returns the size, the kind and the surroundings of each filler.
+fn Fillers.smallest_first(self) -> List<(Size, Text, List<Text>)> {
+  var found = List<(Size, Text, List<Text>)>()
+  for inside, by_kind in @tables {
+    for name, filler in by_kind { found.push((filler.size, name, inside)) }
+  }
+
+  found.sort_by_int(((size, _, _)) => size)
+  found
 }
 
 // Returns the text for each kind that has one.
@@ -108,19 +141,43 @@ fn collect_texts(node: Node, edit texts: Map<Text, Text>) {
   }
 }
 
-// Tries to build a smaller filler of each kind. Returns false if none could be.
-fn Fillers.improve(edit self, texts: Map<Text, Text>, most: Size, rules: Rules) -> Bool {
+// Tries to build a smaller filler of each kind for each place. Returns false if none could be.
+fn Fillers.improve_all(
+  edit self,
+  places: [List<Text>],
+  texts: Map<Text, Text>,
+  most: Size,
+  rules: Rules,
+) -> Bool {
+  var has_changed = false
+  for inside in places {
+    if @improve(inside, texts, most, rules) { has_changed = true }
+  }
+
+  has_changed
+}
+
+// The same, for one place.
+fn Fillers.improve(
+  edit self,
+  inside: [Text],
+  texts: Map<Text, Text>,
+  most: Size,
+  rules: Rules,
+) -> Bool {
   proved require identical(@rules, rules) and has_texts(texts, @original, rules)
-  claim if result { has_improved(old self, self) } else { @is_settled(texts, most, rules) }
+  proved require @tables.has(inside)
+  claim if result { has_improved(old self, self) } else { @is_settled(inside, texts, most, rules) }
 
   var has_changed = false
   for name, text in texts {
     invariant if has_changed { has_improved(old self, self) } else { identical(self, old self) }
-    invariant has_changed
-      or every done, _ in texts { _rest.has(done) or @cannot_improve(done, most, rules) }
+    invariant has_changed or every done, _ in texts {
+      _rest.has(done) or @cannot_improve(done, inside, most, rules)
+    }
 
-    filler = @build(rules.kinds[name], text, @limit(name, most)) else continue
-    @by_kind[name] = filler
+    filler = @build(rules.kinds[name], inside, text, @limit(name, inside, most)) else continue
+    @tables[inside][name] = filler
     has_changed = true
   }
 
@@ -128,31 +185,34 @@ fn Fillers.improve(edit self, texts: Map<Text, Text>, most: Size, rules: Rules) 
 }
 
 // The most nodes that a better filler of a kind could have.
-fn Fillers.limit(self, kind: Str, most: Size) -> Size {
-  if @by_kind.get(kind) is some(known) { known.size - 1 } else { most }
+fn Fillers.limit(self, kind: Str, inside: [Text], most: Size) -> Size {
+  if @get(kind, inside) is some(known) { known.size - 1 } else { most }
 }
 
 // Builds a node from the fillers that are known so far, if that takes at most `limit` nodes.
-fn Fillers.build(self, kind: Kind, text: Str, limit: Size) -> Filler? {
+fn Fillers.build(self, kind: Kind, inside: [Text], text: Str, limit: Size) -> Filler? {
   proved require @rules.kinds.get(kind.name) == kind
   proved require kind.filler_text is not none or lends_text(@original, kind.name)
-  claim (result is not none) == @can_build(kind, limit)
+  claim (result is not none) == @can_build(kind, inside, limit)
   claim if result is some(filler) {
     filler.size <= limit
       and filler.node.kind == kind.name
       and could_fill(filler.node, @original, @rules)
+      and fits(filler.node, inside, @rules)
   }
 
-  if limit == 0 { return none }
+  if limit == 0 or surroundings.misfit(kind, inside) is not none { return none }
   var size: Size = 1, slots = List<List<Node>>()
   for at, slot in kind.slots {
     invariant size <= limit and slots.size == at
-    invariant size == 1 + kind.slots[..at].sum(each => @cost(each))
+    invariant size == 1 + kind.slots[..at].sum(each => @cost(each, inside))
     invariant size == 1 + slots.sum(children => children.sum(child => node_count(child)))
-    invariant every each in kind.slots[..at] { @can_fill(each) }
+    invariant every each in kind.slots[..at] { @can_fill(each, inside) }
     invariant every done, children in slots {
       children.size == kind.slots[done].min and every child in children {
-        kind.slots[done].accepts.has(child.kind) and could_fill(child, @original, @rules)
+        kind.slots[done].accepts.has(child.kind)
+          and could_fill(child, @original, @rules)
+          and fits(child, within(kind.slots[done], inside), @rules)
       }
     }
 
@@ -161,7 +221,7 @@ fn Fillers.build(self, kind: Kind, text: Str, limit: Size) -> Filler? {
       continue
     }
 
-    child = try @smallest(slot)
+    child = try @smallest(slot, within(slot, inside))
     if slot.min > (limit - size) / child.size { return none }
     size += slot.min * child.size
     slots.push(List.filled(slot.min, child.node))
@@ -170,29 +230,47 @@ fn Fillers.build(self, kind: Kind, text: Str, limit: Size) -> Filler? {
   Filler { node: Node { kind: kind.name, text, slots }, size }
 }
 
-pub fn Fillers.get(self, kind: Str) -> read Filler? {
-  claim if result is some(filler) { could_fill(filler.node, @original, @rules) }
+// Returns a kind's filler for a place that's inside just these surroundings.
+pub fn Fillers.get(self, kind: Str, inside: [Text]) -> read Filler? {
+  from self
+  claim if result is some(filler) {
+    could_fill(filler.node, @original, @rules) and fits(filler.node, inside, @rules)
+  }
 
-  @by_kind.get(kind)
+  (try @tables.get(inside)).get(kind)
 }
 
-// Returns the smallest filler that a slot accepts. A tie goes to the kind that the slot lists
-// first.
-pub fn Fillers.smallest(self, slot: Slot) -> read Filler? {
-  claim if result is some(filler) { could_fill(filler.node, @original, @rules) }
+// Returns the smallest filler that a slot accepts, where its children are inside just these
+// surroundings. A tie goes to the kind that the slot lists first.
+pub fn Fillers.smallest(self, slot: Slot, inside: [Text]) -> read Filler? {
+  from self
   claim if result is some(filler) {
-    any kind in slot.accepts { @get(kind) == filler }
+    could_fill(filler.node, @original, @rules) and fits(filler.node, inside, @rules)
+  }
+
+  claim if result is some(filler) {
+    any kind in slot.accepts { @get(kind, inside) == filler }
   }
 
   claim every kind in slot.accepts {
-    if @get(kind) is some(other) { result is some(filler) and filler.size <= other.size }
+    if @get(kind, inside) is some(other) { result is some(filler) and filler.size <= other.size }
   }
 
-  kind = try slot.accepts.min_by(name => @by_kind.get(name)?.size else Int.max_value())
-  @by_kind.get(kind)
+  by_kind = try @tables.get(inside)
+  kind = try slot.accepts.min_by(name => by_kind.get(name)?.size else Int.max_value())
+  by_kind.get(kind)
 }
 
-// Whether a node's kind has a filler, which is no larger than that node.
-spec fn Fillers.matches_or_beats(self, other: Node) -> Bool {
-  @by_kind.get(other.kind) is some(filler) and filler.size <= node_count(other)
+// Whether a node's kind has a filler for some surroundings, which is no larger than that node.
+spec fn Fillers.matches_or_beats(self, other: Node, inside: [Text]) -> Bool {
+  @get(other.kind, inside) is some(filler) and filler.size <= node_count(other)
+}
+
+// Whether there's a table for each place that's one slot below a place that has one.
+spec fn Fillers.covers_slots(self, rules: Rules) -> Bool {
+  every inside, _ in @tables {
+    every _, kind in rules.kinds {
+      every slot in kind.slots { @tables.has(within(slot, inside)) }
+    }
+  }
 }

@@ -13,6 +13,7 @@ import ./names
 import ./outline { Outline, knows_children, knows_extent, knows_order, knows_parent }
 import ./paths { child_at, is_left_of, node_at }
 import ./slots { is_shaped }
+import ./surroundings
 import ./tree { Node, Step, add_counts }
 
 // A tree, and the edits that made it from the one before. `site` is how many of its nodes come
@@ -43,8 +44,9 @@ pub fn candidate(
   if names.find_flaw(draft.tree, rules) is none { return draft }
 
   outline = Outline(draft.tree)
-  must_go = stranded(draft.tree, outline, rules, fillers)
-  made = try repairs(outline, must_go, rules, fillers)
+  inside = surroundings.of_each(outline, rules)
+  must_go = stranded(draft.tree, outline, inside, rules, fillers)
+  made = try repairs(outline, inside, must_go, rules, fillers)
   draft.site = site_after(made, site, must_go, outline)
 
   // They're made from right to left, so that none moves a node that's yet to come.
@@ -93,9 +95,16 @@ fn Candidate.after(take self, change: Edit) -> Candidate {
 
 // Marks the nodes that must go. Those are the ones with a dangling use, and then each that's below
 // a marked node, uses a name that only marked nodes give it, or has a slot that they'd leave too
-// empty.
-fn stranded(root: Node, outline: Outline, rules: Rules, fillers: Fillers) -> List<Bool> {
+// empty. `inside` has the surroundings of each node.
+fn stranded(
+  root: Node,
+  outline: Outline,
+  inside: [List<Text>],
+  rules: Rules,
+  fillers: Fillers,
+) -> List<Bool> {
   proved require outline.root == root and is_shaped(root, rules)
+  proved require inside.size == outline.entries.size
   claim result.size == outline.entries.size
 
   var bound = Bindings(root, outline, rules), waiting = bound.dangling()
@@ -116,7 +125,11 @@ fn stranded(root: Node, outline: Outline, rules: Rules, fillers: Fillers) -> Lis
     for children in outline.entries[number].slots { waiting.extend(children) }
 
     place = outline.entries[number].place else continue
-    if must_go[place.parent] or stand_in(number, outline, rules, fillers) is not none { continue }
+    if must_go[place.parent]
+        or stand_in(number, inside[number], outline, rules, fillers) is not none {
+      continue
+    }
+
     edit deleted = deleted_from.get_or_insert((place.parent, place.step.slot), 0)
     deleted = add_counts(deleted, 1)
     if not outline.has_room(number, -deleted, rules) { waiting.push(place.parent) }
@@ -127,12 +140,18 @@ fn stranded(root: Node, outline: Outline, rules: Rules, fillers: Fillers) -> Lis
 
 // Returns the filler that would replace a node that must go, or none if it would be deleted. A
 // filler comes first because it disturbs less, such as how many arguments a call has.
-fn stand_in(number: Size, outline: Outline, rules: Rules, fillers: Fillers) -> read Filler? {
+fn stand_in(
+  number: Size,
+  inside: [Text],
+  outline: Outline,
+  rules: Rules,
+  fillers: Fillers,
+) -> read Filler? {
   from outline, fillers, rules
   proved require number < outline.entries.size and is_shaped(outline.root, rules)
   claim if result is some(filler) { is_shaped(filler.node, fillers.rules) }
 
-  filler = try fillers.smallest(outline.slot_of(number, rules))
+  filler = try fillers.smallest(outline.slot_of(number, rules), inside)
   if filler.size <= outline.entries[number].size { filler } else { none }
 }
 
@@ -140,12 +159,13 @@ fn stand_in(number: Size, outline: Outline, rules: Rules, fillers: Fillers) -> r
 // none if that's the root, and it has no filler.
 fn repairs(
   outline: Outline,
+  inside: [List<Text>],
   must_go: [Bool],
   rules: Rules,
   fillers: Fillers,
 ) -> List<(Size, Edit)>? {
   proved require is_shaped(outline.root, rules) and identical(fillers.rules, rules)
-  proved require must_go.size == outline.entries.size
+  proved require must_go.size == outline.entries.size and inside.size == outline.entries.size
   claim if result is some(made) { are_in_order(made, outline, rules) }
 
   var made = List<(Size, Edit)>(), done: Size = 0
@@ -154,7 +174,7 @@ fn repairs(
 
     if number < done or not must_go[number] { continue }
     proof knows_extent(outline, number)
-    if stand_in(number, outline, rules, fillers) is some(filler) {
+    if stand_in(number, inside[number], outline, rules, fillers) is some(filler) {
       made.push((number, :fill(outline.path(number), filler.node)))
     } else if entry.place is not none {
       made.push((number, :delete(outline.path(number), 1)))

@@ -13,9 +13,10 @@ import ./targets { Effort, Target }
 pub type Move = delete | hoist(Target) | fill(Filler)
 
 // Returns the moves that keep to the slot rules and leave fewer nodes, those that leave fewest
-// first.
+// first. `inside` has the target's surroundings.
 pub fn list(
   target: Target,
+  inside: [Text],
   effort: Effort,
   outline: Outline,
   shapes: Shapes,
@@ -34,7 +35,7 @@ pub fn list(
   if target.count > 1 { return moves }
 
   slot = outline.slot_of(target.first, rules)
-  for filler in fillers_for(slot, effort, fillers) {
+  for filler in fillers_for(slot, inside, effort, fillers) {
     if filler.size < target.size { moves.push(:fill(filler)) }
   }
 
@@ -58,12 +59,12 @@ fn Move.nodes_left(self) -> Size {
   }
 }
 
-fn fillers_for(slot: Slot, effort: Effort, fillers: Fillers) -> List<Filler> {
+fn fillers_for(slot: Slot, inside: [Text], effort: Effort, fillers: Fillers) -> List<Filler> {
   claim every filler in result { is_shaped(filler.node, fillers.rules) }
 
   match effort {
-    :quick => if fillers.smallest(slot) is some(filler) { [filler] } else { [] }
-    :thorough => slot.accepts.filter_map(kind => copy fillers.get(kind))
+    :quick => if fillers.smallest(slot, inside) is some(filler) { [filler] } else { [] }
+    :thorough => slot.accepts.filter_map(kind => copy fillers.get(kind, inside))
   }
 }
 

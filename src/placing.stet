@@ -1,5 +1,5 @@
 // What it means for a tree to have no misplaced nodes. surroundings.stet is proved against this.
-import ./grammar { Rules, Slot }
+import ./grammar { Kind, Rules, Slot }
 import ./tree { Node }
 
 // Whether a subtree has no misplaced node, if its top is `inside` just these surroundings.
@@ -26,4 +26,10 @@ pub spec fn holds_inside(slot: Slot, name: Text, is_parent_inside: Bool) -> Bool
   } else {
     is_parent_inside
   }
+}
+
+// Whether a node of some kind, leaving aside its children, can be inside just these surroundings.
+pub spec fn allows(kind: Kind, inside: [Text]) -> Bool {
+  (every name in kind.needs { inside.has(name) })
+    and every name in kind.bans { not inside.has(name) }
 }

@@ -8,6 +8,7 @@ import ./moves { Move }
 import ./outline { Outline }
 import ./shapes { Shapes }
 import ./slots { is_shaped }
+import ./surroundings
 import ./targets { Effort, Target }
 import ./tree { Node }
 
@@ -25,6 +26,9 @@ pub type Plan {
   shapes: Shapes,
   targets: List<Target>,
 
+  // The surroundings of each node.
+  inside: List<List<Text>>,
+
   // The sweep has started on this many targets. `moves` has what's left to try on the last of them.
   started: Size = 0,
   moves: Deque<Move> = Deque(),
@@ -32,7 +36,7 @@ pub type Plan {
   has_sweep_shrunk: Bool = false,
 }
   claim is_shaped(@outline.root, @rules) and identical(@fillers.rules, @rules)
-  claim @shapes.size() == @outline.entries.size
+  claim @shapes.size() == @outline.entries.size and @inside.size == @outline.entries.size
   claim @started <= @targets.size and every target in @targets { target.fits(@outline) }
   claim every move in @moves {
     @started > 0 and move.fits(@targets[@started - 1], @outline, @rules)
@@ -43,7 +47,15 @@ pub fn Plan.new(root: Node, rules: Rules, fillers: Fillers) -> Plan {
   claim result.is_for(root, rules)
 
   outline = Outline(root)
-  Plan { rules, fillers, targets: targets.list(outline, :quick), outline, shapes: Shapes(root) }
+  inside = surroundings.of_each(outline, rules)
+  Plan {
+    rules,
+    fillers,
+    targets: targets.list(outline, :quick),
+    inside,
+    outline,
+    shapes: Shapes(root),
+  }
 }
 
 // Returns none when there's nothing left to try.
@@ -65,7 +77,8 @@ pub fn Plan.next(edit self) -> Turn? {
 
     if @started == @targets.size and not @start_sweep() { return none }
     target = @targets[@started]
-    for move in moves.list(target, @effort, @outline, @shapes, @rules, @fillers) {
+    inside = @inside[target.first]
+    for move in moves.list(target, inside, @effort, @outline, @shapes, @rules, @fillers) {
       @moves.push_back(move)
     }
 
@@ -103,6 +116,7 @@ pub fn Plan.accept(edit self, root: Node, site: Size) {
   done = Target { ..@targets[@started - 1], first: site }
   @outline = Outline(root)
   @shapes = Shapes(root)
+  @inside = surroundings.of_each(@outline, @rules)
   @targets = targets.list(@outline, @effort)
   @targets.retain(target => target.rank() >= done.rank() and not target.surrounds(done.first))
   @started = 0

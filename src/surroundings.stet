@@ -1,22 +1,73 @@
 // Works out which surroundings a node is inside, and finds the nodes that are misplaced.
 import ./flaws { Reason, Trail }
 import ./grammar { Kind, Rules, Slot }
+import ./outline { Outline, knows_parent }
 import ./placing { fits, holds_inside }
 import ./slots { is_shaped }
 import ./tree { Node, Step }
 
-// Returns the surroundings of the nodes in a slot, given those of their parent.
+// Returns the surroundings of the nodes in a slot, given those of their parent. They're sorted, so
+// that it doesn't matter in what order they were opened.
 pub fn within(slot: Slot, inside: [Text]) -> List<Text> {
   claim every name: Text {
     result.has(name) == holds_inside(slot, name, inside.has(name))
   }
 
   kept = inside.filter(name => not slot.opens.has(name) and not slot.closes.has(name))
-  kept + slot.opens
+  (kept + slot.opens).sorted()
+}
+
+// Returns the surroundings of each node in an outline.
+pub fn of_each(outline: Outline, rules: Rules) -> List<List<Text>> {
+  proved require is_shaped(outline.root, rules)
+  claim result.size == outline.entries.size
+
+  var found = List<List<Text>>()
+  for number, entry in outline.entries {
+    proof knows_parent(outline, number)
+    if entry.place is some(place) {
+      found.push(within(outline.slot_of(number, rules), found[place.parent]))
+    } else {
+      found.push([])
+    }
+  }
+
+  found
+}
+
+// Returns each combination of surroundings that slots can lead to from the root. A hoist or a
+// filler can make one that the original doesn't have.
+pub fn combinations(rules: Rules) -> List<List<Text>> {
+  claim result.has([]) and every inside in result { leads_into(inside, result, rules) }
+
+  var found: List<List<Text>> = [[]], seen = Set.of(found), done: Size = 0
+  while done < found.size {
+    decreases Size.max_items() - done
+
+    for _, kind in rules.kinds {
+      for slot in kind.slots {
+        inner = within(slot, found[done])
+        if seen.add(inner) { found.push(inner) }
+      }
+    }
+
+    done += 1
+  }
+
+  found
+}
+
+// Whether every slot leads from one combination of surroundings to another that's `known`.
+pub spec fn leads_into(inside: [Text], known: [List<Text>], rules: Rules) -> Bool {
+  every _, kind in rules.kinds {
+    every slot in kind.slots { known.has(within(slot, inside)) }
+  }
 }
 
 // Returns why a node of some kind can't be inside just these surroundings, or none if it can.
 pub fn misfit(kind: Kind, inside: [Text]) -> Reason? {
+  claim (result is none) == placing.allows(kind, inside)
+
   for name in kind.needs {
     if not inside.has(name) { return :outside_needed(kind.name, name) }
   }

@@ -1,5 +1,5 @@
 // A language of statements, for the tests of surroundings.
-import treeshrink { Kind, Node, Rules, Slot }
+import treeshrink { Kind, Node, Outcome, Rules, Slot }
 
 const statements: List<Text> = ["break", "return", "pass", "import", "call", "if", "while", "def"]
 
@@ -31,6 +31,10 @@ pub fn rules_with(name: Str, change: fn(edit Kind)) -> Rules {
   }
 
   Rules.new(["module"], changed)
+}
+
+pub fn crashes_if(condition: Bool) -> Outcome {
+  if condition { :failed("crash") } else { :passed }
 }
 
 // Reads a tree such as `module[while[pass | break]]`, where brackets hold a node's slots and a bar

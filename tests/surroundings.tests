@@ -1,9 +1,13 @@
-import treeshrink { Flaw, Node, Rules, RulesError, Step, find_flaw, shrink }
+import treeshrink { Flaw, Kind, Node, Rules, RulesError, Shrunk, Slot, Step, find_flaw, shrink }
 import ./language
-import ./statements { parse, rules, rules_with }
+import ./statements { crashes_if, parse, rules, rules_with }
 
 fn flaw_text(root: Node, given: Rules) -> Text {
   if find_flaw(root, given) is some(flaw) { "{flaw}" } else { "well formed" }
+}
+
+fn edit_texts(shrunk: Shrunk) -> List<List<Text>> {
+  shrunk.reductions.map(step => step.edits.map(change => "{change}"))
 }
 
 test "a surrounding that no slot opens is refused, wherever it's named" {
@@ -103,12 +107,57 @@ test "within a node, needs come before bans, each in the order that they were li
 test "the test never sees a misplaced node, and the result has none" {
   shrunk = shrink(parse("module[def[pass while[if[bug break]] return]]"), rules(), root => {
     expect find_flaw(root, rules()) is none
-    has_bug = language.has_node(root, node => {
+    crashes_if(language.has_node(root, node => {
       node.kind == "if" and node.slots[0].any(child => child.kind == "break")
-    })
-
-    if has_bug { :failed("crash") } else { :passed }
+    }))
   })
 
   expect shrunk.tree == parse("module[while[if[break]]]")
+}
+
+test "a slot's smallest filler is chosen among those that fit the place" {
+  shrunk = shrink(parse("module[def[if[bug]] while[if[bug]] if[bug]]"), rules(), root => {
+    has_loose_bug = language.has_node(root, node => {
+      node.kind != "if" and node.slots.any(children => children.has(parse("bug")))
+    })
+
+    crashes_if(root.slots[0].map(node => node.kind) is ["def", "while", _] and not has_loose_bug)
+  })
+
+  expect shrunk.tree == parse("module[def[return] while[break] pass]")
+}
+
+test "what a filler's own slots open counts" {
+  (original, wanted) = (parse("module[if[bug bug]]"), parse("module[while[break]]"))
+  shrunk = shrink(original, rules(), root => crashes_if(root == original or root == wanted))
+  expect shrunk.tree == wanted and edit_texts(shrunk) == [["fill /0.0 with while"]]
+}
+
+test "what a filler's own slots close counts" {
+  (original, wanted) = (parse("module[while[if[bug bug]]]"), parse("module[while[def[return]]]"))
+  shrunk = shrink(original, rules(), root => crashes_if(root == original or root == wanted))
+  expect shrunk.tree == wanted and edit_texts(shrunk) == [["fill /0.0/0.0 with def"]]
+}
+
+test "a filler with a misplaced node is never tried" {
+  original = parse("module[if[bug bug]]")
+  shrunk = shrink(original, rules(), root => {
+    expect root != parse("module[if[break]]")
+    crashes_if(root == original)
+  })
+
+  expect shrunk.tree == original and shrunk.reductions.is_empty()
+}
+
+test "a filler can have its own kind inside it, if that's the only way to fit" {
+  // A dot has to be in a ring, and a ring can only hold a box.
+  kinds = [
+    Kind { name: "box", slots: [Slot.one("item", ["dot", "ring"])] },
+    Kind { name: "ring", slots: [Slot.one("item", ["box"], opens: ["ring"])] },
+    Kind { name: "dot", needs: ["ring"] },
+  ]
+
+  original = parse("box[ring[box[ring[box[dot]]]]]")
+  shrunk = shrink(original, Rules.new(["box"], kinds), _ => :failed("crash"))
+  expect shrunk.tree == parse("box[ring[box[dot]]]") and edit_texts(shrunk) == [["fill / with box"]]
 }

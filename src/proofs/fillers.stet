@@ -15,29 +15,44 @@ spec fn has_improved(before: Fillers, now: Fillers) -> Bool {
     or (now.room() == before.room() and now.total_size() < before.total_size())
 }
 
-spec fn Fillers.room(self) -> Int { Size.max_items() - @by_kind.size }
-spec fn Fillers.total_size(self) -> Int { @by_kind.values().sum(filler => filler.size) }
+spec fn Fillers.room(self) -> Int {
+  @tables.values().sum(by_kind => Size.max_items() - by_kind.size)
+}
 
-spec fn Fillers.can_fill(self, slot: Slot) -> Bool { slot.min == 0 or @smallest(slot) is not none }
+spec fn Fillers.total_size(self) -> Int {
+  @tables.values().sum(by_kind => by_kind.values().sum(filler => filler.size))
+}
+
+// In these, `inside` has the surroundings of the node that the slot belongs to.
+spec fn Fillers.can_fill(self, slot: Slot, inside: [Text]) -> Bool {
+  slot.min == 0 or @smallest(slot, within(slot, inside)) is not none
+}
 
 // How many nodes it takes to fill a slot from the table.
-spec fn Fillers.cost(self, slot: Slot) -> Int {
+spec fn Fillers.cost(self, slot: Slot, inside: [Text]) -> Int {
   claim result >= 0
 
-  if @smallest(slot) is some(filler) { slot.min * filler.size } else { 0 }
+  if @smallest(slot, within(slot, inside)) is some(filler) { slot.min * filler.size } else { 0 }
 }
 
-spec fn Fillers.can_build(self, kind: Kind, limit: Int) -> Bool {
-  (every slot in kind.slots { @can_fill(slot) })
-    and 1 + kind.slots.sum(slot => @cost(slot)) <= limit
+spec fn Fillers.can_build(self, kind: Kind, inside: [Text], limit: Int) -> Bool {
+  placing.allows(kind, inside)
+    and (every slot in kind.slots { @can_fill(slot, inside) })
+    and 1 + kind.slots.sum(slot => @cost(slot, inside)) <= limit
 }
 
-spec fn Fillers.cannot_improve(self, name: Text, most: Size, rules: Rules) -> Bool {
-  rules.kinds.get(name) is some(kind) and not @can_build(kind, @limit(name, most))
+spec fn Fillers.cannot_improve(self, name: Text, inside: [Text], most: Size, rules: Rules) -> Bool {
+  rules.kinds.get(name) is some(kind) and not @can_build(kind, inside, @limit(name, inside, most))
 }
 
-spec fn Fillers.is_settled(self, texts: Map<Text, Text>, most: Size, rules: Rules) -> Bool {
-  every name, _ in texts { @cannot_improve(name, most, rules) }
+spec fn Fillers.is_settled(
+  self,
+  inside: [Text],
+  texts: Map<Text, Text>,
+  most: Size,
+  rules: Rules,
+) -> Bool {
+  every name, _ in texts { @cannot_improve(name, inside, most, rules) }
 }
 
 // The table is at least as good as each child of `other`, so it could build a node that's as small
@@ -45,37 +60,41 @@ spec fn Fillers.is_settled(self, texts: Map<Text, Text>, most: Size, rules: Rule
 proof fn settled_is_minimal(
   fillers: Fillers,
   other: Node,
+  inside: [Text],
   texts: Map<Text, Text>,
   most: Size,
   original: Node,
   rules: Rules,
 ) {
-  require has_texts(texts, original, rules), fillers.is_settled(texts, most, rules)
-  require could_fill(other, original, rules), node_count(other) <= most
-  claim fillers.matches_or_beats(other)
+  require has_texts(texts, original, rules), fillers.tables.has(inside), fillers.covers_slots(rules)
+  require every place, _ in fillers.tables { fillers.is_settled(place, texts, most, rules) }
+  require could_fill(other, original, rules), fits(other, inside, rules), node_count(other) <= most
+  claim fillers.matches_or_beats(other, inside)
 
   kind = rules.kinds[other.kind]
   prove every at, children in other.slots {
-    fillers.can_fill(kind.slots[at])
-      and fillers.cost(kind.slots[at]) <= children.sum(child => node_count(child))
+    fillers.can_fill(kind.slots[at], inside)
+      and fillers.cost(kind.slots[at], inside) <= children.sum(child => node_count(child))
   } by {
-    prove every child in children { fillers.matches_or_beats(child) } by {
-      settled_is_minimal(fillers, child, texts, most, original, rules)
+    inner = within(kind.slots[at], inside)
+    prove every child in children { fillers.matches_or_beats(child, inner) } by {
+      settled_is_minimal(fillers, child, inner, texts, most, original, rules)
     }
 
-    slot_costs_no_more(fillers, kind.slots[at], children)
+    slot_costs_no_more(fillers, kind.slots[at], inside, children)
   }
 }
 
-proof fn slot_costs_no_more(fillers: Fillers, slot: Slot, children: [Node]) {
+proof fn slot_costs_no_more(fillers: Fillers, slot: Slot, inside: [Text], children: [Node]) {
   require children.size >= slot.min
   require every child in children {
-    slot.accepts.has(child.kind) and fillers.matches_or_beats(child)
+    slot.accepts.has(child.kind) and fillers.matches_or_beats(child, within(slot, inside))
   }
 
-  claim fillers.can_fill(slot) and fillers.cost(slot) <= children.sum(child => node_count(child))
+  claim fillers.can_fill(slot, inside)
+    and fillers.cost(slot, inside) <= children.sum(child => node_count(child))
 
-  if fillers.smallest(slot) is some(least) {
+  if fillers.smallest(slot, within(slot, inside)) is some(least) {
     prove every child in children { least.size <= node_count(child) }
   }
 }
