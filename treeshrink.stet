@@ -35,7 +35,8 @@ pub type Outcome =
   | stop          // Ends the search, which returns the smallest tree so far.
 
 // One accepted step, with the tree's node count before it and after it. The first edit is the step
-// itself, and any others get rid of the uses of names that it left undefined.
+// itself, and any others get rid of the uses of names that it left undefined, and the nodes that it
+// left misplaced.
 pub data Reduction { edits: List<Edit>, size_before: Int, size_after: Int }
 
 pub data Shrunk {

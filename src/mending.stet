@@ -1,7 +1,9 @@
-// Turns a planned edit into a candidate, by also getting rid of the uses that it leaves dangling.
+// Turns a planned edit into a candidate, by also getting rid of the uses that it leaves dangling
+// and the nodes that it leaves misplaced.
 //
 // Without this, a definition would stay for as long as any of its uses did. A use that's a single
-// required node would stay for good, since filling it alone doesn't lower the node count.
+// required node would stay for good, since filling it alone doesn't lower the node count. And one
+// stray `break` would keep a whole loop.
 part proofs/mending
 
 import ./bindings { Bindings, are_below }
@@ -21,7 +23,7 @@ import ./tree { Node, Step, add_counts }
 pub data Candidate { tree: Node, edits: List<Edit>, site: Size }
 
 // Makes an edit at node number `site` that keeps to the slot rules, and mends what it breaks.
-// Returns none if a dangling use can't be removed.
+// Returns none if a dangling use or a misplaced node can't be removed.
 pub fn candidate(
   root: Node,
   change: Edit,
@@ -36,12 +38,15 @@ pub fn candidate(
   claim terminates
   claim never panics except [add_counts, "deep recursion"]
 
-  // An outline costs a walk of the whole tree, so the dangling uses can't each have their own.
+  // An outline costs a walk of the whole tree, so the repairs can't each have their own.
   claim Outline.new.calls.size <= 1
 
   var draft = Candidate { tree: root, edits: [], site }.after(change)
   proof editing.edit_keeps_shape(root, change, rules)
-  if names.find_flaw(draft.tree, rules) is none { return draft }
+  if names.find_flaw(draft.tree, rules) is none
+      and surroundings.find_flaw(draft.tree, rules) is none {
+    return draft
+  }
 
   outline = Outline(draft.tree)
   inside = surroundings.of_each(outline, rules)
@@ -93,9 +98,9 @@ fn Candidate.after(take self, change: Edit) -> Candidate {
   self
 }
 
-// Marks the nodes that must go. Those are the ones with a dangling use, and then each that's below
-// a marked node, uses a name that only marked nodes give it, or has a slot that they'd leave too
-// empty. `inside` has the surroundings of each node.
+// Marks the nodes that must go. Those are the ones that are misplaced or have a dangling use, and
+// then each that's below a marked node, uses a name that only marked nodes give it, or has a slot
+// that they'd leave too empty. `inside` has the surroundings of each node.
 fn stranded(
   root: Node,
   outline: Outline,
@@ -108,6 +113,7 @@ fn stranded(
   claim result.size == outline.entries.size
 
   var bound = Bindings(root, outline, rules), waiting = bound.dangling()
+  waiting.extend(misplaced(outline, inside, rules))
   var must_go = List.filled(outline.entries.size, false), deleted_from = Map<(Size, Size), Size>()
   while waiting.pop() is some(number) {
     invariant must_go.size == outline.entries.size and bound.node_count() == must_go.size
@@ -136,6 +142,23 @@ fn stranded(
   }
 
   must_go
+}
+
+// Returns the nodes that are misplaced. Mending can't add to them, since its fillers fit and the
+// nodes that stay keep their ancestors.
+fn misplaced(outline: Outline, inside: [List<Text>], rules: Rules) -> List<Size> {
+  proved require is_shaped(outline.root, rules) and inside.size == outline.entries.size
+  claim are_below(result, outline.entries.size)
+
+  var found = List<Size>()
+  for number, entry in outline.entries {
+    proof slots.descendant_is_shaped(outline.root, entry.path, rules)
+    if surroundings.misfit(rules.kinds[entry.kind], inside[number]) is not none {
+      found.push(number)
+    }
+  }
+
+  found
 }
 
 // Returns the filler that would replace a node that must go, or none if it would be deleted. A

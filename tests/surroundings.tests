@@ -1,4 +1,6 @@
-import treeshrink { Flaw, Kind, Node, Rules, RulesError, Shrunk, Slot, Step, find_flaw, shrink }
+import treeshrink {
+  Flaw, Kind, Node, Rules, RulesError, Shrunk, Slot, Step, apply, find_flaw, shrink,
+}
 import ./language
 import ./statements { crashes_if, parse, rules, rules_with }
 
@@ -160,4 +162,88 @@ test "a filler can have its own kind inside it, if that's the only way to fit" {
   original = parse("box[ring[box[ring[box[dot]]]]]")
   shrunk = shrink(original, Rules.new(["box"], kinds), _ => :failed("crash"))
   expect shrunk.tree == parse("box[ring[box[dot]]]") and edit_texts(shrunk) == [["fill / with box"]]
+}
+
+// Whether a node is of some kind and has exactly two children, of which the first is the bug.
+fn starts_pair_with_bug(node: Node, kind: Str) -> Bool {
+  node.kind == kind and node.slots[0] is [first, _] and first.text == "bug"
+}
+
+test "a node that a hoist misplaces is filled in the same reduction" {
+  original = parse("module[while[if[bug break]]]")
+  shrunk = shrink(original, rules(), root => {
+    crashes_if(language.has_node(root, node => starts_pair_with_bug(node, "if")))
+  })
+
+  expect shrunk.tree == parse("module[if[bug pass]]")
+  expect shrunk.reductions.map(step => (step.size_before, step.size_after)) == [(5, 4)]
+  expect edit_texts(shrunk) == [["hoist /0.0/0.0 to /0.0", "fill /0.0/0.1 with pass"]]
+  expect apply(original, shrunk.reductions[0].edits) == shrunk.tree
+}
+
+test "the uses of a name that a misplaced node defined are mended too" {
+  items: List<Text> = ["text", "ref", "link", "frame", "box"]
+  kinds = [
+    Kind { name: "page", slots: [Slot.many("items", items)] },
+    Kind { name: "text", filler_text: "t" },
+    Kind { name: "ref" },
+    Kind { name: "link", slots: [Slot.many("items", items, opens: ["link"])], bans: ["link"] },
+    Kind { name: "frame", slots: [Slot.many("items", items, closes: ["link"])] },
+    Kind { name: "box", slots: [Slot.many("items", items)] },
+  ]
+
+  (bug, t) = (Node { kind: "text", text: "bug" }, Node { kind: "text", text: "t" })
+  box = holding("box", [bug, Node { ..holding("link", []), defines: ["x"] }])
+  link = holding("link", [holding("frame", [box])])
+  original = holding("page", [link, Node { kind: "ref", uses: ["x"] }])
+  shrunk = shrink(original, Rules.new(["page"], kinds), root => {
+    crashes_if(
+      root.slots[0].size == 2 and language.has_node(root, node => {
+        node.kind == "link" and language.has_node(node, below => starts_pair_with_bug(below, "box"))
+      })
+    )
+  })
+
+  expect shrunk.tree == holding("page", [holding("link", [holding("box", [bug, t])]), t])
+  expect shrunk.reductions.map(step => (step.size_before, step.size_after)) == [(7, 6)]
+  expect edit_texts(shrunk)
+    == [["hoist /0.0/0.0/0.0 to /0.0/0.0", "fill /0.1 with text", "fill /0.0/0.0/0.1 with text"]]
+}
+
+fn holding(kind: Str, children: [Node]) -> Node { Node { kind, slots: [copy children] } }
+
+// In these rules the only filler is a `break`, since every other node of the trees has a name.
+fn bare_rules() -> Rules {
+  Rules.new(["if", "while"], statements.kinds().map(kind => Kind { ..kind, filler_text: none }))
+}
+
+fn named(take node: Node) -> Node {
+  if node.kind != "break" { node.defines.push("name") }
+  Node { ..node, slots: node.slots.map(children => children.map(child => named(child))) }
+}
+
+test "a misplaced node with no filler is deleted, or else its parent is" {
+  original = named(parse("while[if[bug break if[break break]]]"))
+  shrunk = shrink(original, bare_rules(), root => crashes_if(root == original or root.kind == "if"))
+  expect shrunk.tree == named(parse("if[bug]"))
+  expect edit_texts(shrunk) == [["hoist /0.0 to /", "delete /0.2", "delete /0.1"]]
+}
+
+test "a hoist is dropped untested if its mending reaches a root with no filler" {
+  shrunk = shrink(named(parse("while[if[break]]")), bare_rules(), root => {
+    expect root.kind == "while"
+    :failed("crash")
+  })
+
+  expect shrunk.tree == named(parse("while[break]")) and shrunk.test_count == 2
+}
+
+test "a dangling use is mended by a filler that fits its place" {
+  var original = parse("module[call while[call bug] call]")
+  original.slots[0][0].defines.push("x")
+  original.slots[0][1].slots[0][0].uses.push("x")
+  original.slots[0][2].uses.push("x")
+  wanted = parse("module[while[break bug] pass]")
+  shrunk = shrink(original, rules(), root => crashes_if(root == original or root == wanted))
+  expect shrunk.tree == wanted
 }
