@@ -1,6 +1,7 @@
 import treeshrink { Kind, Node, Outcome, Rules, Slot, shrink }
 import ./language { add, crashes_on, define, has_node, negate, number, print, program, rules, say }
 import ./language { variable, when }
+import ./statements
 
 fn crashes_on_kind(root: Node, kind: Str) -> Outcome {
   if has_node(root, node => node.kind == kind) { :failed("crash") } else { :passed }
@@ -65,4 +66,17 @@ test "inside a filler too, a tie goes to the kind that the slot lists first" {
   original = Node { kind: "box", defines: ["a"], slots: [[Node { ..inner, defines: ["b"] }]] }
   shrunk = shrink(original, Rules.new(["box"], kinds), _ => :failed("crash"))
   expect shrunk.tree == Node { kind: "box", slots: [[Node { kind: "first" }]] }
+}
+
+test "a tie goes the same way deep inside a filler, in a surrounding that the filler opens" {
+  kinds = [
+    Kind { name: "second" },
+    Kind { name: "box", slots: [Slot.one("item", ["first", "second", "box"])] },
+    Kind { name: "first", filler_text: "", needs: ["ring"] },
+    Kind { name: "ring", slots: [Slot.one("box", ["box"], opens: ["ring"])] },
+  ]
+
+  original = statements.parse("ring[box[box[second]]]")
+  shrunk = shrink(original, Rules.new(["ring"], kinds), _ => :failed("crash"))
+  expect shrunk.tree == statements.parse("ring[box[first]]")
 }

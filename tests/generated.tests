@@ -19,10 +19,10 @@ fn erratic_test(root: Node, original: Node, needed: [Text], odds: Int) -> Outcom
 }
 
 test "every rule holds, for any rules, tree and test" (seed: u64) {
-  var rng = random.new(seed)
-  plain = random_model(edit rng)
+  var rng = random.new(seed), plain = random_model(edit rng)
+  var original = tree_with_uses(edit rng, plain, Rules.new(plain.roots, plain.kinds))
+  if each(false, true) { add_surroundings(edit rng, edit plain, edit original) }
   rules = Rules.new(plain.roots, plain.kinds)
-  original = tree_with_uses(edit rng, plain, rules)
   needed = List
     .filled_by(rng.below(4), _ => random_text(edit rng))
     .filter(text => language.has_node(original, node => node.text == text))
@@ -46,7 +46,12 @@ test "every rule holds, for any rules, tree and test" (seed: u64) {
     unmended = model.edited(replayed, reduction.edits[0]) else panic("the first edit doesn't fit")
     applied = apply(replayed, reduction.edits)
     for change in reduction.edits {
-      if change is :fill(_, filler) { expect fillers.has(filler) }
+      if change is :fill(at, filler) {
+        flat = model.flat_list(replayed)
+        place = flat.first_where(each => each.path == at) else panic("'{change}' has no place")
+        expect plain.fillers_at(place, flat, fillers).has(filler)
+      }
+
       replayed = model.edited(replayed, change) else panic("'{change}' isn't an edit of this tree")
     }
 
@@ -59,7 +64,7 @@ test "every rule holds, for any rules, tree and test" (seed: u64) {
 
   // Nothing that's one step smaller still has the bug once it's mended. That isn't luck, since each
   // was tested.
-  for neighbor in model.neighbors(shrunk.tree, fillers) {
+  for neighbor in plain.neighbors(shrunk.tree, fillers) {
     if count(neighbor) >= count(shrunk.tree) { continue }
     candidate = plain.mended(neighbor, fillers) else continue
     expect erratic_test(candidate, original, needed, odds) != :failed("the bug")
@@ -67,24 +72,11 @@ test "every rule holds, for any rules, tree and test" (seed: u64) {
   }
 }
 
-test "the test never sees a misplaced node, for any surroundings" (seed: u64) {
+test "a stop check only cuts a search short, and changes nothing if it never says yes" (seed: u64) {
   var rng = random.new(seed), plain = random_model(edit rng)
   var original = tree_with_uses(edit rng, plain, Rules.new(plain.roots, plain.kinds))
-  add_surroundings(edit rng, edit plain, edit original)
-  odds = 1 + rng.below(12)
-  shrunk = shrink(original, Rules.new(plain.roots, plain.kinds), root => {
-    expect plain.is_well_formed(root)
-    erratic_test(root, original, [], odds)
-  })
-
-  expect plain.is_well_formed(shrunk.tree)
-}
-
-test "a stop check only cuts a search short, and changes nothing if it never says yes" (seed: u64) {
-  var rng = random.new(seed)
-  plain = random_model(edit rng)
+  if each(false, true) { add_surroundings(edit rng, edit plain, edit original) }
   rules = Rules.new(plain.roots, plain.kinds)
-  original = tree_with_uses(edit rng, plain, rules)
   odds = 1 + rng.below(12)
   var all_shown = List<Node>()
   whole = shrink(original, rules, root => {
@@ -143,9 +135,9 @@ test "each deletion is mended as the model says, in trees that are full of uses"
 }
 
 test "no candidate is mistaken for another, in trees that repeat themselves" (seed: u64) {
-  var rng = random.new(seed)
-  plain = random_model(edit rng)
-  original = repeating_tree(edit rng, plain)
+  var rng = random.new(seed), plain = random_model(edit rng)
+  var original = repeating_tree(edit rng, plain)
+  if each(false, true) { add_surroundings(edit rng, edit plain, edit original) }
   var shown = List<Node>()
   _ = shrink(original, Rules.new(plain.roots, plain.kinds), root => {
     shown.push(root)
@@ -153,7 +145,7 @@ test "no candidate is mistaken for another, in trees that repeat themselves" (se
   })
 
   fillers = plain.fillers(original)
-  for neighbor in model.neighbors(original, fillers) {
+  for neighbor in plain.neighbors(original, fillers) {
     if neighbor.size() >= original.size() { continue }
     if plain.mended(neighbor, fillers) is some(candidate) { expect shown.has(candidate) }
   }

@@ -109,7 +109,7 @@ fn Model.misfits(self, name: Text, inside: [Text]) -> List<Reason> {
 
 // The surroundings that a node is inside. This looks up from the node, where the package carries
 // them down from the root.
-pub fn Model.inside_at(self, each: Flat, flat: [Flat]) -> List<Text> {
+fn Model.inside_at(self, each: Flat, flat: [Flat]) -> List<Text> {
   above = List.filled_by(each.path.size, level => {
     @kind(flat[each.ancestors[level]].node.kind).slots[each.path[level].slot]
   })
@@ -154,54 +154,93 @@ fn Model.is_visible(self, name: Text, user: Int, flat: [Flat], gone: [Int]) -> B
   false
 }
 
-// The filler of each kind that has one, in a search that starts from `original`.
-pub fn Model.fillers(self, original: Node) -> List<Node> {
-  nameless = flat_list(original)
-    .map(each => each.node)
-    .filter(node => node.defines.is_empty() and node.uses.is_empty())
+// A kind's filler for the places that are inside just these surroundings.
+pub data Filler { inside: List<Text>, node: Node, size: Int }
 
-  @kinds.filter_map(kind => @filler(kind.name, nameless, []))
+// Every filler that's no larger than `original`, in a search that starts from it. Each round makes
+// them all afresh from the last round's, for every subset of the surroundings. The package improves
+// a table in place, and only for the subsets that it finds a way to.
+pub fn Model.fillers(self, original: Node) -> List<Filler> {
+  flat = flat_list(original)
+  nameless =
+    flat.map(each => each.node).filter(node => node.defines.is_empty() and node.uses.is_empty())
+
+  var subsets: List<List<Text>> = [[]], known = List<Filler>()
+  for name in @surroundings { subsets = subsets + subsets.map(subset => subset + [name]) }
+
+  loop {
+    made = subsets
+      .flat_map(inside => @kinds.filter_map(kind => @filler(kind, inside, nameless, known)))
+      .filter(filler => filler.size <= flat.size)
+
+    if made == known { return made }
+    known = made
+  }
 }
 
-// Tries every way to build one, where the package improves a table. A smallest tree never has a
-// kind inside itself, so this doesn't go into those that it's already `inside`.
-fn Model.filler(self, name: Text, nameless: [Node], inside: List<Text>) -> Node? {
-  if inside.has(name) { return none }
-  kind = @kind(name)
-  texts = nameless.filter(node => node.kind == name).map(node => node.text)
-  var node = Node { kind: name, text: try (kind.filler_text else texts.min_by(text => text.size)) }
+fn Model.filler(self, kind: Kind, inside: [Text], nameless: [Node], known: [Filler]) -> Filler? {
+  if not @misfits(kind.name, inside).is_empty() { return none }
+  texts = nameless.filter(node => node.kind == kind.name).map(node => node.text)
+  text = try (kind.filler_text else texts.min_by(each => each.size))
+  var made = Filler { inside, node: Node { kind: kind.name, text }, size: 1 }
   for slot in kind.slots {
     var children = List<Node>()
     if slot.min > 0 {
-      choices = slot.accepts.filter_map(inner => @filler(inner, nameless, inside + [name]))
-      children.grow_by(slot.min, try choices.min_by(choice => count(choice)))
+      inner = @surroundings.filter(name => {
+        slot.opens.has(name) or (inside.has(name) and not slot.closes.has(name))
+      })
+
+      child = try choices(slot.accepts, inner, known).min_by(choice => choice.size)
+      children.grow_by(slot.min, child.node)
+      made.size += slot.min * child.size
     }
 
-    node.slots.push(children)
+    made.node.slots.push(children)
   }
 
-  node
+  made
 }
 
-// Returns every tree, well formed or not, that's one deletion, hoist or filler away. A deletion
-// takes a subtree, or a run of siblings within the limits of rule 7.
-pub fn neighbors(root: Node, fillers: [Node]) -> List<Node> {
-  replacements(root, fillers).filter(nodes => nodes.size == 1).map(nodes => nodes[0])
+fn choices(accepts: [Text], inside: [Text], fillers: [Filler]) -> List<Filler> {
+  accepts.flat_map(name => fillers.filter(each => each.node.kind == name and each.inside == inside))
+}
+
+// The fillers that could stand in a node's place, in the order that its slot lists their kinds.
+pub fn Model.fillers_at(self, each: Flat, flat: [Flat], fillers: [Filler]) -> List<Node> {
+  choices(@accepted_at(each, flat), @inside_at(each, flat), fillers).map(filler => filler.node)
+}
+
+pub fn Model.smallest_at(self, each: Flat, flat: [Flat], fillers: [Filler]) -> Node? {
+  @fillers_at(each, flat, fillers).min_by(filler => count(filler))
+}
+
+// Returns every tree that's one deletion, hoist or filler away, where the filler fits its place.
+pub fn Model.neighbors(self, root: Node, fillers: [Filler]) -> List<Node> {
+  flat = flat_list(root)
+  cut_down(root) + flat.flat_map(each => {
+    @fillers_at(each, flat, fillers).map(filler => {
+      edited(root, :fill(each.path, filler)) else panic("the node isn't there")
+    })
+  })
+}
+
+// Returns every tree, well formed or not, that's one deletion or hoist away. A deletion takes a
+// subtree, or a run of siblings within the limits of rule 7.
+pub fn cut_down(root: Node) -> List<Node> {
+  replacements(root).filter(nodes => nodes.size == 1).map(nodes => nodes[0])
 }
 
 // Returns each list of nodes that could stand where this one does, after one change in it.
-fn replacements(node: Node, fillers: [Node]) -> List<List<Node>> {
+fn replacements(node: Node) -> List<List<Node>> {
   var found: List<List<Node>> = [[]]
   for each in flat_list(node) {
     if not each.ancestors.is_empty() { found.push([each.node]) }
     found.extend(each.node.slots)
   }
 
-  for filler in fillers { found.push([filler]) }
-
   for at, children in node.slots {
     for index, child in children {
-      for replacement in replacements(child, fillers) {
+      for replacement in replacements(child) {
         var changed = copy node
         changed.slots[at] = children[..index] + replacement + children[index + 1..]
         found.push([changed])
@@ -221,7 +260,7 @@ fn replacements(node: Node, fillers: [Node]) -> List<List<Node>> {
 
 // Returns the candidate that a changed tree leads to, or none if it breaks the slot rules or can't
 // be mended.
-pub fn Model.mended(self, root: Node, fillers: [Node]) -> Node? {
+pub fn Model.mended(self, root: Node, fillers: [Filler]) -> Node? {
   if not @obeys_slots(root) { return none }
   flat = flat_list(root)
   var gone = List<Int>()
@@ -233,17 +272,18 @@ pub fn Model.mended(self, root: Node, fillers: [Node]) -> Node? {
 }
 
 // Whether a node can't stay once some others have gone.
-fn Model.must_go(self, number: Int, flat: [Flat], gone: [Int], fillers: [Node]) -> Bool {
+fn Model.must_go(self, number: Int, flat: [Flat], gone: [Int], fillers: [Filler]) -> Bool {
   if flat[number].ancestors.any(at => gone.has(at)) { return true }
   not @sees_its_names(number, flat, gone)
+    or not @misfits(flat[number].node.kind, @inside_at(flat[number], flat)).is_empty()
     or not @fills_its_slots(@with_repaired_children(flat, number, gone, fillers))
 }
 
 // Returns what stands in a node's place after mending, or none if it's deleted. This builds a new
 // tree, where the package makes a list of edits.
-fn Model.repaired(self, flat: [Flat], number: Int, gone: [Int], fillers: [Node]) -> Node? {
+fn Model.repaired(self, flat: [Flat], number: Int, gone: [Int], fillers: [Filler]) -> Node? {
   if not gone.has(number) { return @with_repaired_children(flat, number, gone, fillers) }
-  filler = try smallest(@accepted_at(flat[number], flat), fillers)
+  filler = try @smallest_at(flat[number], flat, fillers)
   if count(filler) <= count(flat[number].node) { filler } else { none }
 }
 
@@ -252,7 +292,7 @@ fn Model.with_repaired_children(
   flat: [Flat],
   number: Int,
   gone: [Int],
-  fillers: [Node],
+  fillers: [Filler],
 ) -> Node {
   var node = Node { ..flat[number].node, slots: List.filled(flat[number].node.slots.size, []) }
   for child, each in flat {
@@ -266,15 +306,10 @@ fn Model.with_repaired_children(
 }
 
 // The kinds that could stand in a node's place.
-pub fn Model.accepted_at(self, each: Flat, flat: [Flat]) -> List<Text> {
+fn Model.accepted_at(self, each: Flat, flat: [Flat]) -> List<Text> {
   if each.ancestors.last() is some(parent) and each.path.last() is some(step) {
     @kind(flat[parent].node.kind).slots[step.slot].accepts
   } else {
     @roots
   }
-}
-
-pub fn smallest(accepts: [Text], fillers: [Node]) -> Node? {
-  choices = accepts.flat_map(name => fillers.filter(filler => filler.kind == name))
-  choices.min_by(filler => count(filler))
 }

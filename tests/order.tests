@@ -1,8 +1,8 @@
 // Checks on random rules and trees that the search tackles large subtrees first.
 import random { Rng }
 import treeshrink { Edit, Kind, Node, Rules, Slot, Step, shrink }
-import ./drawing { random_model, tree_with_uses, tree_without_uses }
-import ./model { Flat, Model, count, flat_list }
+import ./drawing { add_surroundings, random_model, tree_with_uses, tree_without_uses }
+import ./model { Filler, Flat, Model, count, flat_list }
 
 // How many nodes there are in the part of a tree that an edit is aimed at.
 fn target_size(root: Node, change: Edit) -> Int {
@@ -16,10 +16,9 @@ fn target_size(root: Node, change: Edit) -> Int {
 }
 
 // A node's deletion, and its slot's smallest filler if that's smaller than the node.
-fn first_tries(plain: Model, flat: [Flat], each: Flat, fillers: [Node]) -> List<Edit> {
+fn first_tries(plain: Model, flat: [Flat], each: Flat, fillers: [Filler]) -> List<Edit> {
   var tries: List<Edit> = [:delete(each.path, 1)]
-  accepts = plain.accepted_at(each, flat)
-  if model.smallest(accepts, fillers) is some(filler) and count(filler) < count(each.node) {
+  if plain.smallest_at(each, flat, fillers) is some(filler) and count(filler) < count(each.node) {
     tries.push(:fill(each.path, filler))
   }
 
@@ -27,10 +26,10 @@ fn first_tries(plain: Model, flat: [Flat], each: Flat, fillers: [Node]) -> List<
 }
 
 test "a part isn't tried until each larger one has been deleted and filled" (seed: u64) {
-  var rng = random.new(seed)
-  plain = random_model(edit rng)
+  var rng = random.new(seed), plain = random_model(edit rng)
+  var original = tree_with_uses(edit rng, plain, Rules.new(plain.roots, plain.kinds))
+  if each(false, true) { add_surroundings(edit rng, edit plain, edit original) }
   rules = Rules.new(plain.roots, plain.kinds)
-  original = tree_with_uses(edit rng, plain, rules)
 
   // Only one candidate has the bug, so the reduction says what that candidate was aimed at.
   passing = rng.below(2 * count(original))
@@ -59,9 +58,9 @@ fn needed_count(node: Node) -> Int {
 }
 
 test "no step settles for a small part while a larger one could just be deleted" (seed: u64) {
-  var rng = random.new(seed)
-  plain = random_model(edit rng)
-  original = tree_without_uses(edit rng, plain, 30)
+  var rng = random.new(seed), plain = random_model(edit rng)
+  var original = tree_without_uses(edit rng, plain, 30)
+  if each(false, true) { add_surroundings(edit rng, edit plain, edit original) }
   needed = needed_count(original)
   shrunk = shrink(original, Rules.new(plain.roots, plain.kinds), root => {
     if needed_count(root) == needed { :failed("the bug") } else { :passed }

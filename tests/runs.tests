@@ -104,7 +104,7 @@ test "every run within the limits is tried, whatever size a slot has come down t
   })
 
   expect shrunk.tree == needed
-  for neighbor in model.neighbors(needed, []) {
+  for neighbor in model.cut_down(needed) {
     if neighbor.kind == "block" { expect shown.has(code_of(neighbor)) }
   }
 }
