@@ -27,6 +27,10 @@ CASES += [
     for order in ("after_node", "earlier", "later")
 ]
 
+# Surroundings change neither of those, however many nodes a hoist misplaces or how deep they are.
+CASES += [(f"hoist_from_loop(:{breaks}, 4 * {{size}})", LINEAR) for breaks in ("wide", "deep")]
+CASES += [("check_stray_break(4 * {size})", LINEAR)]
+
 # A tree that repeats itself has few different candidates, about as many as it has nodes. The work
 # has to go by those, and not by all the edits that lead to them.
 CASES += [("shrink_parentheses({size} / 2)", QUADRATIC)]

@@ -1,6 +1,7 @@
 // Families of trees that can be built at any size. test/growth.py counts the work that each takes
 // at two sizes, to see how fast it grows. Each call that it makes returns whether it did its job.
 import treeshrink { Kind, Node, Reach, Rules, Slot, find_flaw, shrink }
+import ./statements
 
 // How the links of a chain are named. With `twice`, another scope has a chain with the same names.
 type Naming = once | twice | all_alike
@@ -179,4 +180,34 @@ fn stop_early(unit: Unit, times: Size) -> Bool {
   )
 
   shrunk.was_stopped
+}
+
+// Where the breaks in a loop are: side by side in one `if`, or just one under a nest of them.
+type Breaks = wide | deep
+
+fn loop_with(breaks: Breaks, size: Size) -> Node {
+  body = match breaks {
+    :wide => "if[{"break ".repeat(size)}]"
+    :deep => "{"if[".repeat(size)}break{"]".repeat(size)}"
+  }
+
+  statements.parse("module[while[{body}]]")
+}
+
+// Tries candidates for such a loop up to the first that hoists all but its `while`, which misplaces
+// every break.
+fn hoist_from_loop(breaks: Breaks, size: Size) -> Bool {
+  original = loop_with(breaks, size)
+  shrunk = shrink(original, statements.rules(), root => {
+    if root == original { return :failed("crash") }
+    if root.size() == original.size() - 1 { :stop } else { :passed }
+  })
+
+  shrunk.was_stopped
+}
+
+// Finds the path to a break at the bottom of a nest, which opens and closes a loop at every turn.
+fn check_stray_break(depth: Size) -> Bool {
+  root = statements.parse("module[{"while[def[".repeat(depth)}break{"]]".repeat(depth)}]")
+  find_flaw(root, statements.rules())?.path.size == 2 * depth + 1
 }

@@ -1,0 +1,111 @@
+// Shrinks large trees whose rules have surroundings, and checks the results and the time taken.
+import random { Rng }
+import treeshrink { Kind, Node, Rules, Slot }
+
+// Each of the `extra` surroundings has a kind that opens it, one that needs it and one that bans
+// it. They can be nested in any way, so each one doubles the combinations that need fillers.
+fn rules(extra: Size = 0) -> Rules {
+  var statements: List<Text> = ["break", "return", "pass", "import", "call", "if", "while", "def"]
+  for at in 0..extra { statements.extend(["with{at}", "only{at}", "never{at}"]) }
+
+  loop_body = Slot.many("body", statements, min: 1, opens: ["loop"])
+  function_body = Slot.many("body", statements, min: 1, opens: ["function"], closes: ["loop"])
+  var kinds: List<Kind> = [
+    Kind { name: "module", slots: [Slot.many("body", statements)] },
+    Kind { name: "break", needs: ["loop"] },
+    Kind { name: "return", needs: ["function"] },
+    Kind { name: "pass" },
+    Kind { name: "import", bans: ["function"] },
+    Kind { name: "call" },
+    Kind { name: "if", slots: [Slot.many("body", statements, min: 1)] },
+    Kind { name: "while", slots: [loop_body, Slot.many("else", statements)] },
+    Kind { name: "def", slots: [function_body] },
+  ]
+
+  for at in 0..extra {
+    names: List<Text> = ["s{at}"]
+    body = Slot.many("body", statements, min: 1, opens: names)
+    kinds.push(Kind { name: "with{at}", slots: [body] })
+    kinds.push(Kind { name: "only{at}", needs: names })
+    kinds.push(Kind { name: "never{at}", bans: names })
+  }
+
+  Rules.new(["module"], kinds.map(kind => Kind { ..kind, filler_text: "" }))
+}
+
+fn block(kind: Str, take body: List<Node>) -> Node {
+  var node = Node { kind, slots: [body] }
+  if kind == "while" { node.slots.push([]) }
+  node
+}
+
+fn looped(take body: Node) -> Node { block("module", [block("while", [body])]) }
+
+fn nested_ifs(depth: Size, take innermost: Node) -> Node {
+  for _ in 0..depth { innermost = block("if", [innermost]) }
+
+  innermost
+}
+
+// Draws a statement of `size` nodes, with a `break` or a `return` wherever one is allowed.
+fn statement(edit rng: Rng, size: Int, in_loop: Bool, in_function: Bool) -> Node {
+  if size == 1 {
+    return Node { kind: if in_loop { "break" } else if in_function { "return" } else { "import" } }
+  }
+
+  kind = ["if", "while", "def"][rng.below(3)]
+  loops = kind == "while" or (in_loop and kind != "def")
+  var body = List<Node>(), left = size - 1
+  while left > 0 {
+    part = 1 + rng.below(left)
+    body.push(statement(edit rng, part, loops, in_function or kind == "def"))
+    left -= part
+  }
+
+  block(kind, body)
+}
+
+fn count(node: Node, kind: Str) -> Int {
+  var total = Int(node.kind == kind)
+  for children in node.slots {
+    for child in children { total += count(child, kind) }
+  }
+
+  total
+}
+
+// Returns whether the tree shrank to `expected` within ten seconds and `most_tests`.
+fn check(
+  name: Str,
+  original: Node,
+  given: Rules,
+  expected: Node,
+  most_tests: Int,
+  fails_on: fn(Node) -> Bool,
+) -> Bool {
+  start = Clock.monotonic()
+  shrunk = treeshrink.shrink(original, given, root => {
+    if fails_on(root) { :failed("crash") } else { :passed }
+  })
+
+  taken = Clock.monotonic() - start
+  sizes = "{original.size()} -> {shrunk.tree.size()} nodes"
+  Console.print("{name}: {sizes}, {shrunk.test_count} tests, {taken}")
+  shrunk.tree == expected and shrunk.test_count <= most_tests and taken < 10s
+}
+
+fn has_break(root: Node) -> Bool { count(root, "break") > 0 }
+
+fn main() -> u8 {
+  var rng = random.new(1)
+  source = block("module", List.filled_by(15, _ => statement(edit rng, 500, false, false)))
+  stray = Node { kind: "break" }
+  least = looped(stray)
+  results = [
+    check("deep", looped(nested_ifs(50_000, stray)), rules(), least, 50, has_break),
+    check("source", source, rules(), least, 100, has_break),
+    check("eight surroundings", source, rules(extra: 6), least, 100, has_break),
+  ]
+
+  if results.has(false) { 1 } else { 0 }
+}
