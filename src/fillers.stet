@@ -5,7 +5,7 @@ part proofs/fillers
 
 import ./filling { could_fill, lends_text }
 import ./grammar { Kind, Rules, Slot }
-import ./placing { fits }
+import ./placing { fits, fits_slot }
 import ./surroundings { within }
 import ./tree { Node, node_count }
 
@@ -57,16 +57,23 @@ pub fn Fillers.new(original: Node, rules: Rules) -> Fillers {
   places = surroundings.combinations(rules)
 
   var fillers = Fillers { original: proof_only(original), rules: proof_only(rules) }
-  for inside in places { fillers.tables[inside] = Map() }
+  for at, inside in places {
+    invariant fillers.has_places(places[..at])
+
+    fillers.tables[inside] = Map()
+  }
 
   // A kind's filler is made of other kinds' fillers, so this repeats until none gets smaller.
   loop {
+    invariant fillers.has_places(places)
     decreases (fillers.room(), fillers.total_size())
 
     if not fillers.improve_all(places, texts, most, rules) { break }
   }
 
   spec settled = fillers
+  prove settled.covers_slots(rules)
+  prove every place, _ in settled.tables { settled.is_settled(place, texts, most, rules) }
   prove every inside, _ in settled.tables {
     every other: Node {
       if could_fill(other, original, rules)
@@ -82,15 +89,19 @@ pub fn Fillers.new(original: Node, rules: Rules) -> Fillers {
   // A filler may have been built before a child that ties with the one that it took. So each is
   // built again, after all that are smaller.
   for (size, name, inside) in fillers.smallest_first() {
+    invariant fillers.has_places(places)
+
     // No filler grows, so they stay minimal.
-    invariant every place, by_kind in settled.tables {
-      every kind, was in by_kind {
-        fillers.get(kind, place) is some(now) and now.size <= was.size
+    invariant every place in places {
+      every kind: Text {
+        if settled.get(kind, place) is some(was) {
+          fillers.get(kind, place) is some(now) and now.size <= was.size
+        }
       }
     }
 
     filler = fillers.build(rules.kinds[name], inside, texts[name], size) else continue
-    fillers.tables[inside][name] = filler
+    fillers.put(inside, filler)
   }
 
   fillers
@@ -98,6 +109,8 @@ pub fn Fillers.new(original: Node, rules: Rules) -> Fillers {
 
 // Returns the size, the kind and the surroundings of each filler.
 fn Fillers.smallest_first(self) -> List<(Size, Text, List<Text>)> {
+  claim every (size, name, inside) in result { @get(name, inside)?.size == size }
+
   var found = List<(Size, Text, List<Text>)>()
   for inside, by_kind in @tables {
     for name, filler in by_kind { found.push((filler.size, name, inside)) }
@@ -149,8 +162,21 @@ fn Fillers.improve_all(
   most: Size,
   rules: Rules,
 ) -> Bool {
+  proved require identical(@rules, rules) and has_texts(texts, @original, rules)
+  proved require @has_places(places)
+  claim @has_places(places)
+  claim if result {
+    has_improved(old self, self)
+  } else {
+    every inside in places { @is_settled(inside, texts, most, rules) }
+  }
+
   var has_changed = false
-  for inside in places {
+  for at, inside in places {
+    invariant @has_places(places)
+    invariant if has_changed { has_improved(old self, self) } else { identical(self, old self) }
+    invariant has_changed or every done in places[..at] { @is_settled(done, texts, most, rules) }
+
     if @improve(inside, texts, most, rules) { has_changed = true }
   }
 
@@ -167,21 +193,47 @@ fn Fillers.improve(
 ) -> Bool {
   proved require identical(@rules, rules) and has_texts(texts, @original, rules)
   proved require @tables.has(inside)
+  claim every place: List<Text> { @tables.has(place) == (old @tables).has(place) }
+  claim result or identical(self, old self)
   claim if result { has_improved(old self, self) } else { @is_settled(inside, texts, most, rules) }
 
   var has_changed = false
   for name, text in texts {
+    invariant every place: List<Text> { @tables.has(place) == (old @tables).has(place) }
     invariant if has_changed { has_improved(old self, self) } else { identical(self, old self) }
     invariant has_changed or every done, _ in texts {
       _rest.has(done) or @cannot_improve(done, inside, most, rules)
     }
 
     filler = @build(rules.kinds[name], inside, text, @limit(name, inside, most)) else continue
-    @tables[inside][name] = filler
+    @put(inside, filler)
     has_changed = true
   }
 
   has_changed
+}
+
+fn Fillers.put(edit self, inside: [Text], take filler: Filler) {
+  spec new = old filler
+  proved require @tables.has(inside)
+  proved require could_fill(filler.node, @original, @rules) and fits(filler.node, inside, @rules)
+  claim every place: List<Text> { @tables.has(place) == (old @tables).has(place) }
+  claim every place: List<Text> {
+    every kind: Text {
+      if place == inside and kind == new.node.kind {
+        @get(kind, place) == new
+      } else {
+        @get(kind, place) == (old self).get(kind, place)
+      }
+    }
+  }
+
+  claim if not ((old self).get(new.node.kind, inside) is some(was) and was.size <= new.size) {
+    has_improved(old self, self)
+  }
+
+  edit by_kind = @tables[inside]
+  by_kind[filler.node.kind] = filler
 }
 
 // The most nodes that a better filler of a kind could have.
@@ -212,7 +264,7 @@ fn Fillers.build(self, kind: Kind, inside: [Text], text: Str, limit: Size) -> Fi
       children.size == kind.slots[done].min and every child in children {
         kind.slots[done].accepts.has(child.kind)
           and could_fill(child, @original, @rules)
-          and fits(child, within(kind.slots[done], inside), @rules)
+          and fits_slot(child, kind.slots[done], inside, @rules)
       }
     }
 
@@ -227,7 +279,9 @@ fn Fillers.build(self, kind: Kind, inside: [Text], text: Str, limit: Size) -> Fi
     slots.push(List.filled(slot.min, child.node))
   }
 
-  Filler { node: Node { kind: kind.name, text, slots }, size }
+  node = Node { kind: kind.name, text, slots }
+  proof placing.fits_by_parts(node, inside, @rules)
+  Filler { node, size }
 }
 
 // Returns a kind's filler for a place that's inside just these surroundings.
@@ -270,7 +324,9 @@ spec fn Fillers.matches_or_beats(self, other: Node, inside: [Text]) -> Bool {
 spec fn Fillers.covers_slots(self, rules: Rules) -> Bool {
   every inside, _ in @tables {
     every _, kind in rules.kinds {
-      every slot in kind.slots { @tables.has(within(slot, inside)) }
+      every slot in kind.slots {
+        within(slot, inside) returns _ and @tables.has(within(slot, inside))
+      }
     }
   }
 }

@@ -42,13 +42,18 @@ pub fn combinations(rules: Rules) -> List<List<Text>> {
 
   var found: List<List<Text>> = [[]], seen = Set.of(found), done: Size = 0
   while done < found.size {
+    invariant found.has([]) and every inside in seen { found.has(inside) }
+    invariant done <= found.size and every at in 0..done { leads_into(found[at], found, rules) }
     decreases Size.max_items() - done
 
-    for _, kind in rules.kinds {
-      for slot in kind.slots {
-        inner = within(slot, found[done])
-        if seen.add(inner) { found.push(inner) }
-      }
+    spec before = found
+    below = one_slot_below(found[done], rules)
+    for at, inner in below {
+      invariant found.size >= before.size and found[..before.size] == before
+      invariant every inside in seen { found.has(inside) }
+      invariant every inside in below[..at] { found.has(inside) }
+
+      if seen.add(inner) { found.push(inner) }
     }
 
     done += 1
@@ -57,10 +62,18 @@ pub fn combinations(rules: Rules) -> List<List<Text>> {
   found
 }
 
+fn one_slot_below(inside: [Text], rules: Rules) -> List<List<Text>> {
+  claim leads_into(inside, result, rules)
+
+  rules.kinds.values().flat_map(kind => kind.slots.map(slot => within(slot, inside)))
+}
+
 // Whether every slot leads from one combination of surroundings to another that's `known`.
 pub spec fn leads_into(inside: [Text], known: [List<Text>], rules: Rules) -> Bool {
   every _, kind in rules.kinds {
-    every slot in kind.slots { known.has(within(slot, inside)) }
+    every slot in kind.slots {
+      within(slot, inside) returns _ and known.has(within(slot, inside))
+    }
   }
 }
 
@@ -85,7 +98,14 @@ pub fn find_flaw(root: Node, rules: Rules) -> Trail? {
   claim (result is none) == fits(root, [], rules)
 
   // Rules that don't use surroundings shouldn't pay for a walk of each candidate.
-  if rules.kinds.all((_, kind) => kind.needs.is_empty() and kind.bans.is_empty()) { return none }
+  if rules.kinds.all((_, kind) => kind.needs.is_empty() and kind.bans.is_empty()) {
+    prove every name: Text { placing.respects(root, name, false, rules) } by {
+      placing.is_indifferent(root, name, false, rules)
+    }
+
+    return none
+  }
+
   visit(root, [], rules)
 }
 

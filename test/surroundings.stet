@@ -49,7 +49,9 @@ fn nested_ifs(depth: Size, take innermost: Node) -> Node {
 
 // Draws a statement of `size` nodes, with a `break` or a `return` wherever one is allowed.
 fn statement(edit rng: Rng, size: Int, in_loop: Bool, in_function: Bool) -> Node {
-  if size == 1 {
+  decreases size
+
+  if size <= 1 {
     return Node { kind: if in_loop { "break" } else if in_function { "return" } else { "import" } }
   }
 
@@ -58,6 +60,8 @@ fn statement(edit rng: Rng, size: Int, in_loop: Bool, in_function: Bool) -> Node
   var body = List<Node>(), left = size - 1
   while left > 0 {
     part = 1 + rng.below(left)
+
+    // allow(deep-input): it's at most `size` deep, which is 500.
     body.push(statement(edit rng, part, loops, in_function or kind == "def"))
     left -= part
   }

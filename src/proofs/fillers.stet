@@ -15,24 +15,36 @@ spec fn has_improved(before: Fillers, now: Fillers) -> Bool {
     or (now.room() == before.room() and now.total_size() < before.total_size())
 }
 
+spec fn Fillers.has_places(self, places: [List<Text>]) -> Bool {
+  every inside: List<Text> { @tables.has(inside) == places.has(inside) }
+}
+
 spec fn Fillers.room(self) -> Int {
+  claim result >= 0
+
   @tables.values().sum(by_kind => Size.max_items() - by_kind.size)
 }
 
 spec fn Fillers.total_size(self) -> Int {
+  claim result >= 0
+
   @tables.values().sum(by_kind => by_kind.values().sum(filler => filler.size))
 }
 
-// In these, `inside` has the surroundings of the node that the slot belongs to.
+// The smallest filler for a slot, if the node that it belongs to is `inside` these surroundings.
+spec fn Fillers.child_for(self, slot: Slot, inside: [Text]) -> Filler? {
+  if within(slot, inside) returns _ { @smallest(slot, within(slot, inside)) } else { none }
+}
+
 spec fn Fillers.can_fill(self, slot: Slot, inside: [Text]) -> Bool {
-  slot.min == 0 or @smallest(slot, within(slot, inside)) is not none
+  slot.min == 0 or @child_for(slot, inside) is not none
 }
 
 // How many nodes it takes to fill a slot from the table.
 spec fn Fillers.cost(self, slot: Slot, inside: [Text]) -> Int {
   claim result >= 0
 
-  if @smallest(slot, within(slot, inside)) is some(filler) { slot.min * filler.size } else { 0 }
+  if @child_for(slot, inside) is some(filler) { slot.min * filler.size } else { 0 }
 }
 
 spec fn Fillers.can_build(self, kind: Kind, inside: [Text], limit: Int) -> Bool {
@@ -72,29 +84,42 @@ proof fn settled_is_minimal(
   claim fillers.matches_or_beats(other, inside)
 
   kind = rules.kinds[other.kind]
+  placing.fits_by_parts(other, inside, rules)
   prove every at, children in other.slots {
     fillers.can_fill(kind.slots[at], inside)
       and fillers.cost(kind.slots[at], inside) <= children.sum(child => node_count(child))
   } by {
-    inner = within(kind.slots[at], inside)
-    prove every child in children { fillers.matches_or_beats(child, inner) } by {
-      settled_is_minimal(fillers, child, inner, texts, most, original, rules)
-    }
+    prove within(kind.slots[at], inside) returns _
+    if within(kind.slots[at], inside) returns inner {
+      prove fillers.tables.has(inner)
+      prove every child in children { fits(child, inner, rules) }
+      prove every child in children { fillers.matches_or_beats(child, inner) } by {
+        settled_is_minimal(fillers, child, inner, texts, most, original, rules)
+      }
 
-    slot_costs_no_more(fillers, kind.slots[at], inside, children)
+      slot_costs_no_more(fillers, kind.slots[at], inner, children)
+    }
   }
+
+  prove kind.slots.sum(slot => fillers.cost(slot, inside))
+    <= other.slots.sum(children => children.sum(child => node_count(child)))
+  prove fillers.can_build(kind, inside, node_count(other))
+  prove fillers.cannot_improve(other.kind, inside, most, rules)
 }
 
-proof fn slot_costs_no_more(fillers: Fillers, slot: Slot, inside: [Text], children: [Node]) {
+proof fn slot_costs_no_more(fillers: Fillers, slot: Slot, inner: [Text], children: [Node]) {
   require children.size >= slot.min
   require every child in children {
-    slot.accepts.has(child.kind) and fillers.matches_or_beats(child, within(slot, inside))
+    slot.accepts.has(child.kind) and fillers.matches_or_beats(child, inner)
   }
 
-  claim fillers.can_fill(slot, inside)
-    and fillers.cost(slot, inside) <= children.sum(child => node_count(child))
+  claim if fillers.smallest(slot, inner) is some(least) {
+    slot.min * least.size <= children.sum(child => node_count(child))
+  } else {
+    slot.min == 0
+  }
 
-  if fillers.smallest(slot, within(slot, inside)) is some(least) {
+  if fillers.smallest(slot, inner) is some(least) {
     prove every child in children { least.size <= node_count(child) }
   }
 }
