@@ -172,10 +172,8 @@ fn Fillers.improve_all(
   }
 
   var has_changed = false
-  for at, inside in places {
-    invariant @has_places(places)
+  for inside in places {
     invariant if has_changed { has_improved(old self, self) } else { identical(self, old self) }
-    invariant has_changed or every done in places[..at] { @is_settled(done, texts, most, rules) }
 
     if @improve(inside, texts, most, rules) { has_changed = true }
   }

@@ -46,10 +46,8 @@ pub fn combinations(rules: Rules) -> List<List<Text>> {
     invariant done <= found.size and every at in 0..done { leads_into(found[at], found, rules) }
     decreases Size.max_items() - done
 
-    spec before = found
     below = one_slot_below(found[done], rules)
     for at, inner in below {
-      invariant found.size >= before.size and found[..before.size] == before
       invariant every inside in seen { found.has(inside) }
       invariant every inside in below[..at] { found.has(inside) }
 
