@@ -55,10 +55,11 @@ which has one list of children for each of its kind's slots. Leave built-in name
 
 | Field | Meaning |
 |-|-|
-| `slots` | Each is `Slot.one`, `Slot.optional` or `Slot.many`, with the kinds that it accepts. For other counts, write `Slot { name, accepts, min, max }`. |
+| `slots` | Each is `Slot.one`, `Slot.optional` or `Slot.many`, with the kinds that it accepts. For other counts, write `Slot { name, accepts, min, max }`. Any of them can list the [surroundings](#surroundings) that it `opens` and `closes`. |
 | `is_scope` | Names defined below such a node are hidden outside it. Its own names count as outside. With no scopes, every name is global. |
 | `reach` | Where the names that such a node defines can be used: in the `:whole_scope` (the default), or only `:after_node`. |
 | `filler_text` | The text for a filler of this kind. The default is the shortest text among your tree's nodes of that kind that have no names. With neither, the kind has no filler. |
+| `needs`, `bans` | The surroundings that such a node has to be inside, and those that it can't be. |
 
 **The test** returns `:passed`, `:failed(text)` or `:stop`. A candidate is kept only if its text equals
 the original's, so leave line numbers and addresses out of it. `:stop` returns the smallest tree so far,
@@ -76,6 +77,65 @@ even one that turns out to be a repeat or can't be mended, and during a long loo
 the search as `:stop` does. Asking isn't counted in `test_count`. The check can't fail, so have it catch
 any failure and choose an answer.
 
+## Surroundings
+A surrounding says where a node may stand, such as that `break` belongs in a loop. It's any name that you
+choose, and has nothing to do with defined names or scopes. A slot `opens` or `closes` it, and a kind
+`needs` or `bans` it.
+
+```stet
+import local/treeshrink { Kind, Node, Outcome, Rules, Slot }
+
+fn block(kind: Str, body: [Node]) -> Node { Node { kind, slots: [copy body] } }
+
+// The bug needs an `if` that has a call and then one more statement.
+fn run(node: Node) -> Outcome {
+  [body] = node.slots else return :passed
+  is_bug = node.kind == "if" and body is [first, _] and first.kind == "call"
+  if is_bug or body.any(child => run(child) != :passed) { :failed("crash") } else { :passed }
+}
+
+fn main() {
+  statements: List<Text> = ["break", "return", "import", "pass", "call", "if", "while", "def"]
+  loop_body = Slot.many("body", statements, min: 1, opens: ["loop"])
+
+  // A `break` can't reach a loop that's outside its function.
+  function_body = Slot.many("body", statements, min: 1, opens: ["function"], closes: ["loop"])
+  kinds = [
+    Kind { name: "module", slots: [Slot.many("body", statements)] },
+    Kind { name: "if", slots: [Slot.many("body", statements, min: 1)] },
+    Kind { name: "while", slots: [loop_body] },
+    Kind { name: "def", slots: [function_body] },
+    Kind { name: "break", needs: ["loop"] },
+    Kind { name: "return", needs: ["function"] },
+    Kind { name: "import", bans: ["function"] },
+    Kind { name: "pass", filler_text: "" },
+    Kind { name: "call" },
+  ]
+
+  // module[while[if[call break]]]
+  branch = block("if", [Node { kind: "call" }, Node { kind: "break" }])
+  original = block("module", [block("while", [branch])])
+
+  shrunk = treeshrink.shrink(original, Rules.new(["module"], kinds), tree => run(tree))
+  for change in shrunk.reductions[0].edits { Console.print("{change}") }
+}
+```
+That leaves `module[if[call pass]]`. The loop goes, and the same reduction mends the `break` that needed it:
+```
+hoist /0.0/0.0 to /0.0
+fill /0.0/0.1 with pass
+```
+- A node is inside a surrounding if the nearest slot above it that opens or closes it opens it. The slot
+  that holds the node counts, and its own slots don't, so to keep links out of links, have the link's slot
+  open "link" and its kind ban it. The root is inside none.
+- A node is misplaced if it's outside a surrounding that its kind needs, or inside one that it bans.
+  `find_flaw` gives its path, and the reason `:outside_needed(kind, surrounding)` or
+  `:inside_banned(kind, surrounding)`. A broken slot rule or a dangling name is reported first.
+- A filler is the smallest that fits its place. What its own slots open and close counts, so
+  `while[break]` fits anywhere.
+- `Rules.new` refuses a surrounding that a slot has `:opened_and_closed`, that a kind has
+  `:needed_and_banned`, or that's named but `:never_opened`.
+
 ## What you get
 | Call | Result |
 |-|-|
@@ -83,15 +143,15 @@ any failure and choose an answer.
 | `apply(tree, edits)` | The tree after one reduction's `edits`, so that you can replay the steps. It's none if an edit names a node that isn't there, has a count of 0, hoists from outside the node that it replaces, or wouldn't leave one root. |
 | `find_flaw(tree, rules)` | Where and how a tree breaks the rules, or none. |
 
-If an edit removes a definition, the same reduction fills or deletes the nodes that used it. Those are
-its later `edits`.
+If an edit removes a definition, the same reduction fills or deletes the nodes that used it, and
+it does the same to any that a hoist has misplaced. Those are its later `edits`.
 
 Unless it was stopped, none of these makes the result smaller and keeps the failure:
 - deleting one subtree
 - deleting any run of neighboring siblings, in a slot that holds 32 children or fewer
 - deleting any run of up to four neighboring siblings, in a slot that holds more
-- hoisting one descendant, or all the children of one slot
-- putting a kind's filler in place of a larger subtree
+- hoisting one descendant, or all the children of one slot, and mending what that breaks
+- putting a kind's filler in place of a larger subtree, where it fits
 
 A smaller tree may still exist. Siblings that aren't neighbors aren't tried together, so a `push` and a
 `pop` that can only go as a pair stay if there's something between them that has to.
@@ -110,6 +170,11 @@ A result that's very deep is slow to finish. The last sweep tries every hoist th
 tree, which can be the result's size times its depth, so a bug that needs a chain 300 deep took 45,000
 tests.
 
+Fillers are worked out once, before the stop check is first asked, for each combination of surroundings
+that the slots can lead to. That's meant for a handful, since each one that can be nested freely doubles
+the work. With 25 to 50 kinds, eight such surroundings took under 0.1 s, twelve took 0.8 s, and sixteen
+took 20 s and 2 GB. A `break` under 50,000 nested `if`s came down to `while[break]` in about 2 s.
+
 A stop check can't interrupt your test or the building of a candidate, so a deadline can be overrun by
 one of each. Apart from the test, the longest wait between checks was 0.2 s at a depth of 100,000, and
 0.7 s where one candidate had to mend a use at each of 5,000 levels.
@@ -120,9 +185,9 @@ panicked, before the first candidate.
 ## What's proved
 These hold for any tree, rules, test and stop check. [proved.stet](proved.stet) states the ones about your
 test and your check, of their own calls.
-- The test only sees trees that obey the slot rules and have no dangling names. Each candidate is
-  checked first, and that check, `find_flaw`, is proved to accept exactly those trees. `Rules.new` keeps
-  just the rules that you gave it.
+- The test only sees trees that obey the slot rules and have no dangling names or misplaced nodes, and
+  the result is such a tree. Each candidate is checked first, and that check, `find_flaw`, is proved to
+  accept exactly those trees. `Rules.new` keeps just the rules that you gave it.
 - The test never sees the same tree twice.
 - The stop check isn't asked until the original has failed the test. No candidate is built unless the
   check has said no since the one before.
@@ -136,10 +201,11 @@ test and your check, of their own calls.
   descendants of the node that it replaces, a fill replaces one node, and nothing else changes. `apply`
   does exactly that, and returns none for anything else.
 - A well-formed tree that fails the test is never refused.
-- The filler that's worked out for a kind has no names and obeys the slot rules. No other such subtree
-  of that kind is smaller, among those whose kinds all have a filler text. If there is one that's no
-  larger than the original, the kind gets a filler. Which text it borrows, and that the search goes on
-  to try it, are only tested.
+- Fillers are worked out for every combination of surroundings that the slots can lead to. A kind's filler
+  there has no names, obeys the slot rules and has no misplaced node. No other such subtree of that kind
+  is smaller, among those whose kinds all have a filler text. If there is one that's no larger than the
+  original, the kind gets a filler. Which text it borrows, and that the search goes on to try the right
+  one for each place, are only tested.
 - The search ends, if each call of your test and your check does. That doesn't say how soon.
 - `shrink` and `find_flaw` don't panic unless your test or your check does, the tree is too deep for the
   stack, or memory runs out. Every index and sum is covered, apart from a count of more than 2^56 nodes,
@@ -150,7 +216,8 @@ test and your check, of their own calls.
 
 ## What's only tested
 No proof says that the search makes progress, so these rest on tests. Random rules, trees and erratic
-tests are compared with a plain model in tests/, which has its own edits, fillers and mending.
+tests are compared with a plain model in tests/, which has its own edits, fillers and mending. The
+drawn rules are tried with up to three surroundings, and with none.
 - Unless the search was stopped, it tested each of the changes that are listed above, wherever that
   keeps to the slot rules and can be mended. Drawn slots are small, so the limits on runs are checked
   on plain blocks of up to 37 children, and by examples. All this also relies on SHA-256, since a tree
@@ -159,12 +226,14 @@ tests are compared with a plain model in tests/, which has its own edits, filler
   filler of each larger subtree have been. After it, no step takes a small part while a larger one could
   just be deleted. That's checked on trees with no uses, up to the first hoist of several siblings, and
   on trees full of uses whose slots have no limits.
-- Each step mends its dangling uses as NOTES.md says, and uses the model's fillers, texts and ties.
+- Each step mends its dangling uses and misplaced nodes as NOTES.md says, and uses the model's fillers,
+  texts and ties.
 - A stop check that never says yes changes nothing. One that does gives the start of the same search,
   with the smallest failing tree that the test has seen.
-- A dangling name is reported at its first use.
+- A dangling name is reported at its first use, and a misplaced node is the first in the tree.
 
-Examples alone cover where a broken slot rule is said to be, which rules `Rules.new` refuses, and the
-messages. test/large.stet runs the hardest shapes at full size, and limits how many tests each takes.
-test/growth.py limits how fast the work between tests and between stop checks grows, on chains of names,
-nested scopes and trees that repeat themselves. test/deadline.stet checks a deadline by the real clock.
+Examples alone cover where a broken slot rule is said to be, which sort of flaw comes first, which rules
+`Rules.new` refuses, and the messages. test/large.stet and test/surroundings.stet run the hardest shapes
+at full size, and limit how many tests each takes. test/growth.py limits how fast the work between tests
+and between stop checks grows, on chains of names, nested scopes, stray breaks and trees that repeat
+themselves. test/deadline.stet checks a deadline by the real clock.
