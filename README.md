@@ -236,4 +236,5 @@ Examples alone cover where a broken slot rule is said to be, which sort of flaw 
 `Rules.new` refuses, and the messages. test/large.stet and test/surroundings.stet run the hardest shapes
 at full size, and limit how many tests each takes. test/growth.py limits how fast the work between tests
 and between stop checks grows, on chains of names, nested scopes, stray breaks and trees that repeat
-themselves. test/deadline.stet checks a deadline by the real clock.
+themselves. test/deadline.stet checks a deadline by the real clock. slow/nothing_can_go.stet, which is run
+by hand, limits the tests for a slot of 5,000 that all have to stay.

@@ -114,7 +114,6 @@ fn main() -> u8 {
     check("linked", linked(), 13, 500, has_all_wanted),
     check("long dependency", linked(), 501, 3_000, has_middle_link),
     check("stack code", stack_code(), 3, 3_000, is_balanced_with_two_bugs),
-    check("nothing can go", wide, size + 1, 6 * size, root => root == wide),
   ]
 
   if results.has(false) { 1 } else { 0 }
