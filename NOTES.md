@@ -1,9 +1,7 @@
 # Notes
 
 ## Open questions
-- Is it all right that a pattern which takes a `Slot` or a `Kind` apart, and lists every field, now needs a
-  `..`? The ticket only excuses programs that list every flaw or error. But surroundings have to be kept in
-  some record, and Stet refuses such a pattern once its record has a new field. I've taken it to be fine.
+None.
 
 ## Rules that must always hold
 1. My test never sees a tree that breaks the slot rules.
@@ -15,7 +13,7 @@
 7. Unless I stop it, it doesn't finish while deleting one more subtree or run of siblings, or one more
    hoist, once mended, or one more filler that fits its place, would keep the failure. That's any run
    in a slot that holds 32 children or fewer, and any run of up to four in a slot that holds more,
-   wherever it starts.
+   wherever it starts. The fillers are the slot's own, and that of each kind that it accepts.
 8. Each edit that I'm told of does what its name says, and a filler is as small as its kind can be
    in that place.
 9. Large subtrees are tackled before small ones.
@@ -28,12 +26,28 @@
 13. My test never sees a tree with a misplaced node, and I never get one back. A node is misplaced if
     it's outside a surrounding that its kind needs, or inside one that it bans. Every other rule holds
     with surroundings as without.
+14. With rules that give no slot its own filler, my test sees the same trees in the same order as it
+    did before slots could have one. Every other rule holds with own fillers as without.
 
 ## Other rules
 - Names are global unless the rules give scopes.
 - Fillers are worked out from the slot rules, with texts from the input unless a kind gives its own.
 - A filler has to fit its place, so that none of its nodes is misplaced there. What its own slots open
   and close counts. A kind's filler and a slot's smallest are chosen among those that fit.
+- A slot may have its own filler, which is one node of a given kind and text, with no names and with
+  nothing in its slots. Its kind needn't have a filler text, or occur in the tree.
+- A slot's first choice is its own filler, or else its smallest. That goes for replacing a larger
+  subtree, for mending, and for filling the slot inside a larger filler, where a slot that may be empty
+  still stays empty.
+- An own filler has to fit its place too (rule 13). Where it would be misplaced, the slot is treated as
+  if it had none, and the rules aren't refused for that.
+- If an own filler in place of a subtree loses the failure, the other fillers are tried there when they
+  would have been without it, including the usual one of its kind. A mended candidate or a larger filler
+  that loses the failure isn't tried again with another choice inside it.
+- An own filler is put in no other slot, and lends its text to no other filler. Once it's in the tree,
+  it's a node like any other, so a hoist may move it to another slot.
+- Rules are refused if a slot doesn't accept its own filler's kind, or else if that kind has a slot that
+  can't be empty. Every other mistake in the rules is reported first.
 - A node is inside a surrounding if the nearest slot above it that opens or closes it opens it. The slot
   that holds the node counts, and its own slots don't. The root is inside none.
 - Rules are refused if a slot both opens and closes a surrounding, a kind both needs and bans one, or one
@@ -48,16 +62,18 @@
   node's text is never shortened. A step's first edit has to lower the count by itself, before any mending.
 - The search sweeps the tree from its largest parts to its smallest, where a part is a subtree or a run
   of siblings. A large part that a later step frees waits for the next sweep, and so do most hoists and
-  all but a slot's smallest filler.
+  all but a slot's own filler and its smallest.
 - Every sweep tries runs of 2, 4, 8 or more siblings that start at a multiple of that width, where the
   last in a slot may be shorter. The other runs of rule 7 wait until a sweep has found nothing.
-- If two fillers are equally small, a slot takes the kind that it lists first, even inside a filler. If
-  two borrowed texts are equally short, the one that comes first in the tree is used.
-- A node with a dangling use, or one that a hoist has misplaced, is replaced by its slot's smallest
-  filler if that's no larger. Otherwise it's deleted, or else the same is tried on its parent. If that
+- If two kinds' fillers are equally small, a slot takes the kind that it lists first, even inside a
+  filler. If two borrowed texts are equally short, the one that comes first in the tree is used.
+- A node with a dangling use, or one that a hoist has misplaced, is replaced by its slot's first
+  choice if that's no larger. Otherwise it's deleted, or else the same is tried on its parent. If that
   reaches a root with no filler, the candidate is dropped untested.
 - Mending carries on through the uses of any definitions that it removes. It compares a filler with a
   node as it was before any mending.
 - A use may come to refer to another definition of the same name, and a name may be defined twice.
 - The test is taken to be repeatable: its one answer for a tree is final. The same tree, rules and
   answers always give the same result.
+- A new version may break a program whose pattern lists every field of a `Slot` or a `Kind`, or that lists
+  every error in the rules. Other programs compile unchanged.
