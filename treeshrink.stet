@@ -20,6 +20,7 @@ import ./src/tree { node_count }
 pub type Node = tree.Node
 pub type Step = tree.Step
 pub type Slot = grammar.Slot
+pub type OwnFiller = grammar.OwnFiller
 pub type Kind = grammar.Kind
 pub type Reach = grammar.Reach
 pub type Rules = grammar.Rules

@@ -11,14 +11,32 @@ pub data Slot {
   // that opens or closes it opens it.
   opens: List<Text> = [],
   closes: List<Text> = [],
+
+  // The slot's first choice of filler, wherever it wouldn't be misplaced.
+  filler: OwnFiller? = none,
 }
 
-pub fn Slot.one(name: Str, accepts: [Text], opens: [Text] = [], closes: [Text] = []) -> Slot {
-  Slot { name, accepts, min: 1, max: 1, opens, closes }
+// A filler that belongs to one slot. It's a single node, with no names and nothing in its slots.
+pub data OwnFiller { kind: Text, text: Text }
+
+pub fn Slot.one(
+  name: Str,
+  accepts: [Text],
+  opens: [Text] = [],
+  closes: [Text] = [],
+  filler: OwnFiller? = none,
+) -> Slot {
+  Slot { name, accepts, min: 1, max: 1, opens, closes, filler }
 }
 
-pub fn Slot.optional(name: Str, accepts: [Text], opens: [Text] = [], closes: [Text] = []) -> Slot {
-  Slot { name, accepts, min: 0, max: 1, opens, closes }
+pub fn Slot.optional(
+  name: Str,
+  accepts: [Text],
+  opens: [Text] = [],
+  closes: [Text] = [],
+  filler: OwnFiller? = none,
+) -> Slot {
+  Slot { name, accepts, min: 0, max: 1, opens, closes, filler }
 }
 
 pub fn Slot.many(
@@ -27,8 +45,9 @@ pub fn Slot.many(
   min: Size = 0,
   opens: [Text] = [],
   closes: [Text] = [],
+  filler: OwnFiller? = none,
 ) -> Slot {
-  Slot { name, accepts, min, max: none, opens, closes }
+  Slot { name, accepts, min, max: none, opens, closes, filler }
 }
 
 pub fn Slot.allows_count(self, count: Int) -> Bool {
@@ -74,6 +93,8 @@ pub type RulesError =
   | opened_and_closed(surrounding: Text, kind: Text, slot: Text)
   | needed_and_banned(surrounding: Text, kind: Text)
   | never_opened(surrounding: Text)
+  | filler_not_accepted(filler_kind: Text, kind: Text, slot: Text)
+  | filler_needs_children(filler_kind: Text, kind: Text, slot: Text)
 
 RulesError is Shown {
   fn text(self) -> Text {
@@ -88,6 +109,12 @@ RulesError is Shown {
         "the kind {kind} both needs and bans the surrounding {surrounding}"
       }
       :never_opened(surrounding) => "no slot opens the surrounding {surrounding}"
+      :filler_not_accepted(filler_kind, kind, slot) => {
+        "the slot {slot} of {kind} doesn't accept its own filler's kind, {filler_kind}"
+      }
+      :filler_needs_children(filler_kind, kind, slot) => {
+        "the slot {slot} of {kind} has its own filler, but the kind {filler_kind} needs children"
+      }
     }
   }
 }
@@ -123,6 +150,7 @@ pub fn Rules.new(roots: [Text], kinds: [Kind]) -> Rules fails RulesError {
   }
 
   refuse_bad_surroundings(kinds)
+  refuse_bad_fillers(by_name)
   Rules { root: Slot.one("root", roots), kinds: by_name }
 }
 
@@ -147,6 +175,21 @@ fn refuse_bad_surroundings(kinds: [Kind]) fails RulesError {
     for slot in kind.slots {
       for name in slot.opens {
         if slot.closes.has(name) { fail :opened_and_closed(name, kind.name, slot.name) }
+      }
+    }
+  }
+}
+
+fn refuse_bad_fillers(kinds: Map<Text, Kind>) fails RulesError {
+  for name, kind in kinds {
+    for slot in kind.slots {
+      own = slot.filler else continue
+      if not (slot.accepts.has(own.kind) and kinds.has(own.kind)) {
+        fail :filler_not_accepted(own.kind, name, slot.name)
+      }
+
+      if kinds[own.kind].slots.any(inner => inner.min > 0) {
+        fail :filler_needs_children(own.kind, name, slot.name)
       }
     }
   }
