@@ -1,10 +1,11 @@
 // Works out the smallest well-formed subtree of each kind, to stand in for parts that are required
 // but don't matter. A filler defines and uses no names, so it can go in any scope. But it has to
-// fit the surroundings of its place, so each combination of those has its own.
+// fit the surroundings of its place, so each combination of those has its own. A slot may also have
+// been given a filler of its own, which is its first choice.
 part proofs/fillers
 
 import ./filling { could_fill, lends_text }
-import ./grammar { Kind, Rules, Slot }
+import ./grammar { Kind, OwnFiller, Rules, Slot }
 import ./placing { fits, fits_slot }
 import ./surroundings { within }
 import ./tree { Node, node_count }
@@ -12,9 +13,15 @@ import ./tree { Node, node_count }
 pub type Filler { pub readonly node: Node, pub readonly size: Size }
   claim @size == node_count(@node)
 
+// A slot's own filler, with the kind that says where it fits.
+data Own { filler: Filler, kind: Kind }
+
 pub type Fillers {
   // The fillers that fit inside each combination of surroundings, by their kinds.
   tables: Map<List<Text>, Map<Text, Filler>> = Map(),
+
+  // These are kept out of the tables, since no other slot may take one.
+  owned: Map<OwnFiller, Own>,
   pub readonly original: ProofOnly<Node>,
   pub readonly rules: ProofOnly<Rules>,
 }
@@ -56,7 +63,8 @@ pub fn Fillers.new(original: Node, rules: Rules) -> Fillers {
   most = Size(original.size())
   places = surroundings.combinations(rules)
 
-  var fillers = Fillers { original: proof_only(original), rules: proof_only(rules) }
+  owned = build_owned(rules)
+  var fillers = Fillers { owned, original: proof_only(original), rules: proof_only(rules) }
   for at, inside in places {
     invariant fillers.has_places(places[..at])
 
@@ -118,6 +126,21 @@ fn Fillers.smallest_first(self) -> List<(Size, Text, List<Text>)> {
 
   found.sort_by_int(((size, _, _)) => size)
   found
+}
+
+// Builds each filler that a slot has been given.
+fn build_owned(rules: Rules) -> Map<OwnFiller, Own> {
+  var owned = Map<OwnFiller, Own>()
+  for _, owner in rules.kinds {
+    for slot in owner.slots {
+      given = slot.filler else continue
+      kind = rules.kinds[given.kind]
+      node = Node { kind: given.kind, text: given.text, slots: List.filled(kind.slots.size, []) }
+      owned[given] = Own { filler: Filler { node, size: 1 }, kind }
+    }
+  }
+
+  owned
 }
 
 // Returns the text for each kind that has one.
@@ -292,8 +315,16 @@ pub fn Fillers.get(self, kind: Str, inside: [Text]) -> read Filler? {
   (try @tables.get(inside)).get(kind)
 }
 
-// Returns the smallest filler that a slot accepts, where its children are inside just these
-// surroundings. A tie goes to the kind that the slot lists first.
+// Returns a slot's own filler, unless it would be misplaced inside just these surroundings.
+pub fn Fillers.own(self, slot: Slot, inside: [Text]) -> read Filler? {
+  from self
+
+  own = try @owned.get(try slot.filler)
+  if surroundings.misfit(own.kind, inside) is none { own.filler } else { none }
+}
+
+// Returns the smallest filler among the kinds that a slot accepts, where its children are inside
+// just these surroundings. A tie goes to the kind that the slot lists first.
 pub fn Fillers.smallest(self, slot: Slot, inside: [Text]) -> read Filler? {
   from self
   claim if result is some(filler) {

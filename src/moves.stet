@@ -59,13 +59,17 @@ fn Move.nodes_left(self) -> Size {
   }
 }
 
+// The slot's own filler comes first, and the others are tried no later for it.
 fn fillers_for(slot: Slot, inside: [Text], effort: Effort, fillers: Fillers) -> List<Filler> {
   claim every filler in result { is_shaped(filler.node, fillers.rules) }
 
-  match effort {
+  var found: List<Filler> = match effort {
     :quick => if fillers.smallest(slot, inside) is some(filler) { [filler] } else { [] }
     :thorough => slot.accepts.filter_map(kind => copy fillers.get(kind, inside))
   }
+
+  if fillers.own(slot, inside) is some(filler) { found.insert(0, filler) }
+  found
 }
 
 // Follows the largest child down from a node, and picks the 1st, 2nd, 4th, 8th and so on of the

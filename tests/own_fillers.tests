@@ -1,4 +1,6 @@
-import treeshrink { Kind, OwnFiller, Rules, RulesError, Slot }
+import treeshrink { Kind, Node, OwnFiller, Rules, RulesError, Shrunk, Slot, apply, shrink }
+import ./language { has_node, number }
+import ./statements { crashes_if }
 
 const terms: List<Text> = ["number", "name", "pair"]
 const blank = OwnFiller { kind: "name", text: "_" }
@@ -83,4 +85,124 @@ test "every other mistake in the rules is reported before a bad own filler" {
   }
 
   panic("the rules weren't refused")
+}
+
+fn module(body: [Node]) -> Node { Node { kind: "module", slots: [copy body] } }
+fn assign(target: Node, value: Node) -> Node { Node { kind: "assign", slots: [[target], [value]] } }
+fn pair(left: Node, right: Node) -> Node { Node { kind: "pair", slots: [[left], [right]] } }
+fn named(text: Str) -> Node { Node { kind: "name", text } }
+
+// A module of one assignment.
+fn only(target: Node, value: Node) -> Node { module([assign(target, value)]) }
+fn one_two() -> Node { pair(number(1), number(2)) }
+
+fn has_text(root: Node, text: Str) -> Bool { has_node(root, node => node.text == text) }
+fn assigns_seven(root: Node) -> Bool { root.slots[0].any(each => each.slots[1] == [number(7)]) }
+
+fn needs_both_or_neither(root: Node) -> Bool {
+  assigns_seven(root) and has_text(root, "1") == has_text(root, "2")
+}
+
+// A search's result, and each tree that its test saw.
+data Search { shrunk: Shrunk, shown: List<Node> }
+
+// Shrinks a tree, and checks that the reductions replay.
+fn Assignments.search(self, original: Node, fails_on: fn(Node) -> Bool) -> Search {
+  var shown = List<Node>()
+  shrunk = shrink(original, @rules(), root => {
+    shown.push(root)
+    crashes_if(fails_on(root))
+  })
+
+  expect apply(original, shrunk.reductions.flat_map(step => step.edits)) == shrunk.tree
+  Search { shrunk, shown }
+}
+
+fn Search.steps(self) -> List<Text> {
+  @shrunk.reductions.map(step => {
+    "{step.size_before} -> {step.size_after}: {step.edits.map(change => "{change}").join(", ")}"
+  })
+}
+
+test "a slot's own filler is its first choice, whatever the order of its kinds" {
+  var given = Assignments {}
+  if each(false, true) { given.target.accepts.reverse() }
+  if each(false, true) { given.name.filler_text = "n" }
+  found = given.search(only(one_two(), number(7)), needs_both_or_neither)
+  expect found.shrunk.tree == only(named("_"), number(7))
+  expect found.steps() == ["6 -> 4: fill /0.0/0.0 with name"]
+}
+
+test "without its own filler, a slot takes the usual one" {
+  given = Assignments { target: Slot.one("target", terms) }
+  found = given.search(only(one_two(), number(7)), needs_both_or_neither)
+  expect found.shrunk.tree == only(number(0), number(7))
+}
+
+test "if an own filler loses the failure, the slot's smallest is tried next" {
+  found = Assignments {}.search(only(one_two(), number(7)), root => {
+    needs_both_or_neither(root) and not has_text(root, "_")
+  })
+
+  expect found.shrunk.tree == only(number(0), number(7))
+  at = found.shown.find(only(named("_"), number(7))) else panic("the own filler wasn't tried")
+  expect found.shown[at + 1] == found.shrunk.tree
+}
+
+test "the usual filler of the own filler's kind is still tried" {
+  given = Assignments { name: Kind { name: "name", filler_text: "n" } }
+  found = given.search(only(one_two(), number(7)), root => {
+    needs_both_or_neither(root) and not has_text(root, "_") and not has_text(root, "0")
+  })
+
+  expect found.shrunk.tree == only(named("n"), number(7))
+}
+
+test "an own filler isn't put in another slot" {
+  (original, wanted) = (only(number(1), pair(number(2), number(3))), only(number(1), named("_")))
+  found = Assignments {}.search(original, root => root == original or root == wanted)
+  expect found.shrunk.tree == original and not found.shown.has(wanted)
+}
+
+test "an own filler lends its text to no other, even once it's in the tree" {
+  original = only(one_two(), pair(number(3), number(4)))
+  found = Assignments {}.search(original, root => {
+    root.slots[0] is [one] and (one.slots[1][0].kind == "name" or one.slots[1][0].size() == 3)
+  })
+
+  expect found.shrunk.tree == only(named("_"), pair(number(3), number(4)))
+}
+
+test "two slots can have their own fillers of the same kind" {
+  value = Slot.one("value", terms, filler: OwnFiller { kind: "name", text: "None" })
+  original = module([Node { ..assign(one_two(), one_two()), text: "bug" }])
+  found = Assignments { value }.search(original, root => has_text(root, "bug"))
+  expect found.shrunk.tree == module([Node { ..assign(named("_"), named("None")), text: "bug" }])
+}
+
+test "an own filler doesn't replace a leaf" {
+  original = only(number(1), number(7))
+  found = Assignments {}.search(original, assigns_seven)
+  expect found.shrunk.tree == original and found.shrunk.reductions.is_empty()
+}
+
+test "an own filler has each of its kind's slots, with nothing in them" {
+  slots = [Slot.optional("type", terms), Slot.many("indexes", terms, filler: blank)]
+  given = Assignments { name: Kind { name: "name", slots } }
+  found = given.search(only(one_two(), number(7)), needs_both_or_neither)
+  expect found.shrunk.tree == only(Node { ..named("_"), slots: [[], []] }, number(7))
+}
+
+// Rules in which a name has to be in a target, or else can't be.
+fn storing(is_needed: Bool) -> Assignments {
+  var given = Assignments { target: Slot.one("target", terms, opens: ["store"], filler: blank) }
+  if is_needed { given.name.needs.push("store") } else { given.name.bans.push("store") }
+  given
+}
+
+test "an own filler is only used where it fits, and what its slot opens counts" {
+  (fits, expected) = each((true, named("_")), (false, number(0)))
+  found = storing(fits).search(only(one_two(), number(7)), needs_both_or_neither)
+  expect found.shrunk.tree == only(expected, number(7))
+  expect found.shown.any(root => has_text(root, "_")) == fits
 }
