@@ -315,6 +315,13 @@ pub fn Fillers.get(self, kind: Str, inside: [Text]) -> read Filler? {
   (try @tables.get(inside)).get(kind)
 }
 
+// Returns the filler that a slot takes when there's only one try. No other that fits is smaller.
+pub fn Fillers.first_choice(self, slot: Slot, inside: [Text]) -> read Filler? {
+  from self
+
+  @own(slot, inside) else @smallest(slot, inside)
+}
+
 // Returns a slot's own filler, unless it would be misplaced inside just these surroundings.
 pub fn Fillers.own(self, slot: Slot, inside: [Text]) -> read Filler? {
   from self

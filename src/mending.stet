@@ -174,7 +174,7 @@ fn stand_in(
   proved require number < outline.entries.size and is_shaped(outline.root, rules)
   claim if result is some(filler) { is_shaped(filler.node, fillers.rules) }
 
-  filler = try fillers.smallest(outline.slot_of(number, rules), inside)
+  filler = try fillers.first_choice(outline.slot_of(number, rules), inside)
   if filler.size <= outline.entries[number].size { filler } else { none }
 }
 

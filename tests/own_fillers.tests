@@ -206,3 +206,37 @@ test "an own filler is only used where it fits, and what its slot opens counts" 
   expect found.shrunk.tree == only(expected, number(7))
   expect found.shown.any(root => has_text(root, "_")) == fits
 }
+
+fn defining(name: Str) -> Node { Node { ..named(name), defines: [name] } }
+fn using(name: Str) -> Node { Node { ..named(name), uses: [name] } }
+
+// `x = 1` and then `x = 7`, where the second `x` is a use of the first.
+fn reassigned() -> Node {
+  module([assign(defining("x"), number(1)), assign(using("x"), number(7))])
+}
+
+test "a dangling use is mended with its slot's own filler" {
+  found = Assignments {}.search(reassigned(), assigns_seven)
+  expect found.shrunk.tree == only(named("_"), number(7))
+  expect found.steps() == ["7 -> 4: delete /0.0, fill /0.0/0.0 with name"]
+}
+
+test "mending takes the slot's smallest filler where its own doesn't fit" {
+  use = Node { ..number(2), uses: ["x"] }
+  original = module([assign(number(1), defining("x")), assign(use, number(7))])
+  found = storing(false).search(original, assigns_seven)
+  expect found.shrunk.tree == only(number(0), number(7))
+  expect found.steps() == ["7 -> 4: delete /0.0, fill /0.0/0.0 with number"]
+}
+
+test "a node that a hoist misplaces is mended with its slot's own filler" {
+  given = statements.rules_with("if", kind => {
+    kind.slots[0].filler = OwnFiller { kind: "call", text: "skip" }
+  })
+
+  original = statements.parse("module[while[if[bug break]]]")
+  var wanted = statements.parse("module[if[bug call]]")
+  wanted.slots[0][0].slots[0][1].text = "skip"
+  shrunk = shrink(original, given, root => crashes_if(root == original or root == wanted))
+  expect shrunk.tree == wanted and shrunk.reductions.size == 1
+}
