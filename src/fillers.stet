@@ -294,7 +294,7 @@ fn Fillers.build(self, kind: Kind, inside: [Text], text: Str, limit: Size) -> Fi
       continue
     }
 
-    child = try @smallest(slot, within(slot, inside))
+    child = try @first_choice(slot, within(slot, inside))
     if slot.min > (limit - size) / child.size { return none }
     size += slot.min * child.size
     slots.push(List.filled(slot.min, child.node))

@@ -240,3 +240,29 @@ test "a node that a hoist misplaces is mended with its slot's own filler" {
   shrunk = shrink(original, given, root => crashes_if(root == original or root == wanted))
   expect shrunk.tree == wanted and shrunk.reductions.size == 1
 }
+
+test "a larger filler takes a slot's own, even if the slot has no other" {
+  var given = Assignments {}
+  if each(false, true) { given.target.accepts = ["name"] }
+  (original, wanted) =
+    (only(defining("x"), pair(number(3), number(4))), only(named("_"), number(0)))
+  found = given.search(original, root => root == original or root == wanted)
+  expect found.shrunk.tree == wanted
+  expect found.steps() == ["6 -> 4: fill /0.0 with assign"]
+}
+
+test "a larger filler has an own filler for each child that a slot requires, and no more" {
+  least = each(0, 1, 2)
+  given = Assignments { target: Slot.many("target", terms, min: least, filler: blank) }
+  original = module([Node { kind: "assign", slots: [[one_two(), one_two()], [number(7)]] }])
+  wanted = module([Node { kind: "assign", slots: [List.filled(least, named("_")), [number(0)]] }])
+  found = given.search(original, root => root == original or root == wanted)
+  expect found.shrunk.tree == wanted
+}
+
+test "a larger filler only takes an own filler that fits there" {
+  (fits, target) = each((true, named("_")), (false, number(0)))
+  (original, wanted) = (only(number(1), one_two()), only(target, number(0)))
+  found = storing(fits).search(original, root => root == original or root == wanted)
+  expect found.shrunk.tree == wanted
+}
