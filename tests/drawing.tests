@@ -1,6 +1,6 @@
 // Draws random rules, and random trees that obey them.
 import random { Rng }
-import treeshrink { Kind, Node, Rules, Slot, find_flaw }
+import treeshrink { Kind, Node, OwnFiller, Rules, Slot, find_flaw }
 import ./model { Model, count, flat_list }
 
 // Each slot's first kind comes before its owner, so that a tree can always be brought to an end.
@@ -164,4 +164,35 @@ fn split_kind(edit rng: Rng, edit plain: Model, edit root: Node) {
 
   renamed = Node { ..chosen.node, kind: name }
   root = model.edited(root, :fill(chosen.path, renamed)) else panic("the node isn't there")
+}
+
+// Gives some slots their own fillers. Now and then that's of a new kind, which has no filler text,
+// isn't in the tree, and may not fit.
+pub fn add_own_fillers(edit rng: Rng, edit plain: Model) {
+  var spare = Kind { name: "spare" }
+  if rng.below(2) == 0 { spare.slots.push(Slot.many("slot", ["k0"])) }
+  for name in plain.surroundings {
+    match rng.below(4) {
+      0 => spare.needs.push(name)
+      1 => spare.bans.push(name)
+      else => {}
+    }
+  }
+
+  plain.kinds.push(spare)
+  singles = plain.kinds.filter(kind => kind.slots.all(slot => slot.min == 0)).map(kind => kind.name)
+  for edit kind in plain.kinds {
+    for edit slot in kind.slots {
+      if rng.below(3) == 0 {
+        slot.accepts.insert(rng.below(slot.accepts.size + 1), spare.name)
+      }
+
+      allowed = slot.accepts.filter(name => singles.has(name))
+      if allowed.is_empty() or rng.below(4) == 0 { continue }
+
+      // Some have a text that a usual filler could have too.
+      text = if rng.below(4) == 0 { random_text(edit rng) } else { "own{rng.below(3)}" }
+      slot.filler = OwnFiller { kind: allowed[rng.below(allowed.size)], text }
+    }
+  }
 }

@@ -2,7 +2,9 @@
 import random
 import treeshrink { Node, Outcome, Rules, apply, shrink }
 import xxh
-import ./drawing { add_surroundings, random_model, random_text, repeating_tree, tree_with_uses }
+import ./drawing {
+  add_own_fillers, add_surroundings, random_model, random_text, repeating_tree, tree_with_uses,
+}
 import ./language
 import ./model { count }
 
@@ -22,6 +24,7 @@ test "every rule holds, for any rules, tree and test" (seed: u64) {
   var rng = random.new(seed), plain = random_model(edit rng)
   var original = tree_with_uses(edit rng, plain, Rules.new(plain.roots, plain.kinds))
   if each(false, true) { add_surroundings(edit rng, edit plain, edit original) }
+  if each(false, true) { add_own_fillers(edit rng, edit plain) }
   rules = Rules.new(plain.roots, plain.kinds)
   needed = List
     .filled_by(rng.below(4), _ => random_text(edit rng))
@@ -76,6 +79,7 @@ test "a stop check only cuts a search short, and changes nothing if it never say
   var rng = random.new(seed), plain = random_model(edit rng)
   var original = tree_with_uses(edit rng, plain, Rules.new(plain.roots, plain.kinds))
   if each(false, true) { add_surroundings(edit rng, edit plain, edit original) }
+  if each(false, true) { add_own_fillers(edit rng, edit plain) }
   rules = Rules.new(plain.roots, plain.kinds)
   odds = 1 + rng.below(12)
   var all_shown = List<Node>()
@@ -114,10 +118,10 @@ test "a stop check only cuts a search short, and changes nothing if it never say
 }
 
 test "each deletion is mended as the model says, in trees that are full of uses" (seed: u64) {
-  var rng = random.new(seed)
-  plain = random_model(edit rng)
+  var rng = random.new(seed), plain = random_model(edit rng)
+  original = tree_with_uses(edit rng, plain, Rules.new(plain.roots, plain.kinds), tries: 200)
+  if each(false, true) { add_own_fillers(edit rng, edit plain) }
   rules = Rules.new(plain.roots, plain.kinds)
-  original = tree_with_uses(edit rng, plain, rules, tries: 200)
   var shown = List<Node>()
   _ = shrink(original, rules, root => {
     shown.push(root)
@@ -138,6 +142,7 @@ test "no candidate is mistaken for another, in trees that repeat themselves" (se
   var rng = random.new(seed), plain = random_model(edit rng)
   var original = repeating_tree(edit rng, plain)
   if each(false, true) { add_surroundings(edit rng, edit plain, edit original) }
+  if each(false, true) { add_own_fillers(edit rng, edit plain) }
   var shown = List<Node>()
   _ = shrink(original, Rules.new(plain.roots, plain.kinds), root => {
     shown.push(root)

@@ -190,7 +190,7 @@ fn Model.filler(self, kind: Kind, inside: [Text], nameless: [Node], known: [Fill
         slot.opens.has(name) or (inside.has(name) and not slot.closes.has(name))
       })
 
-      child = try choices(slot.accepts, inner, known).min_by(choice => choice.size)
+      child = try (@own(slot, inner) else smallest(choices(slot.accepts, inner, known)))
       children.grow_by(slot.min, child.node)
       made.size += slot.min * child.size
     }
@@ -205,13 +205,31 @@ fn choices(accepts: [Text], inside: [Text], fillers: [Filler]) -> List<Filler> {
   accepts.flat_map(name => fillers.filter(each => each.node.kind == name and each.inside == inside))
 }
 
-// The fillers that could stand in a node's place, in the order that its slot lists their kinds.
-pub fn Model.fillers_at(self, each: Flat, flat: [Flat], fillers: [Filler]) -> List<Node> {
-  choices(@accepted_at(each, flat), @inside_at(each, flat), fillers).map(filler => filler.node)
+fn smallest(fillers: [Filler]) -> Filler? { fillers.min_by(filler => filler.size) }
+
+// A slot's own filler, if it has one that isn't misplaced there.
+fn Model.own(self, slot: Slot, inside: [Text]) -> Filler? {
+  given = try slot.filler
+  if not @misfits(given.kind, inside).is_empty() { return none }
+  var node = Node { kind: given.kind, text: given.text }
+  for _ in @kind(given.kind).slots { node.slots.push([]) }
+
+  Filler { inside, node, size: 1 }
 }
 
-pub fn Model.smallest_at(self, each: Flat, flat: [Flat], fillers: [Filler]) -> Node? {
-  @fillers_at(each, flat, fillers).min_by(filler => count(filler))
+// All the fillers that could stand in a node's place.
+pub fn Model.fillers_at(self, each: Flat, flat: [Flat], fillers: [Filler]) -> List<Node> {
+  (slot, inside) = (@slot_at(each, flat), @inside_at(each, flat))
+  var found = choices(slot.accepts, inside, fillers)
+  if @own(slot, inside) is some(filler) { found.push(filler) }
+  found.map(filler => filler.node)
+}
+
+// The fillers that come first in a node's place: its slot's own, and then the smallest other.
+pub fn Model.first_choices(self, each: Flat, flat: [Flat], fillers: [Filler]) -> List<Node> {
+  (slot, inside) = (@slot_at(each, flat), @inside_at(each, flat))
+  both = [@own(slot, inside), smallest(choices(slot.accepts, inside, fillers))]
+  both.filter_map(filler => filler?.node)
 }
 
 // Returns every tree that's one deletion, hoist or filler away, where the filler fits its place.
@@ -283,7 +301,7 @@ fn Model.must_go(self, number: Int, flat: [Flat], gone: [Int], fillers: [Filler]
 // tree, where the package makes a list of edits.
 fn Model.repaired(self, flat: [Flat], number: Int, gone: [Int], fillers: [Filler]) -> Node? {
   if not gone.has(number) { return @with_repaired_children(flat, number, gone, fillers) }
-  filler = try @smallest_at(flat[number], flat, fillers)
+  filler = try @first_choices(flat[number], flat, fillers).first()
   if count(filler) <= count(flat[number].node) { filler } else { none }
 }
 
@@ -305,11 +323,11 @@ fn Model.with_repaired_children(
   node
 }
 
-// The kinds that could stand in a node's place.
-fn Model.accepted_at(self, each: Flat, flat: [Flat]) -> List<Text> {
+// The slot that a node is in.
+fn Model.slot_at(self, each: Flat, flat: [Flat]) -> Slot {
   if each.ancestors.last() is some(parent) and each.path.last() is some(step) {
-    @kind(flat[parent].node.kind).slots[step.slot].accepts
+    @kind(flat[parent].node.kind).slots[step.slot]
   } else {
-    @roots
+    Slot { name: "root", accepts: @roots, min: 1, max: 1 }
   }
 }

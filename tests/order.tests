@@ -1,7 +1,9 @@
 // Checks on random rules and trees that the search tackles large subtrees first.
 import random { Rng }
 import treeshrink { Edit, Kind, Node, Rules, Slot, Step, shrink }
-import ./drawing { add_surroundings, random_model, tree_with_uses, tree_without_uses }
+import ./drawing {
+  add_own_fillers, add_surroundings, random_model, tree_with_uses, tree_without_uses,
+}
 import ./model { Filler, Flat, Model, count, flat_list }
 
 // How many nodes there are in the part of a tree that an edit is aimed at.
@@ -15,11 +17,11 @@ fn target_size(root: Node, change: Edit) -> Int {
   }
 }
 
-// A node's deletion, and its slot's smallest filler if that's smaller than the node.
+// A node's deletion, and its slot's own filler and its smallest if they're smaller than the node.
 fn first_tries(plain: Model, flat: [Flat], each: Flat, fillers: [Filler]) -> List<Edit> {
   var tries: List<Edit> = [:delete(each.path, 1)]
-  if plain.smallest_at(each, flat, fillers) is some(filler) and count(filler) < count(each.node) {
-    tries.push(:fill(each.path, filler))
+  for filler in plain.first_choices(each, flat, fillers) {
+    if count(filler) < count(each.node) { tries.push(:fill(each.path, filler)) }
   }
 
   tries
@@ -29,6 +31,7 @@ test "a part isn't tried until each larger one has been deleted and filled" (see
   var rng = random.new(seed), plain = random_model(edit rng)
   var original = tree_with_uses(edit rng, plain, Rules.new(plain.roots, plain.kinds))
   if each(false, true) { add_surroundings(edit rng, edit plain, edit original) }
+  if each(false, true) { add_own_fillers(edit rng, edit plain) }
   rules = Rules.new(plain.roots, plain.kinds)
 
   // Only one candidate has the bug, so the reduction says what that candidate was aimed at.
@@ -61,6 +64,7 @@ test "no step settles for a small part while a larger one could just be deleted"
   var rng = random.new(seed), plain = random_model(edit rng)
   var original = tree_without_uses(edit rng, plain, 30)
   if each(false, true) { add_surroundings(edit rng, edit plain, edit original) }
+  if each(false, true) { add_own_fillers(edit rng, edit plain) }
   needed = needed_count(original)
   shrunk = shrink(original, Rules.new(plain.roots, plain.kinds), root => {
     if needed_count(root) == needed { :failed("the bug") } else { :passed }
