@@ -1,0 +1,71 @@
+// Shrinks large trees in which a slot has its own filler, and checks the results and their cost.
+import treeshrink { Kind, Node, OwnFiller, Rules, Slot }
+
+const terms: List<Text> = ["number", "name", "pair"]
+
+fn rules() -> Rules {
+  target = Slot.one("target", terms, filler: OwnFiller { kind: "name", text: "_" })
+  Rules.new(
+    ["module"],
+    [
+      Kind { name: "module", slots: [Slot.many("body", ["assign"])] },
+      Kind { name: "assign", slots: [target, Slot.one("value", terms)] },
+      Kind { name: "pair", slots: [Slot.one("left", terms), Slot.one("right", terms)] },
+      Kind { name: "number", filler_text: "0" },
+      Kind { name: "name" },
+    ],
+  )
+}
+
+fn module(take body: List<Node>) -> Node { Node { kind: "module", slots: [body] } }
+fn number(n: Int) -> Node { Node { kind: "number", text: "{n}" } }
+fn blank() -> Node { Node { kind: "name", text: "_" } }
+fn x() -> Node { Node { kind: "name", text: "x", uses: ["x"] } }
+
+fn assign(take target: Node, take value: Node) -> Node {
+  Node { kind: "assign", slots: [[target], [value]] }
+}
+
+fn nested_pairs(depth: Size) -> Node {
+  var node = number(1)
+  for _ in 0..depth { node = Node { kind: "pair", slots: [[node], [number(2)]] } }
+
+  node
+}
+
+// A dozen assignments matter, spread out among 5,000.
+fn wanted() -> List<Node> { List.filled_by(12, at => number(at * 397 + 11)) }
+
+fn assigns_all(root: Node, values: [Node]) -> Bool {
+  values.all(value => root.slots[0].any(each => each.slots[1][0] == value))
+}
+
+// Returns whether the tree shrank to `_ = value` for each value, within `most_tests`.
+fn check(name: Str, original: Node, values: [Node], most_tests: Int) -> Bool {
+  start = Clock.monotonic()
+  shrunk = treeshrink.shrink(original, rules(), root => {
+    if assigns_all(root, values) { :failed("crash") } else { :passed }
+  })
+
+  sizes = "{original.size()} -> {shrunk.tree.size()} nodes"
+  Console.print("{name}: {sizes}, {shrunk.test_count} tests, {Clock.monotonic() - start}")
+  expected = module(values.map(value => assign(blank(), value)))
+  shrunk.tree == expected and shrunk.test_count <= most_tests
+}
+
+fn main() -> u8 {
+  unpacked = module(List.filled_by(5_000, at => assign(nested_pairs(1), number(at))))
+
+  // Deleting the first assignment leaves every other target to be mended.
+  var reassigned = module(List.filled_by(5_000, at => assign(x(), number(at))))
+  reassigned.slots[0][0].slots[0][0] = Node { kind: "name", text: "x", defines: ["x"] }
+
+  deep = module([assign(nested_pairs(50_000), number(7))])
+  results = [
+    check("unpacked", unpacked, wanted(), 500),
+    check("reassigned", reassigned, wanted(), 500),
+    check("deep", deep, [number(7)], 20),
+  ]
+
+  if results.has(false) { 1 } else { 0 }
+}
