@@ -4,7 +4,7 @@
 // been given a filler of its own, which is its first choice.
 part proofs/fillers
 
-import ./filling { could_fill, lends_text }
+import ./filling { could_fill, is_just, is_own, lends_text }
 import ./grammar { Kind, OwnFiller, Rules, Slot }
 import ./placing { fits, fits_slot }
 import ./surroundings { within }
@@ -33,6 +33,7 @@ pub type Fillers {
         and fits(filler.node, inside, @rules)
     }
   }
+  claim are_built(@owned, @rules) and covers_owned(@owned, @rules)
   claim every method {
     identical(@original, old @original) and identical(@rules, old @rules)
   }
@@ -130,6 +131,8 @@ fn Fillers.smallest_first(self) -> List<(Size, Text, List<Text>)> {
 
 // Builds each filler that a slot has been given.
 fn build_owned(rules: Rules) -> Map<OwnFiller, Own> {
+  claim are_built(result, rules) and covers_owned(result, rules)
+
   var owned = Map<OwnFiller, Own>()
   for _, owner in rules.kinds {
     for slot in owner.slots {
@@ -284,7 +287,7 @@ fn Fillers.build(self, kind: Kind, inside: [Text], text: Str, limit: Size) -> Fi
     invariant every done, children in slots {
       children.size == kind.slots[done].min and every child in children {
         kind.slots[done].accepts.has(child.kind)
-          and could_fill(child, @original, @rules)
+          and (is_own(child, kind.slots[done], @rules) or could_fill(child, @original, @rules))
           and fits_slot(child, kind.slots[done], inside, @rules)
       }
     }
@@ -318,6 +321,19 @@ pub fn Fillers.get(self, kind: Str, inside: [Text]) -> read Filler? {
 // Returns the filler that a slot takes when there's only one try. No other that fits is smaller.
 pub fn Fillers.first_choice(self, slot: Slot, inside: [Text]) -> read Filler? {
   from self
+  claim if result is some(filler) {
+    fits(filler.node, inside, @rules)
+      and (is_own(filler.node, slot, @rules) or could_fill(filler.node, @original, @rules))
+  }
+
+  // It's the slot's own filler wherever that fits.
+  claim every node: Node {
+    if is_own(node, slot, @rules)
+        and fits(node, inside, @rules)
+        and any _, kind in @rules.kinds { kind.slots.has(slot) } {
+      result is some(filler) and is_own(filler.node, slot, @rules)
+    }
+  }
 
   @own(slot, inside) else @smallest(slot, inside)
 }
@@ -325,6 +341,9 @@ pub fn Fillers.first_choice(self, slot: Slot, inside: [Text]) -> read Filler? {
 // Returns a slot's own filler, unless it would be misplaced inside just these surroundings.
 pub fn Fillers.own(self, slot: Slot, inside: [Text]) -> read Filler? {
   from self
+  claim if result is some(filler) {
+    is_own(filler.node, slot, @rules) and fits(filler.node, inside, @rules) and filler.size == 1
+  }
 
   own = try @owned.get(try slot.filler)
   if surroundings.misfit(own.kind, inside) is none { own.filler } else { none }

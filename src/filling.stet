@@ -1,10 +1,10 @@
 // What it means to be a filler. fillers.stet is proved against this.
-import ./grammar { Rules }
+import ./grammar { OwnFiller, Rules, Slot }
 import ./slots { is_shaped }
 import ./tree { Node }
 
 // Whether a subtree has no names, obeys the slot rules from its top down, and only has kinds that
-// there's a text for.
+// there's a text for, apart from own fillers in the slots that they belong to.
 pub spec fn could_fill(node: Node, original: Node, rules: Rules) -> Bool {
   kind = rules.kinds.get(node.kind) else return false
   node.defines.is_empty()
@@ -15,9 +15,26 @@ pub spec fn could_fill(node: Node, original: Node, rules: Rules) -> Bool {
       children.size >= kind.slots[at].min
         and (if kind.slots[at].max is some(most) { children.size <= most })
         and every child in children {
-          kind.slots[at].accepts.has(child.kind) and could_fill(child, original, rules)
+          kind.slots[at].accepts.has(child.kind)
+            and (is_own(child, kind.slots[at], rules) or could_fill(child, original, rules))
         }
     }
+}
+
+// Whether a node is a slot's own filler.
+pub spec fn is_own(node: Node, slot: Slot, rules: Rules) -> Bool {
+  slot.filler is some(given) and is_just(node, given, rules)
+}
+
+// Whether a node has the given kind and text and nothing more, and its slots allow that.
+pub spec fn is_just(node: Node, given: OwnFiller, rules: Rules) -> Bool {
+  kind = rules.kinds.get(node.kind) else return false
+  node.kind == given.kind
+    and node.text == given.text
+    and node.defines.is_empty()
+    and node.uses.is_empty()
+    and node.slots.size == kind.slots.size
+    and every at, children in node.slots { children.is_empty() and kind.slots[at].min == 0 }
 }
 
 // Whether this node, or one below it, is of a kind and has no names.

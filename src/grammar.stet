@@ -85,6 +85,20 @@ pub type Rules { pub readonly root: Slot, pub readonly kinds: Map<Text, Kind> }
   claim every name, kind in @kinds {
     kind.name == name and every slot in kind.slots { slot.allows_count(slot.min) }
   }
+  claim has_sound_fillers(@kinds)
+
+// Whether each own filler is of a kind that its slot accepts, and that needs no children.
+spec fn has_sound_fillers(kinds: Map<Text, Kind>) -> Bool {
+  every _, owner in kinds {
+    every slot in owner.slots {
+      if slot.filler is some(own) {
+        slot.accepts.has(own.kind)
+          and kinds.get(own.kind) is some(kind)
+          and every inner in kind.slots { inner.min == 0 }
+      }
+    }
+  }
+}
 
 pub type RulesError =
   | repeated_kind(Text)
@@ -181,6 +195,8 @@ fn refuse_bad_surroundings(kinds: [Kind]) fails RulesError {
 }
 
 fn refuse_bad_fillers(kinds: Map<Text, Kind>) fails RulesError {
+  claim succeeds == has_sound_fillers(kinds)
+
   for name, kind in kinds {
     for slot in kind.slots {
       own = slot.filler else continue

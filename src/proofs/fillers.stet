@@ -9,6 +9,24 @@ spec fn has_texts(texts: Map<Text, Text>, original: Node, rules: Rules) -> Bool 
   }
 }
 
+// Whether each own filler is what was given, and is kept with its kind.
+spec fn are_built(owned: Map<OwnFiller, Own>, rules: Rules) -> Bool {
+  every given, own in owned {
+    is_just(own.filler.node, given, rules)
+      and own.filler.size == 1
+      and rules.kinds.get(given.kind) == own.kind
+  }
+}
+
+// Whether no slot's own filler is missing.
+spec fn covers_owned(owned: Map<OwnFiller, Own>, rules: Rules) -> Bool {
+  every _, kind in rules.kinds {
+    every slot in kind.slots {
+      if slot.filler is some(given) { owned.has(given) }
+    }
+  }
+}
+
 // A round adds a kind to the table, which has limited room, or else makes a filler smaller.
 spec fn has_improved(before: Fillers, now: Fillers) -> Bool {
   now.room() < before.room()
@@ -31,9 +49,9 @@ spec fn Fillers.total_size(self) -> Int {
   @tables.values().sum(by_kind => by_kind.values().sum(filler => filler.size))
 }
 
-// The smallest filler for a slot, if the node that it belongs to is `inside` these surroundings.
+// The first choice for a slot, if the node that it belongs to is `inside` these surroundings.
 spec fn Fillers.child_for(self, slot: Slot, inside: [Text]) -> Filler? {
-  if within(slot, inside) returns _ { @smallest(slot, within(slot, inside)) } else { none }
+  if within(slot, inside) returns _ { @first_choice(slot, within(slot, inside)) } else { none }
 }
 
 spec fn Fillers.can_fill(self, slot: Slot, inside: [Text]) -> Bool {
@@ -78,6 +96,7 @@ proof fn settled_is_minimal(
   original: Node,
   rules: Rules,
 ) {
+  require identical(fillers.rules, rules)
   require has_texts(texts, original, rules), fillers.tables.has(inside), fillers.covers_slots(rules)
   require every place, _ in fillers.tables { fillers.is_settled(place, texts, most, rules) }
   require could_fill(other, original, rules), fits(other, inside, rules), node_count(other) <= most
@@ -93,8 +112,14 @@ proof fn settled_is_minimal(
     if within(kind.slots[at], inside) returns inner {
       prove fillers.tables.has(inner)
       prove every child in children { fits(child, inner, rules) }
-      prove every child in children { fillers.matches_or_beats(child, inner) } by {
-        settled_is_minimal(fillers, child, inner, texts, most, original, rules)
+      prove every child in children {
+        fillers.own(kind.slots[at], inner) is not none or fillers.matches_or_beats(child, inner)
+      } by {
+        if is_own(child, kind.slots[at], rules) {
+          placing.fits_by_parts(child, inner, rules)
+        } else {
+          settled_is_minimal(fillers, child, inner, texts, most, original, rules)
+        }
       }
 
       slot_costs_no_more(fillers, kind.slots[at], inner, children)
@@ -110,16 +135,17 @@ proof fn settled_is_minimal(
 proof fn slot_costs_no_more(fillers: Fillers, slot: Slot, inner: [Text], children: [Node]) {
   require children.size >= slot.min
   require every child in children {
-    slot.accepts.has(child.kind) and fillers.matches_or_beats(child, inner)
+    slot.accepts.has(child.kind)
+      and (fillers.own(slot, inner) is not none or fillers.matches_or_beats(child, inner))
   }
 
-  claim if fillers.smallest(slot, inner) is some(least) {
+  claim if fillers.first_choice(slot, inner) is some(least) {
     slot.min * least.size <= children.sum(child => node_count(child))
   } else {
     slot.min == 0
   }
 
-  if fillers.smallest(slot, inner) is some(least) {
+  if fillers.first_choice(slot, inner) is some(least) {
     prove every child in children { least.size <= node_count(child) }
   }
 }
