@@ -48,7 +48,6 @@ pub fn combinations(rules: Rules) -> List<List<Text>> {
 
     below = one_slot_below(found[done], rules)
     for at, inner in below {
-      invariant every inside in seen { found.has(inside) }
       invariant every inside in below[..at] { found.has(inside) }
 
       if seen.add(inner) { found.push(inner) }

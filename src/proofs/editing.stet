@@ -33,6 +33,8 @@ pub proof fn edit_keeps_shape(root: Node, change: Edit, rules: Rules) {
   if change is :fill(at, filler) { replacing_keeps_shape(root, at, 1, [filler], rules) }
   if change is :hoist(at, from, count) and run_at(root, from, count) is some(lifted) {
     run_is_shaped(root, from, count, rules)
+
+    // A hoist is then like a fill with the nodes that it lifts.
     replacing_keeps_shape(root, at, 1, lifted, rules)
   }
 }
