@@ -55,7 +55,7 @@ which has one list of children for each of its kind's slots. Leave built-in name
 
 | Field | Meaning |
 |-|-|
-| `slots` | Each is `Slot.one`, `Slot.optional` or `Slot.many`, with the kinds that it accepts. For other counts, write `Slot { name, accepts, min, max }`. Any of them can list the [surroundings](#surroundings) that it `opens` and `closes`. |
+| `slots` | Each is `Slot.one`, `Slot.optional` or `Slot.many`, with the kinds that it accepts. For other counts, write `Slot { name, accepts, min, max }`. Any of them can list the [surroundings](#surroundings) that it `opens` and `closes`, and have [its own `filler`](#a-slots-own-filler). |
 | `is_scope` | Names defined below such a node are hidden outside it. Its own names count as outside. With no scopes, every name is global. |
 | `reach` | Where the names that such a node defines can be used: in the `:whole_scope` (the default), or only `:after_node`. |
 | `filler_text` | The text for a filler of this kind. The default is the shortest text among your tree's nodes of that kind that have no names. With neither, the kind has no filler. |
@@ -76,6 +76,49 @@ The original is checked and tested first. After that, the check is asked before 
 even one that turns out to be a repeat or can't be mended, and during a long look for the next. A yes ends
 the search as `:stop` does. Asking isn't counted in `test_count`. The check can't fail, so have it catch
 any failure and choose an answer.
+
+## A slot's own filler
+A kind has one filler text everywhere, which can leave `0 = 7` where you'd have written `_ = 7`. If a slot
+wants something particular, give it a `filler`, as a kind and a text.
+
+```stet
+import local/treeshrink { Kind, Node, OwnFiller, Rules, Slot }
+
+fn number(text: Str) -> Node { Node { kind: "number", text } }
+
+fn main() {
+  terms: List<Text> = ["number", "name", "pair"]
+  target = Slot.one("target", terms, filler: OwnFiller { kind: "name", text: "_" })
+  rules = Rules.new(["assign"], [
+    Kind { name: "assign", slots: [target, Slot.one("value", terms)] },
+    Kind { name: "pair", slots: [Slot.one("left", terms), Slot.one("right", terms)] },
+    Kind { name: "number", filler_text: "0" },
+    Kind { name: "name" },
+  ])
+
+  // (1, 2) = 7
+  pair = Node { kind: "pair", slots: [[number("1")], [number("2")]] }
+  original = Node { kind: "assign", slots: [[pair], [number("7")]] }
+
+  shrunk = treeshrink.shrink(original, rules, tree => {
+    if tree.slots[1][0].text == "7" { :failed("crash") } else { :passed }
+  })
+
+  Console.print("{shrunk.tree.slots[0][0].text} = {shrunk.tree.slots[1][0].text}")
+}
+```
+That prints `_ = 7`.
+- The filler is a single node, with no names and nothing in its slots. Its kind needn't have a
+  `filler_text`, or occur in your tree.
+- It's the slot's first choice for replacing a larger subtree, for mending, and inside a larger filler.
+  It's passed over wherever it would be [misplaced](#surroundings).
+- If it loses the failure in place of a subtree, the other fillers are still tried there, including the
+  usual one of its kind. So the result can still be `0 = 7`.
+- It's put in no other slot, and lends its text to no other filler. Once it's in the tree it's a node like
+  any other, which a hoist may move.
+- `Rules.new` fails with `:filler_not_accepted` if the slot doesn't accept the filler's kind, and with
+  `:filler_needs_children` if that kind has a slot that can't be empty. Each gives the filler's kind, the
+  kind that has the slot, and the slot. Any other mistake in the rules is reported first.
 
 ## Surroundings
 A surrounding says where a node may stand, such as that `break` belongs in a loop. It's any name that you
@@ -151,7 +194,7 @@ Unless it was stopped, none of these makes the result smaller and keeps the fail
 - deleting any run of neighboring siblings, in a slot that holds 32 children or fewer
 - deleting any run of up to four neighboring siblings, in a slot that holds more
 - hoisting one descendant, or all the children of one slot, and mending what that breaks
-- putting a kind's filler in place of a larger subtree, where it fits
+- putting a kind's filler, or the slot's own, in place of a larger subtree, where it fits
 
 A smaller tree may still exist. Siblings that aren't neighbors aren't tried together, so a `push` and a
 `pop` that can only go as a pair stay if there's something between them that has to.
@@ -203,9 +246,13 @@ test and your check, of their own calls.
 - A well-formed tree that fails the test is never refused.
 - Fillers are worked out for every combination of surroundings that the slots can lead to. A kind's filler
   there has no names, obeys the slot rules and has no misplaced node. No other such subtree of that kind
-  is smaller, among those whose kinds all have a filler text. If there is one that's no larger than the
-  original, the kind gets a filler. Which text it borrows, and that the search goes on to try the right
-  one for each place, are only tested.
+  is smaller, among those whose nodes each have a kind with a filler text, or are the own filler of a slot
+  within it. If there is one that's no larger than the original, the kind gets a filler. Which text it
+  borrows, and that the search goes on to try the right one for each place, are only tested.
+- Rules are only accepted if each own filler's slot accepts its kind, and that kind needs no children.
+- Wherever a slot's own filler fits, it's worked out to be the slot's first choice, as one node with the
+  given kind and text, no names and nothing in its slots. That the search, mending and larger fillers then
+  take it first, and that no other slot gets it, are only tested.
 - The search ends, if each call of your test and your check does. That doesn't say how soon.
 - `shrink` and `find_flaw` don't panic unless your test or your check does, the tree is too deep for the
   stack, or memory runs out. Every index and sum is covered, apart from a count of more than 2^56 nodes,
@@ -217,15 +264,15 @@ test and your check, of their own calls.
 ## What's only tested
 No proof says that the search makes progress, so these rest on tests. Random rules, trees and erratic
 tests are compared with a plain model in tests/, which has its own edits, fillers and mending. The
-drawn rules are tried with up to three surroundings, and with none.
+drawn rules are tried with up to three surroundings and with none, and with own fillers and without.
 - Unless the search was stopped, it tested each of the changes that are listed above, wherever that
   keeps to the slot rules and can be mended. Drawn slots are small, so the limits on runs are checked
   on plain blocks of up to 37 children, and by examples. All this also relies on SHA-256, since a tree
   whose hash has been seen is skipped.
-- Large parts go first. Up to the first reduction, no part is tried until the deletion and the smallest
-  filler of each larger subtree have been. After it, no step takes a small part while a larger one could
-  just be deleted. That's checked on trees with no uses, up to the first hoist of several siblings, and
-  on trees full of uses whose slots have no limits.
+- Large parts go first. Up to the first reduction, no part is tried until each larger subtree has been
+  deleted, and replaced by its slot's own filler and its smallest. After it, no step takes a small part
+  while a larger one could just be deleted. That's checked on trees with no uses, up to the first hoist
+  of several siblings, and on trees full of uses whose slots have no limits.
 - Each step mends its dangling uses and misplaced nodes as NOTES.md says, and uses the model's fillers,
   texts and ties.
 - A stop check that never says yes changes nothing. One that does gives the start of the same search,
@@ -233,8 +280,9 @@ drawn rules are tried with up to three surroundings, and with none.
 - A dangling name is reported at its first use, and a misplaced node is the first in the tree.
 
 Examples alone cover where a broken slot rule is said to be, which sort of flaw comes first, which rules
-`Rules.new` refuses, and the messages. test/large.stet and test/surroundings.stet run the hardest shapes
-at full size, and limit how many tests each takes. test/growth.py limits how fast the work between tests
-and between stop checks grows, on chains of names, nested scopes, stray breaks and trees that repeat
-themselves. test/deadline.stet checks a deadline by the real clock. slow/nothing_can_go.stet, which is run
-by hand, limits the tests for a slot of 5,000 that all have to stay.
+`Rules.new` refuses, the messages, and that an own filler is tried in a subtree's place before the others.
+test/large.stet, test/surroundings.stet and test/own_fillers.stet run the hardest shapes at full size, and
+limit how many tests each takes. test/growth.py limits how fast the work between tests and between stop
+checks grows, on chains of names, nested scopes, stray breaks and trees that repeat themselves.
+test/deadline.stet checks a deadline by the real clock. slow/nothing_can_go.stet, which is run by hand,
+limits the tests for a slot of 5,000 that all have to stay.
