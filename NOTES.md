@@ -1,7 +1,10 @@
 # Notes
 
 ## Open questions
-None.
+- Should mending fall back on the usual filler when a slot's own loses the failure? I've taken "the other
+  fillers are still tried there as today" to be about replacing a subtree, since mending has only ever had
+  one try. So if the test passes any tree with a `_`, then `x = 1; x = 7` stays as it is, where without
+  the own filler it would become `0 = 7`.
 
 ## Rules that must always hold
 1. My test never sees a tree that breaks the slot rules.

@@ -221,6 +221,12 @@ test "a dangling use is mended with its slot's own filler" {
   expect found.steps() == ["7 -> 4: delete /0.0, fill /0.0/0.0 with name"]
 }
 
+test "mending has one try, even if the own filler loses the failure" {
+  found =
+    Assignments {}.search(reassigned(), root => assigns_seven(root) and not has_text(root, "_"))
+  expect found.shrunk.tree == reassigned()
+}
+
 test "mending takes the slot's smallest filler where its own doesn't fit" {
   use = Node { ..number(2), uses: ["x"] }
   original = module([assign(number(1), defining("x")), assign(use, number(7))])
