@@ -226,37 +226,47 @@ Trees are walked by recursion. One that's 100,000 levels deep works, but 125,000
 panicked, before the first candidate.
 
 ## What's proved
-These hold for any tree, rules, test and stop check. [proved.stet](proved.stet) states the ones about your
-test and your check, of their own calls.
-- The test only sees trees that obey the slot rules and have no dangling names or misplaced nodes, and
-  the result is such a tree. Each candidate is checked first, and that check, `find_flaw`, is proved to
-  accept exactly those trees. `Rules.new` keeps just the rules that you gave it.
-- The test never sees the same tree twice.
-- The stop check isn't asked until the original has failed the test. No candidate is built unless the
-  check has said no since the one before.
-- Neither the test nor the check is called again once one of them has said to stop, and `was_stopped`
-  says whether one did. `test_count` is the number of the test's calls.
+These hold for any tree, rules, test and stop check. None of them says that the tree gets any smaller, or
+how much time or memory a search takes. [proved.stet](proved.stet) has the claims about calls of your test
+and your check.
+
+**Your test and your stop check**
+- The test only sees well-formed trees, and the result is one. They obey the slot rules, and have no
+  dangling names or misplaced nodes. A use may end up with a different definition of the same name.
+- Each candidate is checked by `find_flaw` first, which accepts exactly the well-formed trees. It goes by
+  just the rules that you gave `Rules.new`.
+- The test never sees the same tree twice. `test_count` is the number of its calls.
+- The stop check isn't asked until the original has failed the test. After that it's asked, and has to say
+  no, before each candidate is built.
+- Once either has said to stop, neither is called again. `was_stopped` says whether one did.
+
+**The result**
+- A well-formed tree that fails the test is never refused.
 - The test gave the same failure text for the original, for the tree after every reduction, and for the
   result.
 - Each reduction leaves fewer nodes, and reports the true counts.
-- Making the reductions' edits in order on the original gives the result, where each edit means what
-  [src/editing.stet](src/editing.stet) says. A deletion removes one or more siblings, a hoist lifts
-  descendants of the node that it replaces, a fill replaces one node, and nothing else changes. `apply`
-  does exactly that, and returns none for anything else.
-- A well-formed tree that fails the test is never refused.
-- Fillers are worked out for every combination of surroundings that the slots can lead to. A kind's filler
-  there has no names, obeys the slot rules and has no misplaced node. No other such subtree of that kind
-  is smaller, among those whose nodes each have a kind with a filler text, or are the own filler of a slot
-  within it. If there is one that's no larger than the original, the kind gets a filler. Which text it
-  borrows, and that the search goes on to try the right one for each place, are only tested.
-- Rules are only accepted if each own filler's slot accepts its kind, and that kind needs no children.
-- Wherever a slot's own filler fits, it's worked out to be the slot's first choice, as one node with the
-  given kind and text, no names and nothing in its slots. That the search, mending and larger fillers then
-  take it first, and that no other slot gets it, are only tested.
-- The search ends, if each call of your test and your check does. That doesn't say how soon.
-- `shrink` and `find_flaw` don't panic unless your test or your check does, the tree is too deep for the
-  stack, or memory runs out. Every index and sum is covered, apart from a count of more than 2^56 nodes,
-  which is checked at run time. `apply` and `find_flaw` end too, and can only run out of stack or memory.
+- Making the reductions' edits in order on the original gives the result. A deletion removes one or more
+  neighboring siblings, a hoist replaces a node with descendants of its own, a fill replaces one node, and
+  nothing else changes. `apply` does exactly that, and returns none for an edit that it can't make.
+  [src/editing.stet](src/editing.stet) defines the edits.
+
+**Fillers**
+
+The proofs cover how fillers are worked out. It's only tested that the right one is then used, whether to
+replace a subtree, to mend, or inside a larger filler. That includes trying a slot's own filler first, and
+putting it in no other slot.
+- A kind's filler has no names, obeys the slot rules and fits the surroundings of its place.
+- It's as small as any such subtree that can be built from kinds with a text, given or borrowed, and from
+  slots' own fillers. If one can be built that's no larger than the original, the kind has a filler. That
+  it has the right text, whether your `filler_text` or a borrowed one, is only tested.
+- A slot's own filler is available wherever it fits. It's one node with the kind and text that you gave,
+  no names and nothing in its slots.
+- `Rules.new` never accepts an own filler whose slot doesn't accept its kind, or whose kind needs children.
+
+**Ending and panics**
+- The search ends, if each call of your test and your check does. `apply` and `find_flaw` end too.
+- None of the three panics, unless your test or your check does, the tree is too deep for the stack, or
+  memory runs out. That a tree has no more than 2^56 nodes is checked at run time.
 
 `stet add` still counts the package's run-time checks and loops, since it doesn't read claims.
 `stet prove deps` proves the claims in your own project.
