@@ -29,8 +29,7 @@
 13. My test never sees a tree with a misplaced node, and I never get one back. A node is misplaced if
     it's outside a surrounding that its kind needs, or inside one that it bans. Every other rule holds
     with surroundings as without.
-14. With rules that give no slot its own filler, my test sees the same trees in the same order as it
-    did before slots could have one. Every other rule holds with own fillers as without.
+14. Every other rule holds with own fillers as without.
 
 ## Other rules
 - Names are global unless the rules give scopes.
@@ -64,8 +63,10 @@
 - A step has to lower the node count, so a leaf is never swapped for another leaf on its own, and a
   node's text is never shortened. A step's first edit has to lower the count by itself, before any mending.
 - The search sweeps the tree from its largest parts to its smallest, where a part is a subtree or a run
-  of siblings. A large part that a later step frees waits for the next sweep, and so do most hoists and
-  all but a slot's own filler and its smallest.
+  of siblings. Most hoists wait for a later sweep, and so do all but a slot's own filler and its smallest.
+- After a reduction, the parts nearest to it are tried again, if they're no smaller than the sweep has
+  come down to. That goes on until they've been refused a sixth as many times in a row as it took to find
+  the reduction. Any other part that a step frees waits for the next sweep.
 - Every sweep tries runs of 2, 4, 8 or more siblings that start at a multiple of that width, where the
   last in a slot may be shorter. The other runs of rule 7 wait until a sweep has found nothing.
 - If two kinds' fillers are equally small, a slot takes the kind that it lists first, even inside a

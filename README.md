@@ -45,7 +45,7 @@ That leaves `1 / 0` in `shrunk.tree`, and prints:
 5 -> 3: fill /0.0 with number
 ```
 A path such as `/1.0` gives a slot and an index for each level. [demo/main.stet](demo/main.stet) is a
-larger example with names, which takes a 5,040-node document down to 10 nodes in 75 tests.
+larger example with names, which takes a 5,040-node document down to 10 nodes in 76 tests.
 
 ## What you supply
 **The tree.** A `Node` has a `kind`, a `text`, the names that it `defines` and `uses`, and `slots`,

@@ -156,7 +156,7 @@ pub fn shrink<E>(
         best.tree = candidate.tree
         best.reductions.push(reduction)
       }
-      :failed(_) | :passed => {}
+      :failed(_) | :passed => plan.refuse()
       :stop => return Shrunk { ..best, was_stopped: true }
     }
   }

@@ -1,7 +1,7 @@
 import system { FakeLog, FakeStdout }
 
 const ending = """
-  After 75 tests, this still fails with 'link box has no page':
+  After 76 tests, this still fails with 'link box has no page':
   document
     section id=s33
       text 'Part 33'

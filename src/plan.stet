@@ -6,6 +6,7 @@ import ./fillers { Fillers }
 import ./grammar { Rules }
 import ./moves { Move }
 import ./outline { Outline }
+import ./retries { Retries }
 import ./shapes { Shapes }
 import ./slots { is_shaped }
 import ./surroundings
@@ -34,10 +35,15 @@ pub type Plan {
   moves: Deque<Move> = Deque(),
   effort: Effort = :quick,
   has_sweep_shrunk: Bool = false,
+
+  // The first `retry_count` targets are retries, after which the sweep carries on.
+  retries: Retries = Retries.new(),
+  retry_count: Size = 0,
 }
   claim is_shaped(@outline.root, @rules) and identical(@fillers.rules, @rules)
   claim @shapes.size() == @outline.entries.size and @inside.size == @outline.entries.size
-  claim @started <= @targets.size and every target in @targets { target.fits(@outline) }
+  claim @started <= @targets.size and @retry_count <= @targets.size
+  claim every target in @targets { target.fits(@outline) }
   claim every move in @moves {
     @started > 0 and move.fits(@targets[@started - 1], @outline, @rules)
   }
@@ -96,8 +102,11 @@ fn Plan.start_sweep(edit self) -> Bool {
   @has_sweep_shrunk = false
   @targets = targets.list(@outline, @effort)
   @started = 0
+  @retry_count = 0
   true
 }
+
+fn Plan.is_retrying(self) -> Bool { @started <= @retry_count }
 
 // The number of the node that the latest edit was aimed at.
 pub fn Plan.site(self) -> Size {
@@ -106,19 +115,38 @@ pub fn Plan.site(self) -> Size {
   @targets[@started - 1].first
 }
 
+// Notes that the test refused the latest edit, which may use up the retries.
+pub fn Plan.refuse(edit self) {
+  claim @is_for(old @outline.root, old @rules) and not (old self).is_ahead_of(self)
+
+  @retries.count_refusal()
+  if @is_retrying() and @retries.are_spent() {
+    @moves.clear()
+    @started = @retry_count
+  }
+}
+
 // Moves on to the tree that the latest edit led to, where mending may have moved it to another
-// `site`. The sweep carries on from there, and leaves out the targets around the edit, however
-// small they've become. All of those have just been tried, and would mostly be refused again.
+// `site`. After some retries, the sweep carries on from there. It leaves out the targets around the
+// edit, however small they've become. All of those have just been tried, and would mostly be
+// refused again.
 pub fn Plan.accept(edit self, root: Node, site: Size) {
   proved require @has_begun() and is_shaped(root, @rules)
   claim @is_for(root, old @rules)
 
-  done = Target { ..@targets[@started - 1], first: site }
+  aimed_at = @targets[@started - 1]
+  if @is_retrying() { @retries.follow(aimed_at, site) } else { @retries.restart(aimed_at, site) }
+
   @outline = Outline(root)
   @shapes = Shapes(root)
   @inside = surroundings.of_each(@outline, @rules)
-  @targets = targets.list(@outline, @effort)
-  @targets.retain(target => target.rank() >= done.rank() and not target.surrounds(done.first))
+  var ahead = targets.list(@outline, @effort)
+  @targets = @retries.choose(ahead)
+  @retry_count = @targets.size
+
+  done = Target { first: site, count: 1, size: @retries.size }
+  ahead.retain(target => target.rank() >= done.rank() and not target.surrounds(site))
+  @targets.append(ahead)
   @started = 0
   @moves.clear()
   @has_sweep_shrunk = true
