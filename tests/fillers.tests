@@ -80,3 +80,31 @@ test "a tie goes the same way deep inside a filler, in a surrounding that the fi
   shrunk = shrink(original, Rules.new(["ring"], kinds), _ => :failed("crash"))
   expect shrunk.tree == statements.parse("ring[box[first]]")
 }
+
+fn row_rules(image_text: Text?) -> Rules {
+  cells = Slot { name: "cells", accepts: ["image", "group"], min: 2, max: 2 }
+  Rules.new(
+    ["row"],
+    [
+      Kind { name: "row", slots: [cells] },
+      Kind { name: "group", slots: [Slot.one("mark", ["mark"])] },
+      Kind { name: "image", filler_text: image_text },
+      Kind { name: "mark" },
+    ],
+  )
+}
+
+test "a text of more than 100 bytes isn't borrowed, but it can be given" {
+  (text, is_given, is_copied) = each(
+    ("x".repeat(100), false, true),
+    ("x".repeat(101), false, false),
+    ("é".repeat(51), false, false),
+    ("x".repeat(101), true, true),
+  )
+
+  image = Node { kind: "image", text }
+  original = Node { kind: "row", slots: [[image, statements.parse("group[mark]")]] }
+  shrunk = shrink(original, row_rules(if is_given { text } else { none }), _ => :failed("crash"))
+  expect shrunk.tree
+    == if is_copied { Node { kind: "row", slots: [[image, image]] } } else { original }
+}
