@@ -4,7 +4,9 @@
 // been given a filler of its own, which is its first choice.
 part proofs/fillers
 
-import ./filling { could_fill, is_just, is_own, lends_text }
+import ./filling {
+  borrows_only_short_texts, could_fill, is_given_or_short, is_just, is_own, lends_text,
+}
 import ./grammar { Kind, OwnFiller, Rules, Slot }
 import ./placing { fits, fits_slot }
 import ./surroundings { within }
@@ -32,6 +34,11 @@ pub type Fillers {
         and could_fill(filler.node, @original, @rules)
         and fits(filler.node, inside, @rules)
     }
+  }
+
+  // None has borrowed a long text, which could then be copied all over the tree.
+  claim every _, by_kind in @tables {
+    every _, filler in by_kind { borrows_only_short_texts(filler.node, @rules) }
   }
   claim are_built(@owned, @rules) and covers_owned(@owned, @rules)
   claim every method {
@@ -170,6 +177,8 @@ fn collect_texts(node: Node, edit texts: Map<Text, Text>) {
     texts.has(kind) == ((old texts).has(kind) or lends_text(node, kind))
   }
 
+  claim every kind, text in texts { (old texts).get(kind) == text or text.size <= 100 }
+
   if node.defines.is_empty() and node.uses.is_empty() {
     edit shortest = texts.get_or_insert(node.kind, node.text)
     if node.text.size < shortest.size { shortest = node.text }
@@ -241,6 +250,7 @@ fn Fillers.put(edit self, inside: [Text], take filler: Filler) {
   spec new = old filler
   proved require @tables.has(inside)
   proved require could_fill(filler.node, @original, @rules) and fits(filler.node, inside, @rules)
+  proved require borrows_only_short_texts(filler.node, @rules)
   claim every place: List<Text> { @tables.has(place) == (old @tables).has(place) }
   claim every place: List<Text> {
     every kind: Text {
@@ -269,12 +279,14 @@ fn Fillers.limit(self, kind: Str, inside: [Text], most: Size) -> Size {
 fn Fillers.build(self, kind: Kind, inside: [Text], text: Str, limit: Size) -> Filler? {
   proved require @rules.kinds.get(kind.name) == kind
   proved require kind.filler_text is not none or lends_text(@original, kind.name)
+  proved require is_given_or_short(text, kind)
   claim (result is not none) == @can_build(kind, inside, limit)
   claim if result is some(filler) {
     filler.size <= limit
       and filler.node.kind == kind.name
       and could_fill(filler.node, @original, @rules)
       and fits(filler.node, inside, @rules)
+      and borrows_only_short_texts(filler.node, @rules)
   }
 
   if limit == 0 or surroundings.misfit(kind, inside) is not none { return none }
@@ -288,6 +300,7 @@ fn Fillers.build(self, kind: Kind, inside: [Text], text: Str, limit: Size) -> Fi
       children.size == kind.slots[done].min and every child in children {
         kind.slots[done].accepts.has(child.kind)
           and (is_own(child, kind.slots[done], @rules) or could_fill(child, @original, @rules))
+          and (is_own(child, kind.slots[done], @rules) or borrows_only_short_texts(child, @rules))
           and fits_slot(child, kind.slots[done], inside, @rules)
       }
     }
@@ -324,6 +337,10 @@ pub fn Fillers.first_choice(self, slot: Slot, inside: [Text]) -> read Filler? {
   claim if result is some(filler) {
     fits(filler.node, inside, @rules)
       and (is_own(filler.node, slot, @rules) or could_fill(filler.node, @original, @rules))
+  }
+
+  claim if result is some(filler) {
+    is_own(filler.node, slot, @rules) or borrows_only_short_texts(filler.node, @rules)
   }
 
   // It's the slot's own filler wherever that fits.

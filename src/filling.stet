@@ -1,5 +1,5 @@
 // What it means to be a filler. fillers.stet is proved against this.
-import ./grammar { OwnFiller, Rules, Slot }
+import ./grammar { Kind, OwnFiller, Rules, Slot }
 import ./slots { is_shaped }
 import ./tree { Node }
 
@@ -19,6 +19,22 @@ pub spec fn could_fill(node: Node, original: Node, rules: Rules) -> Bool {
             and (is_own(child, kind.slots[at], rules) or could_fill(child, original, rules))
         }
     }
+}
+
+// Whether each text in a subtree was given by the rules, or else has at most 100 bytes.
+pub spec fn borrows_only_short_texts(node: Node, rules: Rules) -> Bool {
+  kind = rules.kinds.get(node.kind) else return false
+  is_given_or_short(node.text, kind)
+    and node.slots.size == kind.slots.size
+    and every at, children in node.slots {
+      every child in children {
+        is_own(child, kind.slots[at], rules) or borrows_only_short_texts(child, rules)
+      }
+    }
+}
+
+pub spec fn is_given_or_short(text: Str, kind: Kind) -> Bool {
+  if kind.filler_text is some(given) { text == given } else { text.size <= 100 }
 }
 
 // Whether a node is a slot's own filler.

@@ -22,7 +22,7 @@ pub fn random_model(edit rng: Rng) -> Model {
       slots,
       is_scope: rng.below(2) == 0,
       reach: if rng.below(2) == 0 { :whole_scope } else { :after_node },
-      filler_text: if rng.below(2) == 0 { "filler" } else { none },
+      filler_text: if rng.below(2) == 0 { "filler".repeat(1 + 20 * rng.below(2)) } else { none },
     })
   }
 
@@ -47,8 +47,11 @@ fn random_tree(edit rng: Rng, plain: Model, kind: Str, edit budget: Int) -> Node
   node
 }
 
-// The texts differ in length, so that it matters which of them a filler borrows.
-pub fn random_text(edit rng: Rng) -> Text { ["0", "1", "2", "33", "44", "555"][rng.below(6)] }
+// The texts differ in length, so that it matters which of them a filler borrows. The last is just
+// too long for that.
+const texts: List<Text> = ["0", "1", "2", "33", "44", "555", "6".repeat(100), "7".repeat(101)]
+
+pub fn random_text(edit rng: Rng) -> Text { texts[rng.below(texts.size)] }
 
 fn random_names(edit rng: Rng) -> List<Text> {
   ["a", "b", "c"].filter(_ => rng.below(5) == 0).map(name => "{name}")

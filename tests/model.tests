@@ -180,7 +180,8 @@ pub fn Model.fillers(self, original: Node) -> List<Filler> {
 
 fn Model.filler(self, kind: Kind, inside: [Text], nameless: [Node], known: [Filler]) -> Filler? {
   if not @misfits(kind.name, inside).is_empty() { return none }
-  texts = nameless.filter(node => node.kind == kind.name).map(node => node.text)
+  lenders = nameless.filter(node => node.kind == kind.name and node.text.size <= 100)
+  texts = lenders.map(node => node.text)
   text = try (kind.filler_text else texts.min_by(each => each.size))
   var made = Filler { inside, node: Node { kind: kind.name, text }, size: 1 }
   for slot in kind.slots {

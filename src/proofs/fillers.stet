@@ -2,11 +2,14 @@
 part of fillers
 
 spec fn has_texts(texts: Map<Text, Text>, original: Node, rules: Rules) -> Bool {
-  every name: Text {
+  (every name: Text {
     texts.has(name)
       == (rules.kinds.get(name) is some(kind)
         and (kind.filler_text is not none or lends_text(original, name)))
-  }
+  })
+    and every name, text in texts {
+      rules.kinds.get(name) is some(kind) and is_given_or_short(text, kind)
+    }
 }
 
 // Whether each own filler is what was given, and is kept with its kind.
