@@ -30,10 +30,12 @@
     it's outside a surrounding that its kind needs, or inside one that it bans. Every other rule holds
     with surroundings as without.
 14. Every other rule holds with own fillers as without.
+15. No filler has a borrowed text of more than 100 bytes. A text that I give may be any length.
 
 ## Other rules
 - Names are global unless the rules give scopes.
 - Fillers are worked out from the slot rules, with texts from the input unless a kind gives its own.
+  A kind with neither, or only texts that are too long to borrow (rule 15), has no filler.
 - A filler has to fit its place, so that none of its nodes is misplaced there. What its own slots open
   and close counts. A kind's filler and a slot's smallest are chosen among those that fit.
 - A slot may have its own filler, which is one node of a given kind and text, with no names and with

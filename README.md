@@ -58,7 +58,7 @@ which has one list of children for each of its kind's slots. Leave built-in name
 | `slots` | Each is `Slot.one`, `Slot.optional` or `Slot.many`, with the kinds that it accepts. For other counts, write `Slot { name, accepts, min, max }`. Any of them can list the [surroundings](#surroundings) that it `opens` and `closes`, and have [its own `filler`](#a-slots-own-filler). |
 | `is_scope` | Names defined below such a node are hidden outside it. Its own names count as outside. With no scopes, every name is global. |
 | `reach` | Where the names that such a node defines can be used: in the `:whole_scope` (the default), or only `:after_node`. |
-| `filler_text` | The text for a filler of this kind. The default is the shortest text among your tree's nodes of that kind that have no names. With neither, the kind has no filler. |
+| `filler_text` | The text for a filler of this kind, which may be any length. The default is borrowed: it's the shortest text among your tree's nodes of that kind that have no names. A text of more than 100 bytes is never borrowed. With neither, the kind has no filler. |
 | `needs`, `bans` | The surroundings that such a node has to be inside, and those that it can't be. |
 
 **The test** returns `:passed`, `:failed(text)` or `:stop`. A candidate is kept only if its text equals
@@ -108,8 +108,8 @@ fn main() {
 }
 ```
 That prints `_ = 7`.
-- The filler is a single node, with no names and nothing in its slots. Its kind needn't have a
-  `filler_text`, or occur in your tree.
+- The filler is a single node, with no names and nothing in its slots. Its text may be any length, and
+  its kind needn't have a `filler_text`, or occur in your tree.
 - It's the slot's first choice for replacing a larger subtree, for mending, and inside a larger filler.
   It's passed over wherever it would be [misplaced](#surroundings).
 - If it loses the failure in place of a subtree, the other fillers are still tried there, including the
@@ -257,8 +257,9 @@ replace a subtree, to mend, or inside a larger filler. That includes trying a sl
 putting it in no other slot.
 - A kind's filler has no names, obeys the slot rules and fits the surroundings of its place.
 - It's as small as any such subtree that can be built from kinds with a text, given or borrowed, and from
-  slots' own fillers. If one can be built that's no larger than the original, the kind has a filler. That
-  it has the right text, whether your `filler_text` or a borrowed one, is only tested.
+  slots' own fillers. If one can be built that's no larger than the original, the kind has a filler.
+- It has no borrowed text of more than 100 bytes. Each node has its kind's `filler_text` if you
+  gave one, unless it's a slot's own filler. That a borrowed text is the shortest of its kind is only tested.
 - A slot's own filler is available wherever it fits. It's one node with the kind and text that you gave,
   no names and nothing in its slots.
 - `Rules.new` never accepts an own filler whose slot doesn't accept its kind, or whose kind needs children.

@@ -12,6 +12,9 @@ import ./placing { fits, fits_slot }
 import ./surroundings { within }
 import ./tree { Node, node_count }
 
+// A longer text is likely to be data, such as a picture, which mustn't be copied all over the tree.
+const max_borrowed_bytes = 100
+
 pub type Filler { pub readonly node: Node, pub readonly size: Size }
   claim @size == node_count(@node)
 
@@ -116,6 +119,7 @@ pub fn Fillers.new(original: Node, rules: Rules) -> Fillers {
       }
     }
 
+    prove settled.get(name, inside) is some(was) and could_fill(was.node, original, rules)
     filler = fillers.build(rules.kinds[name], inside, texts[name], size) else continue
     fillers.put(inside, filler)
   }
@@ -170,8 +174,8 @@ fn find_texts(original: Node, rules: Rules) -> Map<Text, Text> {
   texts
 }
 
-// Finds the shortest text of each kind. A node that has names is no guide, since its kind may make
-// no sense without them.
+// Finds the shortest text of each kind, if that's short enough. A node that has names is no guide,
+// since its kind may make no sense without them.
 fn collect_texts(node: Node, edit texts: Map<Text, Text>) {
   claim every kind: Text {
     texts.has(kind) == ((old texts).has(kind) or lends_text(node, kind))
@@ -179,7 +183,7 @@ fn collect_texts(node: Node, edit texts: Map<Text, Text>) {
 
   claim every kind, text in texts { (old texts).get(kind) == text or text.size <= 100 }
 
-  if node.defines.is_empty() and node.uses.is_empty() {
+  if node.defines.is_empty() and node.uses.is_empty() and node.text.size <= max_borrowed_bytes {
     edit shortest = texts.get_or_insert(node.kind, node.text)
     if node.text.size < shortest.size { shortest = node.text }
   }

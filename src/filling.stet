@@ -53,9 +53,10 @@ pub spec fn is_just(node: Node, given: OwnFiller, rules: Rules) -> Bool {
     and every at, children in node.slots { children.is_empty() and kind.slots[at].min == 0 }
 }
 
-// Whether this node, or one below it, is of a kind and has no names.
+// Whether this node, or one below it, is of a kind, and has no names and a text that's short
+// enough.
 pub spec fn lends_text(node: Node, kind: Text) -> Bool {
-  (node.kind == kind and node.defines.is_empty() and node.uses.is_empty())
+  (node.kind == kind and node.defines.is_empty() and node.uses.is_empty() and node.text.size <= 100)
     or any children in node.slots {
       any child in children { lends_text(child, kind) }
     }

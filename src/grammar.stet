@@ -71,7 +71,7 @@ pub data Kind {
   reach: Reach = :whole_scope,
 
   // The text for a filler of this kind. By default that's the shortest one that the original tree
-  // has on such a node, among those that have no names.
+  // has on such a node, among those that have no names, unless that's more than 100 bytes.
   filler_text: Text? = none,
 
   // The surroundings that such a node has to be inside, and those that it can't be. Its own slots
