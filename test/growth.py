@@ -1,6 +1,6 @@
 #!/usr/bin/env python3
-# Checks how the package's work grows with the tree, on the families in tests/growth.tests.
-# `stet eval --cost` counts the work, so the machine's speed and load make no difference.
+# Checks how the package's work and memory grow with the tree, on the families in
+# tests/growth.tests. `stet eval --cost` counts them, so the machine's speed and load make no difference.
 import re
 import subprocess
 import sys
@@ -31,6 +31,16 @@ CASES += [
 CASES += [(f"hoist_from_loop(:{breaks}, 4 * {{size}})", LINEAR) for breaks in ("wide", "deep")]
 CASES += [("check_stray_break(4 * {size})", LINEAR)]
 
+# Nor does it matter how many nodes a refused candidate has to mend, how deep they are or how many
+# share a slot.
+CASES += [
+    (f"refuse_mended(:{stray}, :{mending}, :{order}, {shape})", LINEAR)
+    for stray in ("use", "misplaced")
+    for mending in ("filled", "deleted", "with_parent")
+    for order in ("earlier", "later")
+    for shape in ("2 * {size}, 1", "1, 8 * {size}")
+]
+
 # A tree that repeats itself has few different candidates, about as many as it has nodes. The work
 # has to go by those, and not by all the edits that lead to them.
 CASES += [("shrink_parentheses({size} / 2)", QUADRATIC)]
@@ -49,19 +59,20 @@ def costs(lines):
     printed = subprocess.run(command, input="\n".join(lines), text=True, capture_output=True)
 
     # A line that panics or fails doesn't end in `=> true`.
-    found = re.findall(r"=> true\n\s+cost: (\d+) units of work", printed.stdout)
+    found = re.findall(r"=> true\n\s+cost: (\d+) units of work, and (\d+) bytes", printed.stdout)
     if len(found) != len(lines):
         sys.exit(f"not every line was true:\n{printed.stdout}{printed.stderr}")
-    return [int(units) for units in found]
+    return [(int(work), int(memory)) for work, memory in found]
 
 
-work = costs([call.format(size=size) for call, _ in CASES for size in SIZES])
+measured = costs([call.format(size=size) for call, _ in CASES for size in SIZES])
 too_steep = 0
-for (call, power), small, large in zip(CASES, work[::2], work[1::2]):
+for (call, power), small, large in zip(CASES, measured[::2], measured[1::2]):
     most = 2 * 4**power
-    is_too_steep = large > most * small
+    work, memory = large[0] / small[0], large[1] / small[1]
+    is_too_steep = max(work, memory) > most
     too_steep += is_too_steep
     verdict = f", but {most} is the limit" if is_too_steep else ""
-    print(f"{call.format(size='n')}: {large / small:.1f} times the work{verdict}")
+    print(f"{call.format(size='n')}: {work:.1f} times the work, {memory:.1f} the memory{verdict}")
 
 sys.exit(f"{too_steep} of {len(CASES)} grow too fast" if too_steep else 0)

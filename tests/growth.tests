@@ -211,3 +211,53 @@ fn check_stray_break(depth: Size) -> Bool {
   root = statements.parse("module[{"while[def[".repeat(depth)}break{"]]".repeat(depth)}]")
   find_flaw(root, statements.rules())?.path.size == 2 * depth + 1
 }
+
+// What a nest has at each level, which breaks once the nest has been lifted out of its root.
+type Stray = use | misplaced
+
+// How such a node is mended.
+type Mending = filled | deleted | with_parent
+
+fn stray_rules(mending: Mending) -> Rules {
+  items: List<Text> = ["level", "holder", "use", "misplaced", "constant"]
+  Rules.new(
+    ["root", "level"],
+    [
+      Kind { name: "root", slots: [Slot.one("nest", ["level"], opens: ["root"])] },
+      Kind { name: "level", slots: [Slot.many("items", items)] },
+      Kind { name: "holder", slots: [Slot.one("item", ["use", "misplaced"])] },
+      Kind { name: "use" },
+      Kind { name: "misplaced", needs: ["root"] },
+      Kind { name: "constant", filler_text: if mending == :filled { "0" } else { none } },
+    ],
+  )
+}
+
+// Tries candidates up to the first that lifts a whole nest to the root, which is refused. The nest
+// has `width` strays at each of `depth` levels, each with a neighbor that stays.
+fn refuse_mended(stray: Stray, mending: Mending, order: Order, depth: Size, width: Size) -> Bool {
+  var item = match stray {
+    :use => Node { kind: "use", uses: ["x"] }
+    :misplaced => Node { kind: "misplaced" }
+  }
+
+  if mending == :with_parent { item = Node { kind: "holder", slots: [[item]] } }
+  neighbor = Node { kind: "constant", defines: ["y"] }
+  var nest = List<Node>()
+  for at in 0..depth {
+    var items = List.filled_by(2 * width, index => if index % 2 == 0 { item } else { neighbor })
+    items.append(nest)
+    if order == :later { items.reverse() }
+    nest = [Node { kind: "level", defines: ["level{at}"], slots: [items] }]
+  }
+
+  original = Node { kind: "root", defines: ["x"], slots: [nest] }
+  var is_refused = false
+  shrunk = shrink(original, stray_rules(mending), root => {
+    if is_refused { return :stop }
+    is_refused = root.defines == ["level{depth - 1}"]
+    if root.kind == "root" { :failed("crash") } else { :passed }
+  })
+
+  shrunk.was_stopped and shrunk.tree == original
+}
