@@ -138,14 +138,10 @@ pub fn shrink<E>(
     if should_stop() { return Shrunk { ..best, was_stopped: true } }
     :attempt(change) = turn else continue
     candidate = mending.candidate(best.tree, change, plan.site(), rules, fillers) else continue
-    reduction = Reduction {
-      edits: candidate.edits,
-      size_before: best.tree.size(),
-      size_after: candidate.tree.size(),
-    }
+    (size_before, size_after) = (best.tree.size(), candidate.tree.size())
 
     // The plan only proposes. These lines decide what the test sees.
-    if reduction.size_after >= reduction.size_before { continue }
+    if size_after >= size_before { continue }
     if find_flaw(candidate.tree, rules) is not none { continue }
     if not seen.add(fingerprint.of(candidate.tree)) { continue }
 
@@ -153,8 +149,9 @@ pub fn shrink<E>(
     match run_test(candidate.tree, test) {
       :failed(how) if how == failure => {
         plan.accept(candidate.tree, candidate.site)
+        changes = candidate.all_edits(proof_only(best.tree))
+        best.reductions.push(Reduction { edits: changes, size_before, size_after })
         best.tree = candidate.tree
-        best.reductions.push(reduction)
       }
       :failed(_) | :passed => plan.refuse()
       :stop => return Shrunk { ..best, was_stopped: true }

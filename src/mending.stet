@@ -4,23 +4,21 @@
 // Without this, a definition would stay for as long as any of its uses did. A use that's a single
 // required node would stay for good, since filling it alone doesn't lower the node count. And one
 // stray `break` would keep a whole loop.
-part proofs/mending
-
 import ./bindings { Bindings, are_below }
 import ./editing
 import ./edits { Edit }
 import ./fillers { Filler, Fillers }
 import ./grammar { Rules }
 import ./names
-import ./outline { Outline, knows_children, knows_extent, knows_order, knows_parent }
-import ./paths { child_at, is_left_of, node_at }
+import ./outline { Outline, knows_children, knows_extent, knows_parent }
+import ./repairs { Fate, Repair }
 import ./slots { is_shaped }
 import ./surroundings
 import ./tree { Node, Step, add_counts }
 
-// A tree, and the edits that made it from the one before. `site` is how many of its nodes come
-// before the place of the first edit, in preorder.
-pub data Candidate { tree: Node, edits: List<Edit>, site: Size }
+// A tree, which was made from the one before by some edits and then some repairs. `site` is how
+// many of its nodes come before the place of the first edit, in preorder.
+pub data Candidate { tree: Node, edits: List<Edit>, repairs: List<Repair> = [], site: Size }
 
 // Makes an edit at node number `site` that keeps to the slot rules, and mends what it breaks.
 // Returns none if a dangling use or a misplaced node can't be removed.
@@ -33,7 +31,7 @@ pub fn candidate(
 ) -> Candidate? {
   proved require is_shaped(root, rules) and editing.is_safe(root, change, rules)
   proved require identical(fillers.rules, rules)
-  claim if result is some(made) { editing.after_all(root, made.edits) == made.tree }
+  claim if result is some(made) { made.comes_from(root) }
   claim if result is some(made) { is_shaped(made.tree, rules) }
   claim terminates
   claim never panics except [add_counts, "deep recursion"]
@@ -51,47 +49,38 @@ pub fn candidate(
   outline = Outline(draft.tree)
   inside = surroundings.of_each(outline, rules)
   must_go = stranded(draft.tree, outline, inside, rules, fillers)
-  made = try repairs(outline, inside, must_go, rules, fillers)
-  draft.site = site_after(made, site, must_go, outline)
-
-  // They're made from right to left, so that none moves a node that's yet to come.
-  proof ordered_repairs_fit(made, outline, rules)
-  draft.after_repairs(made.map(((_, repair)) => repair).reversed(), proof_only(rules))
+  fates = decide_fates(outline, inside, must_go, rules, fillers)
+  draft.site = site_after(fates, site, outline)
+  match fates[0] {
+    :deleted => none
+    :filled(filler) => draft.after(:fill([], filler))
+    :stays => {
+      proof knows_extent(outline, 0)
+      draft.repairs = repairs.make(edit draft.tree, 0, outline, fates, proof_only(rules))
+      draft
+    }
+  }
 }
 
-// Makes some repairs, each of which leaves the later ones' nodes alone.
-fn Candidate.after_repairs(take self, changes: [Edit], rules: ProofOnly<Rules>) -> Candidate {
-  spec start = old @tree
-  proved require is_shaped(start, rules) and are_repairs(start, changes, rules)
-  claim is_shaped(result.tree, rules)
-  claim every root: Node {
-    if editing.after_all(root, old @edits) == start {
-      editing.after_all(root, result.edits) == result.tree
-    }
-  }
+// Returns every edit that made this from the tree before. In a deep tree that can take far longer
+// than making the candidate did.
+pub fn Candidate.all_edits(self, root: ProofOnly<Node>) -> List<Edit> {
+  proved require @comes_from(root)
+  claim editing.after_all(root, result) == @tree
 
-  for at, repair in changes {
-    invariant every later in at..changes.size {
-      aimed_at(@tree, changes[later]) == aimed_at(start, changes[later])
-    }
+  var changes = copy @edits, path = List<Step>()
+  repairs.add_edits(edit changes, @repairs, edit path, root)
+  changes
+}
 
-    spec before = @tree
-    proof editing.node_is_a_run(before, path_of(repair))
-    proof editing.edit_keeps_shape(before, repair, rules)
-    self = @after(repair)
-    prove every later in at + 1..changes.size {
-      aimed_at(@tree, changes[later]) == aimed_at(before, changes[later])
-    } by {
-      repair_spares_the_left(before, repair, path_of(changes[later]), rules)
-    }
-  }
-
-  self
+pub spec fn Candidate.comes_from(self, root: Node) -> Bool {
+  editing.after_all(root, @edits) is some(draft) and repairs.after(draft, @repairs) == @tree
 }
 
 fn Candidate.after(take self, change: Edit) -> Candidate {
   proved require editing.fits(@tree, change)
   claim editing.after(old @tree, change) == result.tree and result.edits == old @edits + [change]
+  claim result.repairs == old @repairs
 
   @tree = edits.edited(take @tree, change) else panic("a planned edit doesn't fit the tree")
   @edits.push(change)
@@ -178,47 +167,46 @@ fn stand_in(
   if filler.size <= outline.entries[number].size { filler } else { none }
 }
 
-// Returns each of the outermost nodes that must go, with the edit that fills or deletes it. Returns
-// none if that's the root, and it has no filler.
-fn repairs(
+// The outermost nodes that must go are filled or deleted, and those below them are deleted.
+fn decide_fates(
   outline: Outline,
   inside: [List<Text>],
   must_go: [Bool],
   rules: Rules,
   fillers: Fillers,
-) -> List<(Size, Edit)>? {
+) -> List<Fate> {
   proved require is_shaped(outline.root, rules) and identical(fillers.rules, rules)
   proved require must_go.size == outline.entries.size and inside.size == outline.entries.size
-  claim if result is some(made) { are_in_order(made, outline, rules) }
+  claim repairs.are_safe(result, outline, rules)
 
-  var made = List<(Size, Edit)>(), done: Size = 0
+  var fates = List<Fate>()
   for number, entry in outline.entries {
-    invariant every (earlier, _) in made { earlier + outline.entries[earlier].size <= done }
-
-    if number < done or not must_go[number] { continue }
-    proof knows_extent(outline, number)
-    if stand_in(number, inside[number], outline, rules, fillers) is some(filler) {
-      made.push((number, :fill(outline.path(number), filler.node)))
-    } else if entry.place is not none {
-      made.push((number, :delete(outline.path(number), 1)))
+    proof knows_parent(outline, number)
+    if not must_go[number] {
+      fates.push(:stays)
+    } else if not (entry.place is some(place) and must_go[place.parent])
+        and stand_in(number, inside[number], outline, rules, fillers) is some(filler) {
+      fates.push(:filled(filler.node))
     } else {
-      return none
+      fates.push(:deleted)
     }
-
-    done = number + entry.size
   }
 
-  made
+  fates
 }
 
-// Counts the nodes that will come before `site` once the repairs are made.
-fn site_after(made: [(Size, Edit)], site: Size, must_go: [Bool], outline: Outline) -> Size {
-  proved require every (number, _) in made { number < outline.entries.size }
+// Counts the nodes that will come before `site` once each has met its fate.
+fn site_after(fates: [Fate], site: Size, outline: Outline) -> Size {
+  proved require fates.size == outline.entries.size
 
-  var before: Size = must_go.first_items(site).count(goes => not goes)
-  for (number, repair) in made {
-    if repair is :fill(_, filler) and number + outline.entries[number].size <= site {
-      before = add_counts(before, Size(filler.size()))
+  var before: Size = 0
+  for number, fate in fates.first_items(site) {
+    match fate {
+      :stays => before = add_counts(before, 1)
+      :filled(filler) if number + outline.entries[number].size <= site => {
+        before = add_counts(before, Size(filler.size()))
+      }
+      :filled(_) | :deleted => {}
     }
   }
 

@@ -60,7 +60,7 @@ pub proof fn knows_parent(outline: Outline, number: Int) {
   }
 }
 
-proof fn knows_child(outline: Outline, number: Size, step: Step) {
+pub proof fn knows_child(outline: Outline, number: Size, step: Step) {
   require number < outline.entries.size
 
   spec entry = outline.entries[number]
