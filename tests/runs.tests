@@ -108,3 +108,44 @@ test "every run within the limits is tried, whatever size a slot has come down t
     if neighbor.kind == "block" { expect shown.has(code_of(neighbor)) }
   }
 }
+
+// Draws a few long stretches, each of which repeats one to three instructions.
+fn repeating_code(edit rng: Rng) -> Text {
+  stretches = List.filled_by(1 + rng.below(3), _ => {
+    unit = List.filled_by(1 + rng.below(3), _ => ["a ", "b "][rng.below(2)]).join("")
+    unit.repeat(40 + rng.below(20))
+  })
+
+  stretches.join("c ")
+}
+
+// The stop check is asked before each candidate is built, so it counts those that are repeats.
+test "few candidates are built only to turn out to be repeats, however a slot repeats" (seed: u64) {
+  var rng = random.new(seed), built = 0
+  original = block(repeating_code(edit rng))
+  least = original.size() - rng.below(7)
+  shrunk = shrink(
+    original,
+    block_rules(),
+    root => if root.size() >= least { :failed("overflow") } else { :passed },
+    should_stop: () => {
+      built += 1
+      false
+    },
+  )
+
+  expect shrunk.tree.size() == least and built <= 3 * shrunk.test_count
+}
+
+test "no run is mistaken for its neighbor, however a large slot repeats" (seed: u64) {
+  var rng = random.new(seed), shown = Set<Text>()
+  original = block(repeating_code(edit rng).first_bytes(80))
+  _ = shrink(original, block_rules(), root => {
+    shown.add(code_of(root))
+    if root == original { :failed("crash") } else { :passed }
+  })
+
+  for neighbor in model.cut_down(original) {
+    if neighbor.kind == "block" { expect shown.has(code_of(neighbor)) }
+  }
+}
