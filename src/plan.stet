@@ -36,6 +36,9 @@ pub type Plan {
   effort: Effort = :quick,
   has_sweep_shrunk: Bool = false,
 
+  // The targets that have been started on since the tree last changed.
+  visited: Set<Target> = Set(),
+
   // The first `retry_count` targets are retries, after which the sweep carries on.
   retries: Retries = Retries.new(),
   retry_count: Size = 0,
@@ -84,13 +87,26 @@ pub fn Plan.next(edit self) -> Turn? {
     if @started == @targets.size and not @start_sweep() { return none }
     target = @targets[@started]
     inside = @inside[target.first]
+    is_known = @is_deletion_known(target)
+    @visited.add(target)
     for move in moves.list(target, inside, @effort, @outline, @shapes, @rules, @fillers) {
-      @moves.push_back(move)
+      if not (is_known and move is :delete) { @moves.push_back(move) }
     }
 
     @started += 1
     if @moves.is_empty() and target.size > small_target { return :pause }
   }
+}
+
+// Whether deleting a target would give the same tree as a deletion that has been tried. In a long
+// list of equal items nearly all would, and building each to find that out takes quadratic time.
+fn Plan.is_deletion_known(self, target: Target) -> Bool {
+  Target { first, size, .. } = target
+  @visited.has(target) or [first - size, first + size].any(start => {
+    Size.of(start) is some(other)
+      and @visited.has(Target { ..target, first: other })
+      and @shapes.is_repeated(min(first, other), size, @outline)
+  })
 }
 
 // Returns false if another sweep would find nothing.
@@ -149,6 +165,7 @@ pub fn Plan.accept(edit self, root: Node, site: Size) {
   @targets.append(ahead)
   @started = 0
   @moves.clear()
+  @visited.clear()
   @has_sweep_shrunk = true
 }
 

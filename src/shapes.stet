@@ -47,6 +47,19 @@ pub fn Shapes.of(self, run: [Size]) -> List<Size> {
   run.map(number => @shapes[number])
 }
 
+// Whether the siblings that make up `size` nodes from `first` are followed in their slot by equal
+// ones. Deleting either run then gives the same tree.
+pub fn Shapes.is_repeated(self, first: Size, size: Size, outline: Outline) -> Bool {
+  proved require @size() == outline.entries.size
+
+  next = first + size
+  if not 0 < size <= @shapes.size - next { return false }
+  here = outline.entries[first].place else return false
+  there = outline.entries[next].place else return false
+  (here.parent, here.step.slot) == (there.parent, there.step.slot)
+    and @shapes[first..next] == @shapes[next..next + size]
+}
+
 // Returns the parents of two nodes, if those would be equal once the two nodes were. Lifting the
 // one parent to the other then gives the same tree as lifting the one node to the other.
 pub fn Shapes.like_parents(self, a: Size, b: Size, outline: Outline) -> (Size, Size)? {
