@@ -37,7 +37,32 @@ fn keeps_deadline(name: Str, rules: Rules) -> Bool {
   taken < 1.5s and has_image(shrunk.tree)
 }
 
+// Returns whether a deadline would have been kept whenever it came. That's if the check was never
+// left unasked for half a second, from the call to its return.
+fn keeps_any_deadline(name: Str, rules: Rules) -> Bool {
+  var asked_at = Clock.monotonic(), longest = 0s
+  shrunk = treeshrink.shrink(
+    page(),
+    rules,
+    root => if has_image(root) { :failed("crash") } else { :passed },
+    should_stop: () => {
+      before = replace(edit asked_at, Clock.monotonic())
+      longest = max(longest, asked_at - before)
+      false
+    },
+  )
+
+  longest = max(longest, Clock.monotonic() - asked_at)
+  Console.print("{name}: the longest wait was {longest}")
+  longest < 500ms and shrunk.tree.kind == "image"
+}
+
 fn main() -> u8 {
-  results = [keeps_deadline("18 surroundings", web_rules(18, none))]
+  results = [
+    keeps_deadline("18 surroundings", web_rules(18, none)),
+    keeps_any_deadline("many places", web_rules(15, none)),
+    keeps_any_deadline("many fillers", web_rules(14, "")),
+  ]
+
   if results.has(false) { 1 } else { 0 }
 }

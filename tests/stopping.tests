@@ -37,3 +37,34 @@ test "a bad original is refused, whatever the check would say" {
     should_stop: () => true,
   ) fails :malformed(_)
 }
+
+// Each kind opens a surrounding of its own, so there are 2^count combinations of them.
+fn nesting_rules(count: Size) -> Rules {
+  names: List<Text> = List.filled_by(count, at => "k{at}") + ["number"]
+  holders = List.filled_by(count, at => {
+    Kind { name: names[at], slots: [Slot.one("child", names, opens: ["s{at}"])], filler_text: "" }
+  })
+
+  Rules.new(names, holders + [Kind { name: "number" }])
+}
+
+test "a yes while fillers are worked out leaves the original, and nothing is called again" {
+  original = Node { kind: "k0", slots: [[number("7")]] }
+  yes_at = each(1..=12)
+  var asked = 0, tested = 0
+  shrunk = shrink(
+    original,
+    nesting_rules(8),
+    _ => {
+      tested += 1
+      :failed("crash")
+    },
+    should_stop: () => {
+      asked += 1
+      asked == yes_at
+    },
+  )
+
+  expect shrunk == Shrunk { tree: original, failure: "crash", test_count: 1, was_stopped: true }
+  expect asked == yes_at and tested == 1
+}
