@@ -61,7 +61,8 @@
 - A tree fails in the same way if the test's text for it equals the text for the original.
 - The last sweep tries every hoist, however deep the result is.
 - If the test itself fails, so does `shrink`.
-- The stop check is also asked whenever a part of more than 100 nodes turns out to offer no candidate.
+- The stop check is also asked whenever a part of more than 100 nodes turns out to offer no candidate,
+  and every few milliseconds while fillers are worked out, unless the rules are small.
 - A step has to lower the node count, so a leaf is never swapped for another leaf on its own, and a
   node's text is never shortened. A step's first edit has to lower the count by itself, before any mending.
 - The search sweeps the tree from its largest parts to its smallest, where a part is a subtree or a run

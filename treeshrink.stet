@@ -4,7 +4,7 @@ pub module
 
 import ./src/editing
 import ./src/edits
-import ./src/fillers { Fillers }
+import ./src/fillers { Workshop }
 import ./src/fingerprint
 import ./src/flaws
 import ./src/grammar
@@ -70,8 +70,8 @@ StartError is Shown {
 // led to it. If the test itself fails, so does this call.
 //
 // Once the original has been tested, `should_stop` is asked before each candidate is built, even
-// one that the test won't see, and during a long look for the next. A yes ends the search, as the
-// test's `:stop` does.
+// one that the test won't see, during a long look for the next, and while fillers are worked out if
+// that takes long. A yes ends the search, as the test's `:stop` does.
 pub fn shrink<E>(
   original: Node,
   rules: Rules,
@@ -121,9 +121,22 @@ pub fn shrink<E>(
 
   var best = Shrunk { tree: original, failure }
   var seen = Set.of([fingerprint.of(original)])
-  fillers = Fillers(original, rules)
-  var plan = Plan(original, rules, fillers)
-  while plan.next() is some(turn) {
+  var workshop = Workshop(original, rules)
+  while workshop.work() {
+    invariant identical(workshop.rules, rules)
+    decreases (
+      workshop.stages_left(),
+      workshop.room_left(),
+      workshop.passes_left(),
+      workshop.places_left(),
+    )
+
+    if should_stop() { return Shrunk { ..best, was_stopped: true } }
+  }
+
+  fillers = workshop.finish()
+  var plan = Plan(original, rules)
+  while plan.next(fillers) is some(turn) {
     // A tree that was tested before would have the same fingerprint now, and so be skipped.
     invariant every run_test(shown, _) returned _ { seen.has(fingerprint.of(shown)) }
     invariant best.test_count == seen.size

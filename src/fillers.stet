@@ -2,7 +2,7 @@
 // but don't matter. A filler defines and uses no names, so it can go in any scope. But it has to
 // fit the surroundings of its place, so each combination of those has its own. A slot may also have
 // been given a filler of its own, which is its first choice.
-part proofs/fillers
+part workshop, proofs/fillers
 
 import ./filling {
   borrows_only_short_texts, could_fill, is_given_or_short, is_just, is_own, lends_text,
@@ -47,98 +47,6 @@ pub type Fillers {
   claim every method {
     identical(@original, old @original) and identical(@rules, old @rules)
   }
-
-// A kind has no filler if nothing gives it a text, it would be misplaced, or a slot that it
-// requires can't be filled. Those that would be larger than the original are of no use, and could
-// be huge, so they aren't built.
-pub fn Fillers.new(original: Node, rules: Rules) -> Fillers {
-  claim terminates
-  claim never panics except [tree.add_counts, "deep recursion"]
-  claim result.original == original and identical(result.rules, rules)
-
-  // There's a table for the root's place, and for every place that slots lead to from there.
-  claim result.tables.has([]) and result.covers_slots(rules)
-
-  // Nothing that could fill such a place is smaller than the filler of its kind there.
-  claim every inside, _ in result.tables {
-    every other: Node {
-      if could_fill(other, original, rules)
-          and fits(other, inside, rules)
-          and node_count(other) <= node_count(original) {
-        result.matches_or_beats(other, inside)
-      }
-    }
-  }
-
-  texts = find_texts(original, rules)
-  most = Size(original.size())
-  places = surroundings.combinations(rules)
-
-  owned = build_owned(rules)
-  var fillers = Fillers { owned, original: proof_only(original), rules: proof_only(rules) }
-  for at, inside in places {
-    invariant fillers.has_places(places[..at])
-
-    fillers.tables[inside] = Map()
-  }
-
-  // A kind's filler is made of other kinds' fillers, so this repeats until none gets smaller.
-  loop {
-    invariant fillers.has_places(places)
-    decreases (fillers.room(), fillers.total_size())
-
-    if not fillers.improve_all(places, texts, most, rules) { break }
-  }
-
-  spec settled = fillers
-  prove settled.covers_slots(rules)
-  prove every place, _ in settled.tables { settled.is_settled(place, texts, most, rules) }
-  prove every inside, _ in settled.tables {
-    every other: Node {
-      if could_fill(other, original, rules)
-          and fits(other, inside, rules)
-          and node_count(other) <= most {
-        settled.matches_or_beats(other, inside)
-      }
-    }
-  } by {
-    settled_is_minimal(settled, other, inside, texts, most, original, rules)
-  }
-
-  // A filler may have been built before a child that ties with the one that it took. So each is
-  // built again, after all that are smaller.
-  for (size, name, inside) in fillers.smallest_first() {
-    invariant fillers.has_places(places)
-
-    // No filler grows, so they stay minimal.
-    invariant every place in places {
-      every kind: Text {
-        if settled.get(kind, place) is some(was) {
-          fillers.get(kind, place) is some(now) and now.size <= was.size
-        }
-      }
-    }
-
-    prove settled.get(name, inside) is some(was) and could_fill(was.node, original, rules)
-    filler = fillers.build(rules.kinds[name], inside, texts[name], size) else continue
-    fillers.put(inside, filler)
-  }
-
-  fillers
-}
-
-// Returns the size, the kind and the surroundings of each filler.
-fn Fillers.smallest_first(self) -> List<(Size, Text, List<Text>)> {
-  claim every (size, name, inside) in result { @get(name, inside)?.size == size }
-
-  var found = List<(Size, Text, List<Text>)>()
-  for inside, by_kind in @tables {
-    for name, filler in by_kind { found.push((filler.size, name, inside)) }
-  }
-
-  found.sort_by_int(((size, _, _)) => size)
-  found
-}
 
 // Builds each filler that a slot has been given.
 fn build_owned(rules: Rules) -> Map<OwnFiller, Own> {
@@ -193,34 +101,19 @@ fn collect_texts(node: Node, edit texts: Map<Text, Text>) {
   }
 }
 
-// Tries to build a smaller filler of each kind for each place. Returns false if none could be.
-fn Fillers.improve_all(
-  edit self,
-  places: [List<Text>],
-  texts: Map<Text, Text>,
-  most: Size,
-  rules: Rules,
-) -> Bool {
-  proved require identical(@rules, rules) and has_texts(texts, @original, rules)
-  proved require @has_places(places)
-  claim @has_places(places)
-  claim if result {
-    has_improved(old self, self)
-  } else {
-    every inside in places { @is_settled(inside, texts, most, rules) }
+// Makes an empty table for a place. Returns false if it already has one.
+fn Fillers.add_place(edit self, inside: [Text]) -> Bool {
+  claim result == not (old @tables).has(inside)
+  claim every place: List<Text> {
+    @tables.has(place) == ((old @tables).has(place) or place == inside)
   }
 
-  var has_changed = false
-  for inside in places {
-    invariant if has_changed { has_improved(old self, self) } else { identical(self, old self) }
-
-    if @improve(inside, texts, most, rules) { has_changed = true }
-  }
-
-  has_changed
+  if @tables.has(inside) { return false }
+  @tables[inside] = Map()
+  true
 }
 
-// The same, for one place.
+// Tries to build a smaller filler of each kind for a place. Returns false if none could be.
 fn Fillers.improve(
   edit self,
   inside: [Text],
@@ -248,6 +141,33 @@ fn Fillers.improve(
   }
 
   has_changed
+}
+
+// Builds a place's fillers of one size again, and returns the next larger size that it has.
+fn Fillers.rebuild(
+  edit self,
+  inside: [Text],
+  size: Size,
+  texts: Map<Text, Text>,
+  rules: Rules,
+) -> Size? {
+  proved require identical(@rules, rules) and has_texts(texts, @original, rules)
+  proved require @tables.has(inside)
+  claim is_no_worse(self, old self)
+  claim if result is some(larger) { larger > size }
+
+  var larger = List<Size>()
+  for name, text in texts {
+    invariant is_no_worse(self, old self) and every each in larger { each > size }
+
+    known = @get(name, inside)?.size else continue
+    if known > size { larger.push(known) }
+    if known == size and @build(rules.kinds[name], inside, text, size) is some(filler) {
+      @put(inside, filler)
+    }
+  }
+
+  larger.min()
 }
 
 fn Fillers.put(edit self, inside: [Text], take filler: Filler) {
@@ -394,6 +314,20 @@ pub fn Fillers.smallest(self, slot: Slot, inside: [Text]) -> read Filler? {
 // Whether a node's kind has a filler for some surroundings, which is no larger than that node.
 spec fn Fillers.matches_or_beats(self, other: Node, inside: [Text]) -> Bool {
   @get(other.kind, inside) is some(filler) and filler.size <= node_count(other)
+}
+
+// Whether nothing that could fill a place, and is no larger than the original, is smaller than the
+// filler of its kind there.
+spec fn Fillers.are_smallest(self) -> Bool {
+  every inside, _ in @tables {
+    every other: Node {
+      if could_fill(other, @original, @rules)
+          and fits(other, inside, @rules)
+          and node_count(other) <= node_count(@original) {
+        @matches_or_beats(other, inside)
+      }
+    }
+  }
 }
 
 // Whether there's a table for each place that's one slot below a place that has one.

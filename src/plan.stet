@@ -22,7 +22,6 @@ pub type Turn = attempt(Edit) | pause
 
 pub type Plan {
   rules: Rules,
-  fillers: Fillers,
   outline: Outline,
   shapes: Shapes,
   targets: List<Target>,
@@ -43,7 +42,7 @@ pub type Plan {
   retries: Retries = Retries.new(),
   retry_count: Size = 0,
 }
-  claim is_shaped(@outline.root, @rules) and identical(@fillers.rules, @rules)
+  claim is_shaped(@outline.root, @rules)
   claim @shapes.size() == @outline.entries.size and @inside.size == @outline.entries.size
   claim @started <= @targets.size and @retry_count <= @targets.size
   claim every target in @targets { target.fits(@outline) }
@@ -51,24 +50,18 @@ pub type Plan {
     @started > 0 and move.fits(@targets[@started - 1], @outline, @rules)
   }
 
-pub fn Plan.new(root: Node, rules: Rules, fillers: Fillers) -> Plan {
-  proved require is_shaped(root, rules) and identical(fillers.rules, rules)
+pub fn Plan.new(root: Node, rules: Rules) -> Plan {
+  proved require is_shaped(root, rules)
   claim result.is_for(root, rules)
 
   outline = Outline(root)
   inside = surroundings.of_each(outline, rules)
-  Plan {
-    rules,
-    fillers,
-    targets: targets.list(outline, :quick),
-    inside,
-    outline,
-    shapes: Shapes(root),
-  }
+  Plan { rules, targets: targets.list(outline, :quick), inside, outline, shapes: Shapes(root) }
 }
 
 // Returns none when there's nothing left to try.
-pub fn Plan.next(edit self) -> Turn? {
+pub fn Plan.next(edit self, fillers: Fillers) -> Turn? {
+  proved require identical(fillers.rules, @rules)
   claim terminates
   claim never panics
   claim @is_for(old @outline.root, old @rules)
@@ -89,7 +82,7 @@ pub fn Plan.next(edit self) -> Turn? {
     inside = @inside[target.first]
     is_known = @is_deletion_known(target)
     @visited.add(target)
-    for move in moves.list(target, inside, @effort, @outline, @shapes, @rules, @fillers) {
+    for move in moves.list(target, inside, @effort, @outline, @shapes, @rules, fillers) {
       if not (is_known and move is :delete) { @moves.push_back(move) }
     }
 

@@ -35,31 +35,8 @@ pub fn of_each(outline: Outline, rules: Rules) -> List<List<Text>> {
   found
 }
 
-// Returns each combination of surroundings that slots can lead to from the root. A hoist or a
-// filler can make one that the original doesn't have.
-pub fn combinations(rules: Rules) -> List<List<Text>> {
-  claim result.has([]) and every inside in result { leads_into(inside, result, rules) }
-
-  var found: List<List<Text>> = [[]], seen = Set.of(found), done: Size = 0
-  while done < found.size {
-    invariant found.has([]) and every inside in seen { found.has(inside) }
-    invariant done <= found.size and every at in 0..done { leads_into(found[at], found, rules) }
-    decreases Size.max_items() - done
-
-    below = one_slot_below(found[done], rules)
-    for at, inner in below {
-      invariant every inside in below[..at] { found.has(inside) }
-
-      if seen.add(inner) { found.push(inner) }
-    }
-
-    done += 1
-  }
-
-  found
-}
-
-fn one_slot_below(inside: [Text], rules: Rules) -> List<List<Text>> {
+// Returns the combination of surroundings that each slot leads to from one of them.
+pub fn one_slot_below(inside: [Text], rules: Rules) -> List<List<Text>> {
   claim leads_into(inside, result, rules)
 
   rules.kinds.values().flat_map(kind => kind.slots.map(slot => within(slot, inside)))

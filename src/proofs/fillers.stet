@@ -36,6 +36,17 @@ spec fn has_improved(before: Fillers, now: Fillers) -> Bool {
     or (now.room() == before.room() and now.total_size() < before.total_size())
 }
 
+// Whether there are tables for the same places, in which no filler has gone or grown.
+spec fn is_no_worse(now: Fillers, before: Fillers) -> Bool {
+  every place: List<Text> {
+    now.tables.has(place) == before.tables.has(place) and every kind: Text {
+      if before.get(kind, place) is some(was) {
+        now.get(kind, place) is some(filler) and filler.size <= was.size
+      }
+    }
+  }
+}
+
 spec fn Fillers.has_places(self, places: [List<Text>]) -> Bool {
   every inside: List<Text> { @tables.has(inside) == places.has(inside) }
 }
@@ -86,6 +97,25 @@ spec fn Fillers.is_settled(
   rules: Rules,
 ) -> Bool {
   every name, _ in texts { @cannot_improve(name, inside, most, rules) }
+}
+
+proof fn settled_are_smallest(fillers: Fillers, texts: Map<Text, Text>, most: Size, rules: Rules) {
+  require identical(fillers.rules, rules), has_texts(texts, fillers.original, rules)
+  require most == node_count(fillers.original), fillers.covers_slots(rules)
+  require every place, _ in fillers.tables { fillers.is_settled(place, texts, most, rules) }
+  claim fillers.are_smallest()
+
+  prove every inside, _ in fillers.tables {
+    every other: Node {
+      if could_fill(other, fillers.original, rules)
+          and fits(other, inside, rules)
+          and node_count(other) <= most {
+        fillers.matches_or_beats(other, inside)
+      }
+    }
+  } by {
+    settled_is_minimal(fillers, other, inside, texts, most, fillers.original, rules)
+  }
 }
 
 // The table is at least as good as each child of `other`, so it could build a node that's as small
