@@ -7,6 +7,7 @@ part workshop, proofs/fillers
 import ./filling {
   borrows_only_short_texts, could_fill, is_given_or_short, is_just, is_own, lends_text,
 }
+import ./fingerprint { Fingerprint }
 import ./grammar { Kind, OwnFiller, Rules, Slot }
 import ./placing { fits, fits_slot }
 import ./surroundings { within }
@@ -23,7 +24,10 @@ data Own { filler: Filler, kind: Kind }
 
 pub type Fillers {
   // The fillers that fit inside each combination of surroundings, by their kinds.
-  tables: Map<List<Text>, Map<Text, Filler>> = Map(),
+  tables: Map<List<Text>, Map<Text, Frozen<Filler>>> = Map(),
+
+  // The tables share equal fillers. Millions of copies would take too long to free after a stop.
+  distinct: Map<Fingerprint, Frozen<Filler>> = Map(),
 
   // These are kept out of the tables, since no other slot may take one.
   owned: Map<OwnFiller, Own>,
@@ -190,8 +194,19 @@ fn Fillers.put(edit self, inside: [Text], take filler: Filler) {
     has_improved(old self, self)
   }
 
+  stored = share(filler, edit @distinct)
   edit by_kind = @tables[inside]
-  by_kind[filler.node.kind] = filler
+  by_kind[stored.node.kind] = stored
+}
+
+// Returns the copy of a filler that's shared, which is this one if it's the first.
+fn share(take filler: Filler, edit distinct: Map<Fingerprint, Frozen<Filler>>) -> Frozen<Filler> {
+  claim result.value == old filler
+
+  key = fingerprint.of(filler.node)
+  if distinct.get(key) is some(known) and tree.are_equal(known.node, filler.node) { return known }
+  distinct[key] = Frozen.of(filler)
+  distinct[key]
 }
 
 // The most nodes that a better filler of a kind could have.
@@ -252,7 +267,7 @@ pub fn Fillers.get(self, kind: Str, inside: [Text]) -> read Filler? {
     could_fill(filler.node, @original, @rules) and fits(filler.node, inside, @rules)
   }
 
-  (try @tables.get(inside)).get(kind)
+  (try (try @tables.get(inside)).get(kind)).value
 }
 
 // Returns the filler that a slot takes when there's only one try. No other that fits is smaller.
@@ -308,7 +323,7 @@ pub fn Fillers.smallest(self, slot: Slot, inside: [Text]) -> read Filler? {
 
   by_kind = try @tables.get(inside)
   kind = try slot.accepts.min_by(name => by_kind.get(name)?.size else Int.max_value())
-  by_kind.get(kind)
+  (try by_kind.get(kind)).value
 }
 
 // Whether a node's kind has a filler for some surroundings, which is no larger than that node.

@@ -29,6 +29,31 @@ pub fn Node.size(self) -> Int {
   total
 }
 
+// This is `==` as an ordinary walk, whose depth the claims about panics already allow for.
+pub fn are_equal(node: Node, other: Node) -> Bool {
+  claim result == (node == other)
+
+  if node.kind != other.kind or node.text != other.text { return false }
+  if node.defines != other.defines
+      or node.uses != other.uses
+      or node.slots.size != other.slots.size {
+    return false
+  }
+
+  for slot, children in node.slots {
+    invariant node.slots[..slot] == other.slots[..slot]
+
+    if children.size != other.slots[slot].size { return false }
+    for index, child in children {
+      invariant children[..index] == other.slots[slot][..index]
+
+      if not are_equal(child, other.slots[slot][index]) { return false }
+    }
+  }
+
+  true
+}
+
 // Adds two counts of things that are in memory. The prover doesn't know that memory runs out long
 // before these overflow, so this is the one panic that the claims allow.
 pub inline fn add_counts(a: Size, b: Size) -> Size {

@@ -74,7 +74,7 @@ pub fn Workshop.new(original: Node, rules: Rules) -> Workshop {
 // Takes a turn, and returns whether there's more to do.
 pub fn Workshop.work(edit self) -> Bool {
   claim terminates
-  claim never panics
+  claim never panics except ["deep recursion"]
   claim if result { @is_ahead_of(old self) } else { @is_done() }
 
   for turn in 0..=kinds_per_turn / (@rules.kinds.size + 1) {
