@@ -1,10 +1,9 @@
 # Notes
 
 ## Open questions
-- Should mending fall back on the usual filler when a slot's own loses the failure? I've taken "the other
-  fillers are still tried there as today" to be about replacing a subtree, since mending has only ever had
-  one try. So if the test passes any tree with a `_`, then `x = 1; x = 7` stays as it is, where without
-  the own filler it would become `0 = 7`.
+- Which matters more, eight tests for each item of a chain, or large parts first? They clash if the item that
+  has to go first is small, and the others have many parts that can't go alone, since each of those is tried
+  before it. I've kept rule 9, so such a chain costs a sweep of its parts.
 
 ## Rules that must always hold
 1. My test never sees a tree that breaks the slot rules.
@@ -47,7 +46,8 @@
   if it had none, and the rules aren't refused for that.
 - If an own filler in place of a subtree loses the failure, the other fillers are tried there when they
   would have been without it, including the usual one of its kind. A mended candidate or a larger filler
-  that loses the failure isn't tried again with another choice inside it.
+  that loses the failure isn't tried again with another choice inside it, even if the result is larger for
+  that than it would be with no own filler.
 - An own filler is put in no other slot, and lends its text to no other filler. Once it's in the tree,
   it's a node like any other, so a hoist may move it to another slot.
 - Rules are refused if a slot doesn't accept its own filler's kind, or else if that kind has a slot that

@@ -73,9 +73,9 @@ deadline = Clock.monotonic() + 30s
 shrunk = treeshrink.shrink(original, rules, run, should_stop: () => Clock.monotonic() >= deadline)
 ```
 The original is checked and tested first. After that, the check is asked before each candidate is built,
-even one that turns out to be a repeat or can't be mended, and during a long look for the next. A yes ends
-the search as `:stop` does. Asking isn't counted in `test_count`. The check can't fail, so have it catch
-any failure and choose an answer.
+even one that turns out to be a repeat or can't be mended, during a long look for the next, and while the
+fillers of large rules are worked out. A yes ends the search as `:stop` does. Asking isn't counted in
+`test_count`. The check can't fail, so have it catch any failure and choose an answer.
 
 ## A slot's own filler
 A kind has one filler text everywhere, which can leave `0 = 7` where you'd have written `_ = 7`. If a slot
@@ -114,6 +114,9 @@ That prints `_ = 7`.
   It's passed over wherever it would be [misplaced](#surroundings).
 - If it loses the failure in place of a subtree, the other fillers are still tried there, including the
   usual one of its kind. So the result can still be `0 = 7`.
+- Mending and larger fillers have just one try, so **an own filler can leave a larger result than having
+  none.** If your test passes any tree with a `_`, then `x = 1; x = 7` stays as it is, where without the own
+  filler it would become `0 = 7`.
 - It's put in no other slot, and lends its text to no other filler. Once it's in the tree it's a node like
   any other, which a hoist may move.
 - `Rules.new` fails with `:filler_not_accepted` if the slot doesn't accept the filler's kind, and with
@@ -199,30 +202,45 @@ Unless it was stopped, none of these makes the result smaller and keeps the fail
 A smaller tree may still exist. Siblings that aren't neighbors aren't tried together, so a `push` and a
 `pop` that can only go as a pair stay if there's something between them that has to.
 
+Only nodes are counted, so a result can have more text than the original. Each node of a filler has up to
+100 bytes that were borrowed, or a text that you gave, however long that is.
+
 ## What it costs
-Each candidate takes time in proportion to the tree and the paths of its edits, a few milliseconds at
-5,000 nodes, on top of your test. Finding a dozen nodes scattered among 5,000 to 10,000 took 60 to 800
-tests.
+Each candidate takes time in proportion to the tree, a few milliseconds at 5,000 nodes, on top of your test.
+Finding a dozen nodes scattered among 5,000 to 20,000 took 60 to 850 tests. A sum of 10,000 uses of one name
+took 600 tests, 2.5 s and 35 MB. Each edit in a reduction has its whole path, so a reduction that mends
+many deep nodes is large, and costs what it holds.
+
+A chain that can only go from one end takes a few tests for each item. Straight-line code with 2,496 steps
+took 5,100 tests and 10 s, and 998 numbered items took 1,000 or 2,000, depending on the end. Expect more
+than eight for each if there are only a few dozen, if many parts that have to stay are mixed in, or if the
+items differ a lot in size, since large parts go first. A chain that has to stay takes a test for each link,
+and mends the rest of the chain for each, so 5,000 links took over a minute.
 
 Runs of siblings add to the last sweep. A slot of 32 that all have to stay takes about 530 tests, and a
-larger one a little over four for each child. Stack code of 5,000 instructions, which could only go in
-balanced runs, came down to two in 2,000 to 2,500 tests and about a second. With 2,500 pushes and then
-2,500 pops it took as many tests but 95 s, since a candidate that's a repeat still has to be built.
+larger one a little over four for each child. Equal neighbors are only tried once, so finding that an
+overflow needs 8,193 of 10,000 equal leaves took 30 tests and 0.1 s. Any change inside an item is still
+tried on each of them. Stack code of 5,000 instructions, which could only go in balanced runs, came down to
+two in 1,500 to 1,900 tests and under a second.
 
 A result that's very deep is slow to finish. The last sweep tries every hoist that gives a different
 tree, which can be the result's size times its depth, so a bug that needs a chain 300 deep took 45,000
-tests.
+tests, and one that needs 1,000 levels can take hundreds of thousands. Such a tree often has its final size
+after a few reductions, so set a limit on tests.
 
-Fillers are worked out once, before the stop check is first asked, for each combination of surroundings
-that the slots can lead to. That's meant for a handful, since each one that can be nested freely doubles
-the work. With 25 to 50 kinds, eight such surroundings took under 0.1 s, twelve took 0.8 s, and sixteen
-took 20 s and 2 GB. A `break` under 50,000 nested `if`s came down to `while[break]` in about 2 s.
+Fillers are worked out once, before the first candidate, for each combination of surroundings that the
+slots can lead to. That's meant for a handful, since each one that can be nested freely doubles the work.
+With 52 kinds, eight such surroundings took under 0.1 s, twelve took 0.2 to 0.9 s, and eighteen took 20 to
+70 s and up to 1.4 GB. A long `filler_text` adds to the time for each combination. A deadline that comes
+first gives you back the original. A `break` under 50,000 nested `if`s came down to `while[break]` in about
+2 s.
 
 A stop check can't interrupt your test or the building of a candidate, so a deadline can be overrun by
-one of each. Apart from the test, the longest wait between checks was 0.2 s at a depth of 100,000, and
-0.7 s where one candidate had to mend a use at each of 5,000 levels.
+one of each. Apart from the test, the longest wait between checks was 0.02 s where a candidate had to mend
+a use at each of 10,000 levels, and 0.3 s at 100,000. After a stop, freeing the fillers of eighteen
+surroundings took up to 0.25 s. With more, it can take about 1.5% of the time that was spent on them.
 
-Trees are walked by recursion. One that's 100,000 levels deep works, but 125,000 exhausted the stack and
+Trees are walked by recursion. One that's 100,000 levels deep works, but 120,000 exhausted the stack and
 panicked, before the first candidate.
 
 ## What's proved
@@ -256,10 +274,11 @@ The proofs cover how fillers are worked out. It's only tested that the right one
 replace a subtree, to mend, or inside a larger filler. That includes trying a slot's own filler first, and
 putting it in no other slot.
 - A kind's filler has no names, obeys the slot rules and fits the surroundings of its place.
-- It's as small as any such subtree that can be built from kinds with a text, given or borrowed, and from
-  slots' own fillers. If one can be built that's no larger than the original, the kind has a filler.
-- It has no borrowed text of more than 100 bytes. Each node has its kind's `filler_text` if you
-  gave one, unless it's a slot's own filler. That a borrowed text is the shortest of its kind is only tested.
+- It's as small as any such subtree that can be built from slots' own fillers, and from kinds that have a
+  `filler_text` or a text of at most 100 bytes to borrow. If one can be built that's no larger than the
+  original, the kind has a filler.
+- It has no borrowed text of more than 100 bytes. Each of its nodes has its kind's `filler_text` if you gave
+  one, unless it's a slot's own filler. That a borrowed text is the shortest of its kind is only tested.
 - A slot's own filler is available wherever it fits. It's one node with the kind and text that you gave,
   no names and nothing in its slots.
 - `Rules.new` never accepts an own filler whose slot doesn't accept its kind, or whose kind needs children.
@@ -288,12 +307,15 @@ drawn rules are tried with up to three surroundings and with none, and with own 
   texts and ties.
 - A stop check that never says yes changes nothing. One that does gives the start of the same search,
   with the smallest failing tree that the test has seen.
+- A chain of 60 to 90 items that can only go from one end takes at most eight tests for each, with items of
+  up to three sizes, a few parts among them that have to stay, and groups around them.
+- In a slot that repeats itself, at most three candidates are built for each one that's tested.
 - A dangling name is reported at its first use, and a misplaced node is the first in the tree.
 
 Examples alone cover where a broken slot rule is said to be, which sort of flaw comes first, which rules
 `Rules.new` refuses, the messages, and that an own filler is tried in a subtree's place before the others.
-test/large.stet, test/surroundings.stet and test/own_fillers.stet run the hardest shapes at full size, and
-limit how many tests each takes. test/growth.py limits how fast the work between tests and between stop
-checks grows, on chains of names, nested scopes, stray breaks and trees that repeat themselves.
-test/deadline.stet checks a deadline by the real clock. slow/nothing_can_go.stet, which is run by hand,
-limits the tests for a slot of 5,000 that all have to stay.
+The Stet scripts in test/ run the hardest shapes at full size, and limit the tests or the time that each
+takes. test/growth.py limits how fast the work and the memory between tests and between stop checks grow,
+on chains of names, nested scopes, stray uses and breaks, and trees that repeat themselves.
+test/deadline.stet and test/many_surroundings.stet check a deadline by the real clock.
+slow/nothing_can_go.stet, which is run by hand, limits the tests for a slot of 5,000 that all have to stay.
