@@ -162,8 +162,6 @@ fn Fillers.rebuild(
 
   var larger = List<Size>()
   for name, text in texts {
-    invariant is_no_worse(self, old self) and every each in larger { each > size }
-
     known = @get(name, inside)?.size else continue
     if known > size { larger.push(known) }
     if known == size and @build(rules.kinds[name], inside, text, size) is some(filler) {

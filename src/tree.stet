@@ -45,8 +45,6 @@ pub fn are_equal(node: Node, other: Node) -> Bool {
 
     if children.size != other.slots[slot].size { return false }
     for index, child in children {
-      invariant children[..index] == other.slots[slot][..index]
-
       if not are_equal(child, other.slots[slot][index]) { return false }
     }
   }

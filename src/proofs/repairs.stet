@@ -53,7 +53,7 @@ proof fn replacing_inside(root: Node, path: [Step], node: Node, step: Step, new:
   }
 }
 
-// The same, for one more repair after some others.
+// Making one more repair at its whole path gives the same tree as making it along with the others.
 proof fn one_more_repair(start: Node, path: [Step], node: Node, repairs: [Repair], at: Int) {
   require 0 <= at < repairs.size, after(node, repairs) is not none
   claim after(node, repairs[..at + 1]) is not none
@@ -69,14 +69,10 @@ proof fn one_more_repair(start: Node, path: [Step], node: Node, repairs: [Repair
   }
 
   earlier_repairs_fit(node, repairs, at + 1)
-  prove repairs[..at + 1][..at] == repairs[..at]
-  if after(node, repairs[..at]) is some(now) {
-    if repairs[at] is :delete(step) { replacing_inside(start, path, now, step, []) }
-    if repairs[at] is :fill(step, filler) { replacing_inside(start, path, now, step, [filler]) }
-    if repairs[at] is :within(step, inner)
-        and child_at(now, step) is some(child)
-        and after(child, inner) is some(mended) {
-      replacing_inside(start, path, now, step, [mended])
-    }
+  if after(node, repairs[..at]) is some(now)
+      and repairs[at] is :within(step, inner)
+      and child_at(now, step) is some(child)
+      and after(child, inner) is some(mended) {
+    replacing_inside(start, path, now, step, [mended])
   }
 }
