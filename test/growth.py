@@ -6,7 +6,7 @@ import subprocess
 import sys
 
 # Work that grows as size^power takes 4^power times as much on a tree that's four times the size.
-# Twice that is allowed, which is halfway to the next power.
+# Twice that is allowed, which is halfway to the next power. Memory always has to be linear.
 SIZES = (128, 512)
 LINEAR, QUADRATIC = 1, 2
 
@@ -53,6 +53,9 @@ CASES += [(f"exhaust(:{unit}, {{size}} / 4)", QUADRATIC) for unit in (*NESTS, "s
 # there are to be found.
 CASES += [(f"stop_early(:{unit}, 16 * {{size}})", LINEAR) for unit in NESTS]
 
+# Each combination of surroundings has fillers to work out, but no copy of their texts to keep.
+CASES += [("fill_everywhere({size})", QUADRATIC)]
+
 
 def costs(lines):
     command = ["stet", "eval", "tests/growth.tests", "--cost"]
@@ -68,11 +71,11 @@ def costs(lines):
 measured = costs([call.format(size=size) for call, _ in CASES for size in SIZES])
 too_steep = 0
 for (call, power), small, large in zip(CASES, measured[::2], measured[1::2]):
-    most = 2 * 4**power
+    most_work, most_memory = 2 * 4**power, 2 * 4**LINEAR
     work, memory = large[0] / small[0], large[1] / small[1]
-    is_too_steep = max(work, memory) > most
+    is_too_steep = work > most_work or memory > most_memory
     too_steep += is_too_steep
-    verdict = f", but {most} is the limit" if is_too_steep else ""
+    verdict = f", but the limits are {most_work} and {most_memory}" if is_too_steep else ""
     print(f"{call.format(size='n')}: {work:.1f} times the work, {memory:.1f} the memory{verdict}")
 
 sys.exit(f"{too_steep} of {len(CASES)} grow too fast" if too_steep else 0)

@@ -261,3 +261,15 @@ fn refuse_mended(stray: Stray, mending: Mending, order: Order, depth: Size, widt
 
   shrunk.was_stopped and shrunk.tree == original
 }
+
+// Works out fillers for about `size` combinations of surroundings, with a text that's long too.
+fn fill_everywhere(size: Size) -> Bool {
+  var slots = List<Slot>()
+  while 1 << slots.size < size {
+    slots.push(Slot.optional("slot", ["leaf"], opens: ["s{slots.size}"]))
+  }
+
+  kinds = [Kind { name: "root", slots }, Kind { name: "leaf", filler_text: "#".repeat(100 * size) }]
+  original = Node { kind: "root", slots: List.filled(slots.size, []) }
+  shrink(original, Rules.new(["root"], kinds), _ => :failed("crash")).tree == original
+}
