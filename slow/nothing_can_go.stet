@@ -1,5 +1,5 @@
 // Tries everything on a list of 5,000 leaves that all have to stay, and limits how many tests that
-// takes. It needs over a minute, so run it by hand: `stet run slow/nothing_can_go.stet`.
+// takes. It needs half a minute, so run it by hand: `stet run slow/nothing_can_go.stet`.
 import treeshrink { Kind, Node, Rules, Slot }
 
 const size = 5_000
