@@ -1,5 +1,6 @@
 // Shrinks long chains that can only go from one end, and allows eight tests for each item.
 import treeshrink { Kind, Node, Outcome, Rules, Slot }
+import /tests/support/trees { crashes_if }
 
 const op_count = 2_496
 const item_count = 998
@@ -43,7 +44,7 @@ fn compile(root: Node) -> Outcome {
   }
 
   has_extras = body.count(each => each.defines[0].starts_with("extra")) == 12
-  if has_extras { :failed("crash") } else { :passed }
+  crashes_if(has_extras)
 }
 
 fn item_rules() -> Rules {
@@ -63,7 +64,7 @@ fn count_items(leaves: [Node]) -> Outcome {
     next += 1
   }
 
-  if leaves.any(leaf => leaf.kind == "bug") { :failed("crash") } else { :passed }
+  crashes_if(leaves.any(leaf => leaf.kind == "bug"))
 }
 
 // Returns whether the tree shrank to `expected` within eight tests for each of `length` items.

@@ -1,6 +1,7 @@
 // Checks by the real clock that a deadline holds, on trees that keep the search busy for a long
 // time without a call of the test.
 import treeshrink { Kind, Node, Rules, Slot }
+import /tests/support/trees { crashes_if }
 
 fn rules() -> Rules {
   terms: List<Text> = ["let", "name"]
@@ -33,7 +34,7 @@ fn keeps_deadline(name: Str, original: Node, most_tests: Size) -> Bool {
   shrunk = treeshrink.shrink(
     original,
     rules(),
-    root => if root == original { :failed("crash") } else { :passed },
+    root => crashes_if(root == original),
     should_stop: () => Clock.monotonic() - start >= 1s,
   )
 

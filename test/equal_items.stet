@@ -1,5 +1,6 @@
 // Shrinks a long list of equal leaves, of which an overflow needs most.
 import treeshrink { Kind, Node, Rules, Slot }
+import /tests/support/trees { crashes_if }
 
 fn list_of(count: Size) -> Node {
   Node { kind: "list", slots: [List.filled(count, Node { kind: "leaf" })] }
@@ -11,7 +12,7 @@ fn main() -> u8 {
   shrunk = treeshrink.shrink(
     list_of(10_000),
     Rules.new(["list"], kinds),
-    root => if root.slots[0].size > 8_192 { :failed("overflow") } else { :passed },
+    root => crashes_if(root.slots[0].size > 8_192),
     should_stop: () => Clock.monotonic() - start >= 5s,
   )
 

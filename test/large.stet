@@ -2,6 +2,7 @@
 // both the result and how many tests it took.
 import random
 import treeshrink { Kind, Node, Outcome, Rules, Slot }
+import /tests/support/trees { count_nodes, crashes_if }
 
 const size = 5_000
 
@@ -79,15 +80,6 @@ fn is_balanced_with_two_bugs(root: Node) -> Bool {
   depth == 0 and code.count(instruction => instruction.text == "bug") == 2
 }
 
-fn count_wanted(node: Node) -> Int {
-  Int(wanted.has(node.text))
-    + node.slots.sum(children => children.sum(child => count_wanted(child)))
-}
-
-fn crashes_if(condition: Bool) -> Outcome {
-  if condition { :failed("crash") } else { :passed }
-}
-
 // Returns whether the tree shrank to `expected_size` nodes within `most_tests`.
 fn check(
   name: Str,
@@ -103,7 +95,9 @@ fn check(
   shrunk.tree.size() == expected_size and shrunk.test_count <= most_tests
 }
 
-fn has_all_wanted(root: Node) -> Bool { count_wanted(root) == wanted.size }
+fn has_all_wanted(root: Node) -> Bool {
+  count_nodes(root, node => wanted.has(node.text)) == wanted.size
+}
 
 fn main() -> u8 {
   wide = list(List.filled_by(size, at => leaf(at)))

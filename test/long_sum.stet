@@ -1,6 +1,7 @@
 // Shrinks `let x = 1 in 1 + x + ... + x`, where a candidate without the `let` has a use to mend at
 // each of 10,000 levels.
 import treeshrink { Kind, Node, Rules, Slot }
+import /tests/support/trees { count_nodes, crashes_if }
 
 const depth = 10_000
 const terms: List<Text> = ["num", "var", "add", "let"]
@@ -27,9 +28,8 @@ fn long_sum() -> Node {
   Node { kind: "let", slots: [[Node { kind: "bind", defines: ["x"], slots: [[one]] }], [sum]] }
 }
 
-fn count_wanted(node: Node) -> Int {
-  Int(node.kind == "var" and wanted.has(node.text))
-    + node.slots.sum(children => children.sum(child => count_wanted(child)))
+fn has_all_wanted(root: Node) -> Bool {
+  count_nodes(root, node => node.kind == "var" and wanted.has(node.text)) == wanted.size
 }
 
 fn main() -> u8 {
@@ -38,7 +38,7 @@ fn main() -> u8 {
   shrunk = treeshrink.shrink(
     original,
     rules(),
-    root => if count_wanted(root) == wanted.size { :failed("crash") } else { :passed },
+    root => crashes_if(has_all_wanted(root)),
     should_stop: () => Clock.monotonic() - start >= 10s,
   )
 

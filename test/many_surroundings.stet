@@ -1,5 +1,6 @@
 // Checks by the real clock that a deadline holds while fillers are being worked out.
 import treeshrink { Kind, Node, Rules, Slot }
+import /tests/support/trees { crashes_if, has_node }
 
 // Fifty kinds each hold one node. The first `count` open a surrounding each, and as many more need
 // one each.
@@ -18,9 +19,7 @@ fn page() -> Node {
   Node { kind: "k0", slots: [[Node { kind: "k1", slots: [[Node { kind: "image" }]] }]] }
 }
 
-fn has_image(node: Node) -> Bool {
-  node.kind == "image" or node.slots.any(children => children.any(child => has_image(child)))
-}
+fn has_image(root: Node) -> Bool { has_node(root, node => node.kind == "image") }
 
 // Returns whether a deadline of a second was kept to within half a second, with a failing tree.
 fn keeps_deadline(name: Str, rules: Rules) -> Bool {
@@ -28,7 +27,7 @@ fn keeps_deadline(name: Str, rules: Rules) -> Bool {
   shrunk = treeshrink.shrink(
     page(),
     rules,
-    root => if has_image(root) { :failed("crash") } else { :passed },
+    root => crashes_if(has_image(root)),
     should_stop: () => Clock.monotonic() - start >= 1s,
   )
 
@@ -44,7 +43,7 @@ fn keeps_any_deadline(name: Str, rules: Rules) -> Bool {
   shrunk = treeshrink.shrink(
     page(),
     rules,
-    root => if has_image(root) { :failed("crash") } else { :passed },
+    root => crashes_if(has_image(root)),
     should_stop: () => {
       before = replace(edit asked_at, Clock.monotonic())
       longest = max(longest, asked_at - before)

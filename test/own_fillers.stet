@@ -1,5 +1,6 @@
 // Shrinks large trees in which a slot has its own filler, and checks the results and their cost.
 import treeshrink { Kind, Node, OwnFiller, Rules, Slot }
+import /tests/support/trees { crashes_if }
 
 const terms: List<Text> = ["number", "name", "pair"]
 
@@ -43,10 +44,7 @@ fn assigns_all(root: Node, values: [Node]) -> Bool {
 // Returns whether the tree shrank to `_ = value` for each value, within `most_tests`.
 fn check(name: Str, original: Node, values: [Node], most_tests: Int) -> Bool {
   start = Clock.monotonic()
-  shrunk = treeshrink.shrink(original, rules(), root => {
-    if assigns_all(root, values) { :failed("crash") } else { :passed }
-  })
-
+  shrunk = treeshrink.shrink(original, rules(), root => crashes_if(assigns_all(root, values)))
   sizes = "{original.size()} -> {shrunk.tree.size()} nodes"
   Console.print("{name}: {sizes}, {shrunk.test_count} tests, {Clock.monotonic() - start}")
   expected = module(values.map(value => assign(blank(), value)))

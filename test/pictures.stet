@@ -1,5 +1,6 @@
 // Shrinks documents that have one large picture, which mustn't be copied to other places.
 import treeshrink { Kind, Node, Rules, Slot }
+import /tests/support/trees { crashes_if, holding }
 
 const size = 1_000
 
@@ -19,7 +20,6 @@ fn rules() -> Rules {
 }
 
 fn words(text: Str) -> Node { Node { kind: "text", text } }
-fn holding(kind: Str, take children: List<Node>) -> Node { Node { kind, slots: [children] } }
 
 // Each paragraph refers to a note of its own, and the first also has the picture.
 fn document(picture_bytes: Size) -> Node {
@@ -49,7 +49,7 @@ fn check(name: Str, picture_bytes: Size, extra: [Node]) -> Bool {
       root.slots[0].any(block => block.slots[0].has(text) and block.slots[0].size > extra.size)
     })
 
-    if has_all { :failed("crash") } else { :passed }
+    crashes_if(has_all)
   })
 
   taken = Clock.monotonic() - start

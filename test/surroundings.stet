@@ -1,6 +1,7 @@
 // Shrinks large trees whose rules have surroundings, and checks the results and the time taken.
 import random { Rng }
 import treeshrink { Kind, Node, Rules, Slot }
+import /tests/support/trees { count_nodes, crashes_if }
 
 // Each of the `extra` surroundings has a kind that opens it, one that needs it and one that bans
 // it. They can be nested in any way, so each one doubles the combinations that need fillers.
@@ -69,15 +70,6 @@ fn statement(edit rng: Rng, size: Int, in_loop: Bool, in_function: Bool) -> Node
   block(kind, body)
 }
 
-fn count(node: Node, kind: Str) -> Int {
-  var total = Int(node.kind == kind)
-  for children in node.slots {
-    for child in children { total += count(child, kind) }
-  }
-
-  total
-}
-
 // Returns whether the tree shrank to `expected` within ten seconds and `most_tests`.
 fn check(
   name: Str,
@@ -88,17 +80,14 @@ fn check(
   fails_on: fn(Node) -> Bool,
 ) -> Bool {
   start = Clock.monotonic()
-  shrunk = treeshrink.shrink(original, given, root => {
-    if fails_on(root) { :failed("crash") } else { :passed }
-  })
-
+  shrunk = treeshrink.shrink(original, given, root => crashes_if(fails_on(root)))
   taken = Clock.monotonic() - start
   sizes = "{original.size()} -> {shrunk.tree.size()} nodes"
   Console.print("{name}: {sizes}, {shrunk.test_count} tests, {taken}")
   shrunk.tree == expected and shrunk.test_count <= most_tests and taken < 10s
 }
 
-fn has_break(root: Node) -> Bool { count(root, "break") > 0 }
+fn has_break(root: Node) -> Bool { count_nodes(root, node => node.kind == "break") > 0 }
 
 fn main() -> u8 {
   var rng = random.new(1)

@@ -1,6 +1,7 @@
 // Draws chains whose items don't matter but can only go from one end, and limits what they cost.
 import random { Rng }
 import treeshrink { Kind, Node, Outcome, Rules, Slot, shrink }
+import ./support/trees { crashes_if, holding }
 
 fn chain_rules() -> Rules {
   entries: List<Text> = ["item", "bug", "group"]
@@ -16,8 +17,6 @@ fn chain_rules() -> Rules {
   )
 }
 
-fn holding(kind: Str, children: [Node]) -> Node { Node { kind, slots: [copy children] } }
-
 // The items and the bugs, in order, whichever groups they're in.
 fn entries_of(node: Node) -> List<Node> {
   node.slots[0].flat_map(child => if child.kind == "group" { child.slots[0] } else { [child] })
@@ -31,7 +30,7 @@ fn Chain.judge(self, root: Node) -> Outcome {
   if @is_mirrored { entries.reverse() }
   left = entries.filter(entry => entry.kind == "item")
   if left != @items.first_items(left.size) { return :failed("gap") }
-  if entries.size - left.size == @bug_count { :failed("crash") } else { :passed }
+  crashes_if(entries.size - left.size == @bug_count)
 }
 
 // Puts the chain's bugs among its items. They may all be in groups, of any length.

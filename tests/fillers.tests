@@ -1,10 +1,11 @@
 import treeshrink { Kind, Node, Outcome, Rules, Slot, shrink }
-import ./language { add, crashes_on, define, has_node, negate, number, print, program, rules, say }
+import ./language { add, crashes_on, define, negate, number, print, program, rules, say }
 import ./language { variable, when }
 import ./statements
+import ./support/trees { crashes_if, has_node }
 
 fn crashes_on_kind(root: Node, kind: Str) -> Outcome {
-  if has_node(root, node => node.kind == kind) { :failed("crash") } else { :passed }
+  crashes_if(has_node(root, node => node.kind == kind))
 }
 
 test "a required part that doesn't matter gives way to a filler" {
@@ -27,10 +28,7 @@ test "a kind with no filler text borrows the shortest from a node that has no na
 test "each kind's filler is tried, and not just the smallest" {
   original = program([print(add(add(number(1), number(2)), negate(add(number(3), number(4)))))])
   wanted = program([print(negate(number(0)))])
-  shrunk = shrink(original, rules(), root => {
-    if root == original or root == wanted { :failed("crash") } else { :passed }
-  })
-
+  shrunk = shrink(original, rules(), root => crashes_if(root == original or root == wanted))
   expect shrunk.tree == wanted
 }
 

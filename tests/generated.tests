@@ -5,14 +5,14 @@ import xxh
 import ./drawing {
   add_own_fillers, add_surroundings, random_model, random_text, repeating_tree, tree_with_uses,
 }
-import ./language
 import ./model { count }
+import ./support/trees { crashes_if, has_node }
 
 // Needs some of the original's texts in order to fail, and then fails erratically, as real bugs do.
 // One such tree in `odds` has the bug. At long odds, it takes several thorough sweeps to finish.
 fn erratic_test(root: Node, original: Node, needed: [Text], odds: Int) -> Outcome {
   if root == original { return :failed("the bug") }
-  if not needed.all(text => language.has_node(root, node => node.text == text)) { return :passed }
+  if not needed.all(text => has_node(root, node => node.text == text)) { return :passed }
   match xxh.xxh64("{root}") % u64(odds) {
     0 => :failed("the bug")
     1 => :failed("another bug")
@@ -28,7 +28,7 @@ test "every rule holds, for any rules, tree and test" (seed: u64) {
   rules = Rules.new(plain.roots, plain.kinds)
   needed = List
     .filled_by(rng.below(4), _ => random_text(edit rng))
-    .filter(text => language.has_node(original, node => node.text == text))
+    .filter(text => has_node(original, node => node.text == text))
 
   odds = 1 + rng.below(12)
   var shown = Set<Text>()
@@ -125,7 +125,7 @@ test "each deletion is mended as the model says, in trees that are full of uses"
   var shown = List<Node>()
   _ = shrink(original, rules, root => {
     shown.push(root)
-    if root == original { :failed("the bug") } else { :passed }
+    crashes_if(root == original)
   })
 
   fillers = plain.fillers(original)
@@ -146,7 +146,7 @@ test "no candidate is mistaken for another, in trees that repeat themselves" (se
   var shown = List<Node>()
   _ = shrink(original, Rules.new(plain.roots, plain.kinds), root => {
     shown.push(root)
-    if root == original { :failed("the bug") } else { :passed }
+    crashes_if(root == original)
   })
 
   fillers = plain.fillers(original)

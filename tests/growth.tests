@@ -2,6 +2,7 @@
 // at two sizes, to see how fast it grows. Each call that it makes returns whether it did its job.
 import treeshrink { Kind, Node, Reach, Rules, Slot, find_flaw, shrink }
 import ./statements
+import ./support/trees { crashes_if }
 
 // How the links of a chain are named. With `twice`, another scope has a chain with the same names.
 type Naming = once | twice | all_alike
@@ -105,10 +106,7 @@ fn shrink_parentheses(depth: Size) -> Bool {
   var original = Node { kind: "number" }
   for _ in 0..2 * depth { original = Node { kind: "parentheses", slots: [[original]] } }
 
-  shrunk = shrink(original, Rules.new(terms, kinds), root => {
-    if root.size() > depth { :failed("stack overflow") } else { :passed }
-  })
-
+  shrunk = shrink(original, Rules.new(terms, kinds), root => crashes_if(root.size() > depth))
   shrunk.tree.size() == depth + 1
 }
 
@@ -156,12 +154,7 @@ fn repeated(unit: Unit, times: Size) -> Node {
 // Tries everything on a tree that repeats itself, from which nothing can go.
 fn exhaust(unit: Unit, times: Size) -> Bool {
   original = repeated(unit, times)
-  shrunk = shrink(original, unit_rules(), root => if root == original {
-    :failed("crash")
-  } else {
-    :passed
-  })
-
+  shrunk = shrink(original, unit_rules(), root => crashes_if(root == original))
   shrunk.tree == original
 }
 
@@ -169,15 +162,10 @@ fn exhaust(unit: Unit, times: Size) -> Bool {
 fn stop_early(unit: Unit, times: Size) -> Bool {
   original = repeated(unit, times)
   var asked = 0
-  shrunk = shrink(
-    original,
-    unit_rules(),
-    root => if root == original { :failed("crash") } else { :passed },
-    should_stop: () => {
-      asked += 1
-      asked == 30
-    },
-  )
+  shrunk = shrink(original, unit_rules(), root => crashes_if(root == original), should_stop: () => {
+    asked += 1
+    asked == 30
+  })
 
   shrunk.was_stopped
 }
@@ -256,7 +244,7 @@ fn refuse_mended(stray: Stray, mending: Mending, order: Order, depth: Size, widt
   shrunk = shrink(original, stray_rules(mending), root => {
     if is_refused { return :stop }
     is_refused = root.defines == ["level{depth - 1}"]
-    if root.kind == "root" { :failed("crash") } else { :passed }
+    crashes_if(root.kind == "root")
   })
 
   shrunk.was_stopped and shrunk.tree == original

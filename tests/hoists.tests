@@ -1,5 +1,6 @@
 import treeshrink { Kind, Node, Rules, Slot, shrink }
 import ./language { add, crashes_on, function, negate, number, print, program, rules, say, when }
+import ./support/trees { crashes_if }
 
 test "a descendant takes its ancestor's place" {
   original = program([when(number(1), [print(add(negate(number(2)), number(3)))])])
@@ -26,11 +27,9 @@ fn negated(times: Size, take operand: Node) -> Node {
 
 test "a hoist can skip levels that wouldn't fail" {
   original = program([print(negated(3, number(1)))])
-  shrunk = shrink(original, rules(), root => {
-    if root == original or root == program([say(1)]) { :failed("crash") } else { :passed }
-  })
-
-  expect shrunk.tree == program([say(1)])
+  wanted = program([say(1)])
+  shrunk = shrink(original, rules(), root => crashes_if(root == original or root == wanted))
+  expect shrunk.tree == wanted
 }
 
 test "a chain of 1,000 takes no more than (log n)^2 tests" {
@@ -57,8 +56,7 @@ test "a large part is tried again after a small change has freed it" {
     program([say(4)]),
   ]
 
-  shrunk =
-    shrink(stages[0], rules(), root => if stages.has(root) { :failed("crash") } else { :passed })
+  shrunk = shrink(stages[0], rules(), root => crashes_if(stages.has(root)))
   expect shrunk.tree == stages[2] and shrunk.reductions.size == 2
 }
 
@@ -87,7 +85,7 @@ test "a repeating chain shrinks within 200 tests, though only one slot skips who
     calls += 1
     if calls > 200 { return :stop }
     times = root.size() / 4
-    if times >= 20 and root == nested_calls(times) { :failed("crash") } else { :passed }
+    crashes_if(times >= 20 and root == nested_calls(times))
   })
 
   expect shrunk.tree == nested_calls(20)

@@ -1,5 +1,6 @@
 // A small programming language for the tests, with a function that builds each kind of node.
 import treeshrink { Kind, Node, Outcome, Rules, Slot }
+import ./support/trees { crashes_if, has_node }
 
 const expressions: List<Text> = ["number", "variable", "negate", "add"]
 const statements: List<Text> = ["print", "if", "let", "function"]
@@ -52,11 +53,6 @@ pub fn function(name: Str, parameters: [Text], body: [Node]) -> Node {
   Node { kind: "function", defines: [name], slots: [declared, copy body] }
 }
 
-// Whether a node or any of its descendants passes a test.
-pub fn has_node(root: Node, matches: fn(Node) -> Bool) -> Bool {
-  matches(root) or root.slots.any(children => children.any(child => has_node(child, matches)))
-}
-
 // A test that fails while a tree has all of these numbers.
 pub fn crashes_on(root: Node, numbers: [Int]) -> Outcome {
   has_all = numbers.all(n => {
@@ -64,5 +60,5 @@ pub fn crashes_on(root: Node, numbers: [Int]) -> Outcome {
     has_node(root, node => node.text == text)
   })
 
-  if has_all { :failed("crash") } else { :passed }
+  crashes_if(has_all)
 }

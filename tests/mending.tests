@@ -1,19 +1,15 @@
 import treeshrink { Kind, Node, Rules, Slot, shrink }
 import ./language { add, crashes_on, define, function, number, print, program, rules, variable }
+import ./support/trees { crashes_if, edit_texts, has_node }
 
 test "a definition goes in the same step as a use that can't go alone" {
   original = program([define("x", number(1)), print(add(variable("x"), number(7)))])
   shrunk = shrink(original, rules(), root => {
-    if language.has_node(root, node => node.kind == "add") {
-      crashes_on(root, [7])
-    } else {
-      :passed
-    }
+    if has_node(root, node => node.kind == "add") { crashes_on(root, [7]) } else { :passed }
   })
 
   expect shrunk.tree == program([print(add(number(0), number(7)))])
-  expect shrunk.reductions.map(step => step.edits.map(change => "{change}"))
-    == [["delete /0.0", "fill /0.0/0.0/0.0 with number"]]
+  expect edit_texts(shrunk) == [["delete /0.0", "fill /0.0/0.0/0.0 with number"]]
 }
 
 test "hoisting a use out of its scope mends it, though the name is defined elsewhere" {
@@ -48,7 +44,7 @@ test "a cycle of definitions goes in one step" {
   kept = [link("x", []), link("y", [])]
   original = page([link("a", ["c"]), kept[0], link("b", ["a"]), kept[1], link("c", ["b"])])
   shrunk = shrink(original, link_rules(), root => {
-    if kept.all(node => root.slots[0].has(node)) { :failed("crash") } else { :passed }
+    crashes_if(kept.all(node => root.slots[0].has(node)))
   })
 
   expect shrunk.tree == page(kept) and shrunk.reductions.size == 1
@@ -58,12 +54,8 @@ test "when a slot would be left too empty, its owner goes instead" {
   group = Node { kind: "group", defines: ["g"], slots: [[link("b", ["a"]), link("c", ["a"])]] }
   original = page([link("a", []), link("x", []), group])
   wanted = page([link("x", [])])
-  shrunk = shrink(original, link_rules(), root => {
-    if root == original or root == wanted { :failed("crash") } else { :passed }
-  })
-
-  expect shrunk.reductions.map(step => step.edits.map(change => "{change}"))
-    == [["delete /0.0", "delete /0.1"]]
+  shrunk = shrink(original, link_rules(), root => crashes_if(root == original or root == wanted))
+  expect edit_texts(shrunk) == [["delete /0.0", "delete /0.1"]]
 }
 
 test "a definition that the root uses is kept" {
@@ -89,10 +81,10 @@ test "a filler is compared with a node as it was before any mending" {
   original = page([link("a", []), link("x", []), group, list])
   box = Node { kind: "box", slots: [[Node { kind: "dot" }, Node { kind: "dot" }]] }
   wanted = page([link("x", []), box])
-  shrunk = shrink(original, Rules.new(["page"], kinds), root => {
-    if root == original or root == wanted { :failed("crash") } else { :passed }
-  })
-
-  expect shrunk.reductions.map(step => step.edits.map(change => "{change}"))
-    == [["delete /0.0", "fill /0.2 with box", "delete /0.1"]]
+  shrunk = shrink(
+    original,
+    Rules.new(["page"], kinds),
+    root => crashes_if(root == original or root == wanted),
+  )
+  expect edit_texts(shrunk) == [["delete /0.0", "fill /0.2 with box", "delete /0.1"]]
 }

@@ -5,6 +5,7 @@ import ./drawing {
   add_own_fillers, add_surroundings, random_model, tree_with_uses, tree_without_uses,
 }
 import ./model { Filler, Flat, Model, count, flat_list }
+import ./support/trees { count_nodes, crashes_if, edit_texts }
 
 // How many nodes there are in the part of a tree that an edit is aimed at.
 fn target_size(root: Node, change: Edit) -> Int {
@@ -40,7 +41,7 @@ test "a part isn't tried until each larger one has been deleted and filled" (see
   shrunk = shrink(original, rules, root => {
     if shown.size > passing + 1 { return :stop }
     shown.push(root)
-    if shown.size == 1 or shown.size == passing + 2 { :failed("the bug") } else { :passed }
+    crashes_if(shown.size == 1 or shown.size == passing + 2)
   })
 
   reached = if shrunk.reductions is [only] { target_size(original, only.edits[0]) } else { 0 }
@@ -55,10 +56,7 @@ test "a part isn't tried until each larger one has been deleted and filled" (see
   }
 }
 
-fn needed_count(node: Node) -> Int {
-  Int(node.defines.has("a"))
-    + node.slots.sum(children => children.sum(child => needed_count(child)))
-}
+fn needed_count(root: Node) -> Int { count_nodes(root, node => node.defines.has("a")) }
 
 test "no step settles for a small part while a larger one could just be deleted" (seed: u64) {
   var rng = random.new(seed), plain = random_model(edit rng)
@@ -66,10 +64,11 @@ test "no step settles for a small part while a larger one could just be deleted"
   if each(false, true) { add_surroundings(edit rng, edit plain, edit original) }
   if each(false, true) { add_own_fillers(edit rng, edit plain) }
   needed = needed_count(original)
-  shrunk = shrink(original, Rules.new(plain.roots, plain.kinds), root => {
-    if needed_count(root) == needed { :failed("the bug") } else { :passed }
-  })
-
+  shrunk = shrink(
+    original,
+    Rules.new(plain.roots, plain.kinds),
+    root => crashes_if(needed_count(root) == needed),
+  )
   var current = copy original
   for reduction in shrunk.reductions {
     change = reduction.edits[0]
@@ -99,12 +98,8 @@ test "a large part is still tried first after mending has moved it" {
   cites = Node { ..part("cites"), uses: ["note1"] }
   notes = ["note1", "note2"].map(name => part(name, [part("text"), part("text")]))
   original = part("a", [part("a", [cites]), notes[0], notes[1], part("a")])
-  shrunk = shrink(original, part_rules(), root => {
-    if needed_count(root) == 3 { :failed("the bug") } else { :passed }
-  })
-
-  expect shrunk.reductions.map(step => step.edits.map(change => "{change}"))
-    == [["delete /0.1", "delete /0.0/0.0"], ["delete /0.1"]]
+  shrunk = shrink(original, part_rules(), root => crashes_if(needed_count(root) == 3))
+  expect edit_texts(shrunk) == [["delete /0.1", "delete /0.0/0.0"], ["delete /0.1"]]
 }
 
 // Draws a tree in which some leaves are needed, and each other part has a name of its own.
@@ -134,10 +129,7 @@ test "no step settles for a small part, wherever mending has moved the large one
   // The root is needed too, so that its name stays.
   original.defines.push("a")
   needed = needed_count(original)
-  shrunk = shrink(original, part_rules(), root => {
-    if needed_count(root) == needed { :failed("the bug") } else { :passed }
-  })
-
+  shrunk = shrink(original, part_rules(), root => crashes_if(needed_count(root) == needed))
   var current = copy original
   for reduction in shrunk.reductions {
     reached = target_size(current, reduction.edits[0])

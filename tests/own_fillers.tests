@@ -1,6 +1,7 @@
 import treeshrink { Kind, Node, OwnFiller, Rules, RulesError, Shrunk, Slot, apply, shrink }
-import ./language { has_node, number }
-import ./statements { crashes_if }
+import ./language { number }
+import ./statements
+import ./support/trees { crashes_if, has_node }
 
 const terms: List<Text> = ["number", "name", "pair"]
 const blank = OwnFiller { kind: "name", text: "_" }

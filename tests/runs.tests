@@ -2,6 +2,7 @@
 import random { Rng }
 import treeshrink { Kind, Node, Outcome, Reduction, Rules, Shrunk, Slot, Step, shrink }
 import ./model
+import ./support/trees { crashes_if }
 
 fn block_rules(least: Size = 0) -> Rules {
   Rules.new(
@@ -25,7 +26,7 @@ fn run_code(root: Node) -> Outcome {
   }
 
   if depth != 0 { return :failed("unbalanced") }
-  if root.slots[0].count(each => each.text == "bug") == 2 { :failed("crash") } else { :passed }
+  crashes_if(root.slots[0].count(each => each.text == "bug") == 2)
 }
 
 fn code_of(root: Node) -> Text { root.slots[0].map(each => each.text).join(" ") }
@@ -66,9 +67,7 @@ test "nothing is left of the balanced code around two bugs" (seed: u64) {
 
 // Shrinks the first of some blocks, with a test that fails on just those.
 fn shrink_among(failing: [Node]) -> Shrunk {
-  shrink(failing[0], block_rules(), root => {
-    if failing.has(root) { :failed("crash") } else { :passed }
-  })
+  shrink(failing[0], block_rules(), root => crashes_if(failing.has(root)))
 }
 
 fn numbers(first: Size, last: Size) -> Text {
@@ -100,7 +99,7 @@ test "every run within the limits is tried, whatever size a slot has come down t
   var shown = Set<Text>()
   shrunk = shrink(block(numbers(1, size + each(0, 40))), block_rules(), root => {
     shown.add(code_of(root))
-    if root.slots[0].first_items(size) == needed.slots[0] { :failed("crash") } else { :passed }
+    crashes_if(root.slots[0].first_items(size) == needed.slots[0])
   })
 
   expect shrunk.tree == needed
@@ -127,7 +126,7 @@ test "few candidates are built only to turn out to be repeats, however a slot re
   shrunk = shrink(
     original,
     block_rules(),
-    root => if root.size() >= least { :failed("overflow") } else { :passed },
+    root => crashes_if(root.size() >= least),
     should_stop: () => {
       built += 1
       false
@@ -142,7 +141,7 @@ test "no run is mistaken for its neighbor, however a large slot repeats" (seed: 
   original = block(repeating_code(edit rng).first_bytes(80))
   _ = shrink(original, block_rules(), root => {
     shown.add(code_of(root))
-    if root == original { :failed("crash") } else { :passed }
+    crashes_if(root == original)
   })
 
   for neighbor in model.cut_down(original) {

@@ -1,5 +1,6 @@
 import treeshrink { Node, RulesError, StartError, find_flaw, shrink }
-import ./language { crashes_on, define, has_node, number, print, program, rules, say, variable }
+import ./language { crashes_on, define, number, print, program, rules, say, variable }
+import ./support/trees { crashes_if, has_node }
 
 fn says(count: Size) -> Node { program(List.filled_by(count, n => say(n))) }
 
@@ -22,7 +23,7 @@ test "a tree that fails in a different way is rejected" {
 test "a definition stays while a use of it matters" {
   needed = [define("x", number(1)), print(variable("x"))]
   shrunk = shrink(program([needed[0], say(2), needed[1]]), rules(), root => {
-    if has_node(root, node => node.kind == "variable") { :failed("crash") } else { :passed }
+    crashes_if(has_node(root, node => node.kind == "variable"))
   })
 
   expect shrunk.tree == program(needed)
@@ -33,7 +34,7 @@ test "edits that lead to the same tree only cost one test" {
   var shown = List<Node>()
   shrunk = shrink(original, rules(), root => {
     shown.push(root)
-    if root == original { :failed("crash") } else { :passed }
+    crashes_if(root == original)
   })
 
   expect shown.map(root => root.slots[0].size) == [8, 0, 4, 6, 7, 1, 2, 3, 5]

@@ -33,10 +33,6 @@ pub fn rules_with(name: Str, change: fn(edit Kind)) -> Rules {
   Rules.new(["module"], changed)
 }
 
-pub fn crashes_if(condition: Bool) -> Outcome {
-  if condition { :failed("crash") } else { :passed }
-}
-
 // Reads a tree such as `module[while[pass | break]]`, where brackets hold a node's slots and a bar
 // separates them. A `while` has an empty `else` by default, and `bug` is a call with that text.
 pub fn parse(text: Str) -> Node {

@@ -1,15 +1,11 @@
 import treeshrink {
   Flaw, Kind, Node, Rules, RulesError, Shrunk, Slot, Step, apply, find_flaw, shrink,
 }
-import ./language
-import ./statements { crashes_if, parse, rules, rules_with }
+import ./statements { parse, rules, rules_with }
+import ./support/trees { crashes_if, edit_texts, has_node, holding }
 
 fn flaw_text(root: Node, given: Rules) -> Text {
   if find_flaw(root, given) is some(flaw) { "{flaw}" } else { "well formed" }
-}
-
-fn edit_texts(shrunk: Shrunk) -> List<List<Text>> {
-  shrunk.reductions.map(step => step.edits.map(change => "{change}"))
 }
 
 test "a surrounding that no slot opens is refused, wherever it's named" {
@@ -109,7 +105,7 @@ test "within a node, needs come before bans, each in the order that they were li
 test "the test never sees a misplaced node, and the result has none" {
   shrunk = shrink(parse("module[def[pass while[if[bug break]] return]]"), rules(), root => {
     expect find_flaw(root, rules()) is none
-    crashes_if(language.has_node(root, node => {
+    crashes_if(has_node(root, node => {
       node.kind == "if" and node.slots[0].any(child => child.kind == "break")
     }))
   })
@@ -119,7 +115,7 @@ test "the test never sees a misplaced node, and the result has none" {
 
 test "a slot's smallest filler is chosen among those that fit the place" {
   shrunk = shrink(parse("module[def[if[bug]] while[if[bug]] if[bug]]"), rules(), root => {
-    has_loose_bug = language.has_node(root, node => {
+    has_loose_bug = has_node(root, node => {
       node.kind != "if" and node.slots.any(children => children.has(parse("bug")))
     })
 
@@ -172,7 +168,7 @@ fn starts_pair_with_bug(node: Node, kind: Str) -> Bool {
 test "a node that a hoist misplaces is filled in the same reduction" {
   original = parse("module[while[if[bug break]]]")
   shrunk = shrink(original, rules(), root => {
-    crashes_if(language.has_node(root, node => starts_pair_with_bug(node, "if")))
+    crashes_if(has_node(root, node => starts_pair_with_bug(node, "if")))
   })
 
   expect shrunk.tree == parse("module[if[bug pass]]")
@@ -198,8 +194,8 @@ test "the uses of a name that a misplaced node defined are mended too" {
   original = holding("page", [link, Node { kind: "ref", uses: ["x"] }])
   shrunk = shrink(original, Rules.new(["page"], kinds), root => {
     crashes_if(
-      root.slots[0].size == 2 and language.has_node(root, node => {
-        node.kind == "link" and language.has_node(node, below => starts_pair_with_bug(below, "box"))
+      root.slots[0].size == 2 and has_node(root, node => {
+        node.kind == "link" and has_node(node, below => starts_pair_with_bug(below, "box"))
       })
     )
   })
@@ -209,8 +205,6 @@ test "the uses of a name that a misplaced node defined are mended too" {
   expect edit_texts(shrunk)
     == [["hoist /0.0/0.0/0.0 to /0.0/0.0", "fill /0.1 with text", "fill /0.0/0.0/0.1 with text"]]
 }
-
-fn holding(kind: Str, children: [Node]) -> Node { Node { kind, slots: [copy children] } }
 
 // In these rules the only filler is a `break`, since every other node of the trees has a name.
 fn bare_rules() -> Rules {
