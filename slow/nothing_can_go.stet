@@ -1,6 +1,7 @@
 // Tries everything on a list of 5,000 leaves that all have to stay, and limits how many tests that
 // takes. It needs half a minute, so run it by hand: `stet run slow/nothing_can_go.stet`.
 import treeshrink { Kind, Node, Rules, Slot }
+import /tests/support/timing { Limits, exit_code, timed }
 import /tests/support/trees { crashes_if }
 
 const size = 5_000
@@ -15,10 +16,7 @@ fn main() -> u8 {
 
   leaves = List.filled_by(size, at => Node { kind: "leaf", text: "{at}" })
   wide = Node { kind: "list", slots: [leaves] }
-  start = Clock.monotonic()
-  shrunk = treeshrink.shrink(wide, rules, root => crashes_if(root == wide))
-  Console.print(
-    "{shrunk.tree.size()} nodes, {shrunk.test_count} tests, {Clock.monotonic() - start}"
-  )
-  if shrunk.tree.size() == size + 1 and shrunk.test_count <= 6 * size { 0 } else { 1 }
+  limits = Limits { tests: 6 * size }
+  run = timed("nothing can go", wide, rules, limits, root => crashes_if(root == wide))
+  exit_code([run.leaves(wide)])
 }

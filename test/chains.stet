@@ -1,5 +1,6 @@
 // Shrinks long chains that can only go from one end, and allows eight tests for each item.
 import treeshrink { Kind, Node, Outcome, Rules, Slot }
+import /tests/support/timing { Limits, exit_code, timed }
 import /tests/support/trees { crashes_if }
 
 const op_count = 2_496
@@ -67,44 +68,24 @@ fn count_items(leaves: [Node]) -> Outcome {
   crashes_if(leaves.any(leaf => leaf.kind == "bug"))
 }
 
-// Returns whether the tree shrank to `expected` within eight tests for each of `length` items.
-fn check(
-  name: Str,
-  original: Node,
-  rules: Rules,
-  expected: Node,
-  length: Int,
-  test: fn(Node) -> Outcome,
-) -> Bool {
-  start = Clock.monotonic()
-  var calls = 0
-  shrunk = treeshrink.shrink(original, rules, root => {
-    calls += 1
-    if calls > 8 * length { :stop } else { test(root) }
-  })
-
-  sizes = "{original.size()} -> {shrunk.tree.size()} nodes"
-  Console.print("{name}: {sizes}, {shrunk.test_count} tests, {Clock.monotonic() - start}")
-  shrunk.tree == expected and not shrunk.was_stopped
-}
-
 fn main() -> u8 {
+  for_ops = Limits { tests: 8 * op_count }
+  code = timed("code", straight_line_code(), code_rules(), for_ops, compile)
+
   bug = Node { kind: "bug" }
   leaves = List.filled_by(item_count, at => Node { kind: "item", text: "{at}" }) + [bug]
-  results = [
-    check("code", straight_line_code(), code_rules(), block(extra_inputs()), op_count, compile),
-    check("counting up", block(leaves), item_rules(), block([bug]), item_count, root => {
-      count_items(root.slots[0])
-    }),
-    check(
-      "counting down",
-      block(leaves.reversed()),
-      item_rules(),
-      block([bug]),
-      item_count,
-      root => { count_items(root.slots[0].reversed()) },
-    ),
-  ]
+  for_items = Limits { tests: 8 * item_count }
+  up = timed("counting up", block(leaves), item_rules(), for_items, root => {
+    count_items(root.slots[0])
+  })
 
-  if results.has(false) { 1 } else { 0 }
+  down = timed("counting down", block(leaves.reversed()), item_rules(), for_items, root => {
+    count_items(root.slots[0].reversed())
+  })
+
+  exit_code([
+    code.leaves(block(extra_inputs())),
+    up.leaves(block([bug])),
+    down.leaves(block([bug])),
+  ])
 }

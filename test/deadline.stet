@@ -1,6 +1,7 @@
 // Checks by the real clock that a deadline holds, on trees that keep the search busy for a long
 // time without a call of the test.
 import treeshrink { Kind, Node, Rules, Slot }
+import /tests/support/timing { Limits, exit_code, timed }
 import /tests/support/trees { crashes_if }
 
 fn rules() -> Rules {
@@ -28,30 +29,17 @@ fn equal_lets(depth: Size) -> Node {
   root
 }
 
-// Returns whether a search with a deadline of a second came back within two, with the original.
-fn keeps_deadline(name: Str, original: Node, most_tests: Size) -> Bool {
-  start = Clock.monotonic()
-  shrunk = treeshrink.shrink(
-    original,
-    rules(),
-    root => crashes_if(root == original),
-    should_stop: () => Clock.monotonic() - start >= 1s,
-  )
-
-  taken = Clock.monotonic() - start
-  Console.print("{name}: {taken}")
-  taken < 2s
-    and shrunk.was_stopped
-    and shrunk.tree == original
-    and shrunk.reductions.is_empty()
-    and shrunk.test_count <= most_tests
-}
-
 fn main() -> u8 {
-  results = [
-    keeps_deadline("nested lets", nested_lets(500), most_tests: 1),
-    keeps_deadline("equal lets", equal_lets(20_000), most_tests: 100),
+  cases = [
+    ("nested lets", nested_lets(500), Limits { tests: 1, time: 1s }),
+    ("equal lets", equal_lets(20_000), Limits { tests: 100, time: 1s }),
   ]
 
-  if results.has(false) { 1 } else { 0 }
+  exit_code(cases.map(((name, original, limits)) => {
+    run = timed(name, original, rules(), limits, root => crashes_if(root == original))
+    run.keeps_limits(grace: 1s)
+      and run.shrunk.was_stopped
+      and run.shrunk.tree == original
+      and run.shrunk.reductions.is_empty()
+  }))
 }

@@ -1,5 +1,6 @@
 // Shrinks a long list of equal leaves, of which an overflow needs most.
 import treeshrink { Kind, Node, Rules, Slot }
+import /tests/support/timing { Limits, exit_code, timed }
 import /tests/support/trees { crashes_if }
 
 fn list_of(count: Size) -> Node {
@@ -8,15 +9,10 @@ fn list_of(count: Size) -> Node {
 
 fn main() -> u8 {
   kinds = [Kind { name: "list", slots: [Slot.many("items", ["leaf"])] }, Kind { name: "leaf" }]
-  start = Clock.monotonic()
-  shrunk = treeshrink.shrink(
-    list_of(10_000),
-    Rules.new(["list"], kinds),
-    root => crashes_if(root.slots[0].size > 8_192),
-    should_stop: () => Clock.monotonic() - start >= 5s,
-  )
+  rules = Rules.new(["list"], kinds)
+  run = timed("equal items", list_of(10_000), rules, Limits { time: 5s }, root => {
+    crashes_if(root.slots[0].size > 8_192)
+  })
 
-  taken = Clock.monotonic() - start
-  Console.print("{shrunk.tree.size()} nodes, {shrunk.test_count} tests, {taken}")
-  if shrunk.tree == list_of(8_193) and not shrunk.was_stopped { 0 } else { 1 }
+  exit_code([run.leaves(list_of(8_193))])
 }

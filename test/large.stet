@@ -2,6 +2,7 @@
 // both the result and how many tests it took.
 import random
 import treeshrink { Kind, Node, Outcome, Rules, Slot }
+import /tests/support/timing { Limits, exit_code, timed }
 import /tests/support/trees { count_nodes, crashes_if }
 
 const size = 5_000
@@ -48,9 +49,9 @@ fn linked() -> Node {
   }))
 }
 
-// Whether a tree still has the 500th link of that chain, which needs all the ones before it.
-fn has_middle_link(root: Node) -> Bool {
-  root.slots.any(items => items.any(item => item.defines.has("n{wanted.size + 499}")))
+// Fails while a tree has the 500th link of that chain, which needs all the ones before it.
+fn needs_middle_link(root: Node) -> Outcome {
+  crashes_if(root.slots.any(items => items.any(item => item.defines.has("n{wanted.size + 499}"))))
 }
 
 // Two bugs in stack code, whose other instructions can only go in runs that are balanced.
@@ -69,46 +70,31 @@ fn stack_code() -> Node {
   list(code.map(text => Node { kind: "leaf", text }))
 }
 
-fn is_balanced_with_two_bugs(root: Node) -> Bool {
-  [code] = root.slots else return false
+fn run_code(root: Node) -> Outcome {
+  [code] = root.slots else return :passed
   var depth = 0
   for instruction in code {
     depth += Int(instruction.text == "push") - Int(instruction.text == "pop")
-    if depth < 0 { return false }
+    if depth < 0 { return :passed }
   }
 
-  depth == 0 and code.count(instruction => instruction.text == "bug") == 2
+  crashes_if(depth == 0 and code.count(instruction => instruction.text == "bug") == 2)
 }
 
-// Returns whether the tree shrank to `expected_size` nodes within `most_tests`.
-fn check(
-  name: Str,
-  original: Node,
-  expected_size: Int,
-  most_tests: Int,
-  fails_on: fn(Node) -> Bool,
-) -> Bool {
-  start = Clock.monotonic()
-  shrunk = treeshrink.shrink(original, rules(), root => crashes_if(fails_on(root)))
-  sizes = "{original.size()} -> {shrunk.tree.size()} nodes"
-  Console.print("{name}: {sizes}, {shrunk.test_count} tests, {Clock.monotonic() - start}")
-  shrunk.tree.size() == expected_size and shrunk.test_count <= most_tests
-}
-
-fn has_all_wanted(root: Node) -> Bool {
-  count_nodes(root, node => wanted.has(node.text)) == wanted.size
+fn needs_wanted(root: Node) -> Outcome {
+  crashes_if(count_nodes(root, node => wanted.has(node.text)) == wanted.size)
 }
 
 fn main() -> u8 {
   wide = list(List.filled_by(size, at => leaf(at)))
-  results = [
-    check("wide", wide, 13, 500, has_all_wanted),
-    check("balanced", balanced(0, size), 23, 1_000, has_all_wanted),
-    check("nested", nested(), 12, 1_000, has_all_wanted),
-    check("linked", linked(), 13, 500, has_all_wanted),
-    check("long dependency", linked(), 501, 3_000, has_middle_link),
-    check("stack code", stack_code(), 3, 3_000, is_balanced_with_two_bugs),
-  ]
-
-  if results.has(false) { 1 } else { 0 }
+  exit_code([
+    timed("wide", wide, rules(), Limits { tests: 500 }, needs_wanted).leaves_nodes(13),
+    timed("balanced", balanced(0, size), rules(), Limits { tests: 1_000 }, needs_wanted)
+      .leaves_nodes(23),
+    timed("nested", nested(), rules(), Limits { tests: 1_000 }, needs_wanted).leaves_nodes(12),
+    timed("linked", linked(), rules(), Limits { tests: 500 }, needs_wanted).leaves_nodes(13),
+    timed("long dependency", linked(), rules(), Limits { tests: 3_000 }, needs_middle_link)
+      .leaves_nodes(501),
+    timed("stack code", stack_code(), rules(), Limits { tests: 3_000 }, run_code).leaves_nodes(3),
+  ])
 }

@@ -1,6 +1,7 @@
 // Shrinks `let x = 1 in 1 + x + ... + x`, where a candidate without the `let` has a use to mend at
 // each of 10,000 levels.
 import treeshrink { Kind, Node, Rules, Slot }
+import /tests/support/timing { Limits, exit_code, timed }
 import /tests/support/trees { count_nodes, crashes_if }
 
 const depth = 10_000
@@ -28,21 +29,11 @@ fn long_sum() -> Node {
   Node { kind: "let", slots: [[Node { kind: "bind", defines: ["x"], slots: [[one]] }], [sum]] }
 }
 
-fn has_all_wanted(root: Node) -> Bool {
-  count_nodes(root, node => node.kind == "var" and wanted.has(node.text)) == wanted.size
-}
-
 fn main() -> u8 {
-  original = long_sum()
-  start = Clock.monotonic()
-  shrunk = treeshrink.shrink(
-    original,
-    rules(),
-    root => crashes_if(has_all_wanted(root)),
-    should_stop: () => Clock.monotonic() - start >= 10s,
-  )
+  run = timed("long sum", long_sum(), rules(), Limits { time: 10s }, root => {
+    found = count_nodes(root, node => node.kind == "var" and wanted.has(node.text))
+    crashes_if(found == wanted.size)
+  })
 
-  sizes = "{original.size()} -> {shrunk.tree.size()} nodes"
-  Console.print("{sizes}, {shrunk.test_count} tests, {Clock.monotonic() - start}")
-  if shrunk.tree.size() == 26 and not shrunk.was_stopped { 0 } else { 1 }
+  exit_code([run.leaves_nodes(26)])
 }

@@ -1,5 +1,6 @@
 // Checks by the real clock that a deadline holds while fillers are being worked out.
-import treeshrink { Kind, Node, Rules, Slot }
+import treeshrink { Kind, Node, Outcome, Rules, Slot }
+import /tests/support/timing { Limits, exit_code, timed }
 import /tests/support/trees { crashes_if, has_node }
 
 // Fifty kinds each hold one node. The first `count` open a surrounding each, and as many more need
@@ -21,48 +22,21 @@ fn page() -> Node {
 
 fn has_image(root: Node) -> Bool { has_node(root, node => node.kind == "image") }
 
-// Returns whether a deadline of a second was kept to within half a second, with a failing tree.
-fn keeps_deadline(name: Str, rules: Rules) -> Bool {
-  start = Clock.monotonic()
-  shrunk = treeshrink.shrink(
-    page(),
-    rules,
-    root => crashes_if(has_image(root)),
-    should_stop: () => Clock.monotonic() - start >= 1s,
-  )
-
-  taken = Clock.monotonic() - start
-  Console.print("{name}: {taken}")
-  taken < 1.5s and has_image(shrunk.tree)
-}
-
-// Returns whether a deadline would have been kept whenever it came. That's if the check was never
-// left unasked for half a second, from the call to its return.
-fn keeps_any_deadline(name: Str, rules: Rules) -> Bool {
-  var asked_at = Clock.monotonic(), longest = 0s
-  shrunk = treeshrink.shrink(
-    page(),
-    rules,
-    root => crashes_if(has_image(root)),
-    should_stop: () => {
-      before = replace(edit asked_at, Clock.monotonic())
-      longest = max(longest, asked_at - before)
-      false
-    },
-  )
-
-  longest = max(longest, Clock.monotonic() - asked_at)
-  Console.print("{name}: the longest wait was {longest}")
-  longest < 500ms and shrunk.tree.kind == "image"
-}
+fn needs_image(root: Node) -> Outcome { crashes_if(has_image(root)) }
 
 fn main() -> u8 {
-  results = [
-    keeps_deadline("18 surroundings", web_rules(18, none)),
-    keeps_any_deadline("many places", web_rules(15, none)),
-    keeps_any_deadline("many fillers", web_rules(14, "")),
-    keeps_any_deadline("long filler texts", web_rules(8, "#".repeat(10_000))),
+  cut_short =
+    timed("18 surroundings", page(), web_rules(18, none), Limits { time: 1s }, needs_image)
+
+  // A deadline would have been kept whenever it came, if the check never had long to wait.
+  whole = [
+    timed("many combinations", page(), web_rules(15, none), Limits {}, needs_image),
+    timed("many fillers", page(), web_rules(14, ""), Limits {}, needs_image),
+    timed("long filler texts", page(), web_rules(8, "#".repeat(10_000)), Limits {}, needs_image),
   ]
 
-  if results.has(false) { 1 } else { 0 }
+  exit_code([
+    cut_short.keeps_limits(grace: 500ms) and has_image(cut_short.shrunk.tree),
+    whole.all(run => run.longest_wait < 500ms and run.leaves(Node { kind: "image" })),
+  ])
 }

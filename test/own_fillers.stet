@@ -1,5 +1,6 @@
 // Shrinks large trees in which a slot has its own filler, and checks the results and their cost.
 import treeshrink { Kind, Node, OwnFiller, Rules, Slot }
+import /tests/support/timing { Limits, exit_code, timed }
 import /tests/support/trees { crashes_if }
 
 const terms: List<Text> = ["number", "name", "pair"]
@@ -41,16 +42,6 @@ fn assigns_all(root: Node, values: [Node]) -> Bool {
   values.all(value => root.slots[0].any(each => each.slots[1][0] == value))
 }
 
-// Returns whether the tree shrank to `_ = value` for each value, within `most_tests`.
-fn check(name: Str, original: Node, values: [Node], most_tests: Int) -> Bool {
-  start = Clock.monotonic()
-  shrunk = treeshrink.shrink(original, rules(), root => crashes_if(assigns_all(root, values)))
-  sizes = "{original.size()} -> {shrunk.tree.size()} nodes"
-  Console.print("{name}: {sizes}, {shrunk.test_count} tests, {Clock.monotonic() - start}")
-  expected = module(values.map(value => assign(blank(), value)))
-  shrunk.tree == expected and shrunk.test_count <= most_tests
-}
-
 fn main() -> u8 {
   unpacked = module(List.filled_by(5_000, at => assign(nested_pairs(1), number(at))))
 
@@ -59,11 +50,14 @@ fn main() -> u8 {
   reassigned.slots[0][0].slots[0][0] = Node { kind: "name", text: "x", defines: ["x"] }
 
   deep = module([assign(nested_pairs(50_000), number(7))])
-  results = [
-    check("unpacked", unpacked, wanted(), 500),
-    check("reassigned", reassigned, wanted(), 500),
-    check("deep", deep, [number(7)], 20),
+  cases: List<(Str, Node, List<Node>, Limits)> = [
+    ("unpacked", unpacked, wanted(), Limits { tests: 500 }),
+    ("reassigned", reassigned, wanted(), Limits { tests: 500 }),
+    ("deep", deep, [number(7)], Limits { tests: 20 }),
   ]
 
-  if results.has(false) { 1 } else { 0 }
+  exit_code(cases.map(((name, original, values, limits)) => {
+    run = timed(name, original, rules(), limits, root => crashes_if(assigns_all(root, values)))
+    run.leaves(module(values.map(value => assign(blank(), value))))
+  }))
 }

@@ -1,5 +1,6 @@
 // Shrinks documents that have one large picture, which mustn't be copied to other places.
-import treeshrink { Kind, Node, Rules, Slot }
+import treeshrink { Kind, Node, Outcome, Rules, Slot }
+import /tests/support/timing { Limits, exit_code, timed }
 import /tests/support/trees { crashes_if, holding }
 
 const size = 1_000
@@ -37,29 +38,28 @@ fn count_images(root: Node) -> Int {
   root.slots[0].sum(block => block.slots[0].count(leaf => leaf.kind == "image"))
 }
 
-// Returns whether the document shrank within two seconds to a dozen paragraphs, each with its text
-// and then `extra`, and the test never saw two pictures. It needs that many children in each.
-fn check(name: Str, picture_bytes: Size, extra: [Node]) -> Bool {
-  original = document(picture_bytes)
-  wanted = List.filled_by(12, at => words("p{at * size / 12 + 7}"))
-  start = Clock.monotonic()
-  shrunk = treeshrink.shrink(original, rules(), root => {
-    if count_images(root) > 1 { return :stop }
-    has_all = wanted.all(text => {
-      root.slots[0].any(block => block.slots[0].has(text) and block.slots[0].size > extra.size)
-    })
-
-    crashes_if(has_all)
-  })
-
-  taken = Clock.monotonic() - start
-  sizes = "{original.size()} -> {shrunk.tree.size()} nodes"
-  Console.print("{name}: {sizes}, {shrunk.test_count} tests, {taken}")
-  expected = holding("document", wanted.map(text => holding("paragraph", [text] + extra)))
-  shrunk.tree == expected and not shrunk.was_stopped and taken < 2s
+// Fails while each wanted text is in a block that has at least `least` children. It gives up on a
+// tree with two pictures.
+fn render(root: Node, wanted: [Node], least: Size) -> Outcome {
+  if count_images(root) > 1 { return :stop }
+  crashes_if(wanted.all(text => {
+    root.slots[0].any(block => block.slots[0].has(text) and block.slots[0].size >= least)
+  }))
 }
 
 fn main() -> u8 {
-  results = [check("texts", 1_000_000, []), check("second children", 100_000, [words("x")])]
-  if results.has(false) { 1 } else { 0 }
+  wanted = List.filled_by(12, at => words("p{at * size / 12 + 7}"))
+
+  // Each paragraph that's left should have its text, and then the `extra` children.
+  cases: List<(Str, Size, List<Node>)> = [
+    ("texts", 1_000_000, []),
+    ("second children", 100_000, [words("x")]),
+  ]
+  exit_code(cases.map(((name, picture_bytes, extra)) => {
+    run = timed(name, document(picture_bytes), rules(), Limits { time: 2s }, root => {
+      render(root, wanted, 1 + extra.size)
+    })
+
+    run.leaves(holding("document", wanted.map(text => holding("paragraph", [text] + extra))))
+  }))
 }

@@ -1,6 +1,7 @@
 // Shrinks large trees whose rules have surroundings, and checks the results and the time taken.
 import random { Rng }
-import treeshrink { Kind, Node, Rules, Slot }
+import treeshrink { Kind, Node, Outcome, Rules, Slot }
+import /tests/support/timing { Limits, exit_code, timed }
 import /tests/support/trees { count_nodes, crashes_if }
 
 // Each of the `extra` surroundings has a kind that opens it, one that needs it and one that bans
@@ -70,35 +71,22 @@ fn statement(edit rng: Rng, size: Int, in_loop: Bool, in_function: Bool) -> Node
   block(kind, body)
 }
 
-// Returns whether the tree shrank to `expected` within ten seconds and `most_tests`.
-fn check(
-  name: Str,
-  original: Node,
-  given: Rules,
-  expected: Node,
-  most_tests: Int,
-  fails_on: fn(Node) -> Bool,
-) -> Bool {
-  start = Clock.monotonic()
-  shrunk = treeshrink.shrink(original, given, root => crashes_if(fails_on(root)))
-  taken = Clock.monotonic() - start
-  sizes = "{original.size()} -> {shrunk.tree.size()} nodes"
-  Console.print("{name}: {sizes}, {shrunk.test_count} tests, {taken}")
-  shrunk.tree == expected and shrunk.test_count <= most_tests and taken < 10s
+fn needs_break(root: Node) -> Outcome {
+  crashes_if(count_nodes(root, node => node.kind == "break") > 0)
 }
-
-fn has_break(root: Node) -> Bool { count_nodes(root, node => node.kind == "break") > 0 }
 
 fn main() -> u8 {
   var rng = random.new(1)
   source = block("module", List.filled_by(15, _ => statement(edit rng, 500, false, false)))
   stray = Node { kind: "break" }
   least = looped(stray)
-  results = [
-    check("deep", looped(nested_ifs(50_000, stray)), rules(), least, 50, has_break),
-    check("source", source, rules(), least, 100, has_break),
-    check("eight surroundings", source, rules(extra: 6), least, 100, has_break),
+  deep = looped(nested_ifs(50_000, stray))
+  limits = Limits { tests: 100, time: 10s }
+  runs = [
+    timed("deep", deep, rules(), Limits { ..limits, tests: 50 }, needs_break),
+    timed("source", source, rules(), limits, needs_break),
+    timed("eight surroundings", source, rules(extra: 6), limits, needs_break),
   ]
 
-  if results.has(false) { 1 } else { 0 }
+  exit_code(runs.map(run => run.leaves(least)))
 }
