@@ -1,12 +1,12 @@
 // Shrinks long chains that can only go from one end, and allows eight tests for each item.
 import treeshrink { Kind, Node, Outcome, Rules, Slot }
 import /tests/support/timing { Limits, exit_code, timed }
-import /tests/support/trees { crashes_if }
+import /tests/support/trees { crashes_if, holding }
 
 const op_count = 2_496
 const item_count = 998
 
-fn block(take body: List<Node>) -> Node { Node { kind: "block", slots: [body] } }
+fn block(take body: List<Node>) -> Node { holding("block", body) }
 
 fn code_rules() -> Rules {
   Rules.new(

@@ -2,8 +2,9 @@
 // both the result and how many tests it took.
 import random
 import treeshrink { Kind, Node, Outcome, Rules, Slot }
+import /tests/support/stack_code { block, block_rules, code_with_two_bugs, run_code }
 import /tests/support/timing { Limits, exit_code, timed }
-import /tests/support/trees { count_nodes, crashes_if }
+import /tests/support/trees { count_nodes, crashes_if, holding }
 
 const size = 5_000
 
@@ -21,7 +22,7 @@ fn rules() -> Rules {
 }
 
 fn leaf(number: Int) -> Node { Node { kind: "leaf", text: "{number}" } }
-fn list(take items: List<Node>) -> Node { Node { kind: "list", slots: [items] } }
+fn list(take items: List<Node>) -> Node { holding("list", items) }
 
 fn balanced(from: Int, to: Int) -> Node {
   decreases to - from
@@ -54,39 +55,14 @@ fn needs_middle_link(root: Node) -> Outcome {
   crashes_if(root.slots.any(items => items.any(item => item.defines.has("n{wanted.size + 499}"))))
 }
 
-// Two bugs in stack code, whose other instructions can only go in runs that are balanced.
-fn stack_code() -> Node {
-  var rng = random.new(1), code = List<Text>()
-  for stretch in 0..3 {
-    if stretch > 0 { code.push("bug") }
-    var depth = 0
-    for left in reverse 0..size / 3 {
-      pushes = depth == 0 or (depth < left and rng.below(2) == 0)
-      code.push(if pushes { "push" } else { "pop" })
-      depth += if pushes { 1 } else { -1 }
-    }
-  }
-
-  list(code.map(text => Node { kind: "leaf", text }))
-}
-
-fn run_code(root: Node) -> Outcome {
-  [code] = root.slots else return :passed
-  var depth = 0
-  for instruction in code {
-    depth += Int(instruction.text == "push") - Int(instruction.text == "pop")
-    if depth < 0 { return :passed }
-  }
-
-  crashes_if(depth == 0 and code.count(instruction => instruction.text == "bug") == 2)
-}
-
 fn needs_wanted(root: Node) -> Outcome {
   crashes_if(count_nodes(root, node => wanted.has(node.text)) == wanted.size)
 }
 
 fn main() -> u8 {
   wide = list(List.filled_by(size, at => leaf(at)))
+  var rng = random.new(1)
+  code = block(code_with_two_bugs(edit rng, size / 3))
   exit_code([
     timed("wide", wide, rules(), Limits { tests: 500 }, needs_wanted).leaves_nodes(13),
     timed("balanced", balanced(0, size), rules(), Limits { tests: 1_000 }, needs_wanted)
@@ -95,6 +71,7 @@ fn main() -> u8 {
     timed("linked", linked(), rules(), Limits { tests: 500 }, needs_wanted).leaves_nodes(13),
     timed("long dependency", linked(), rules(), Limits { tests: 3_000 }, needs_middle_link)
       .leaves_nodes(501),
-    timed("stack code", stack_code(), rules(), Limits { tests: 3_000 }, run_code).leaves_nodes(3),
+    timed("stack code", code, block_rules(), Limits { tests: 3_000 }, run_code)
+      .leaves(block("bug bug")),
   ])
 }

@@ -1,42 +1,30 @@
 // Shrinks large trees whose rules have surroundings, and checks the results and the time taken.
 import random { Rng }
 import treeshrink { Kind, Node, Outcome, Rules, Slot }
+import /tests/support/statements
 import /tests/support/timing { Limits, exit_code, timed }
-import /tests/support/trees { count_nodes, crashes_if }
+import /tests/support/trees { count_nodes, crashes_if, holding }
 
 // Each of the `extra` surroundings has a kind that opens it, one that needs it and one that bans
 // it. They can be nested in any way, so each one doubles the combinations that need fillers.
 fn rules(extra: Size = 0) -> Rules {
-  var statements: List<Text> = ["break", "return", "pass", "import", "call", "if", "while", "def"]
-  for at in 0..extra { statements.extend(["with{at}", "only{at}", "never{at}"]) }
+  var names = copy statements.names
+  for at in 0..extra { names.extend(["with{at}", "only{at}", "never{at}"]) }
 
-  loop_body = Slot.many("body", statements, min: 1, opens: ["loop"])
-  function_body = Slot.many("body", statements, min: 1, opens: ["function"], closes: ["loop"])
-  var kinds: List<Kind> = [
-    Kind { name: "module", slots: [Slot.many("body", statements)] },
-    Kind { name: "break", needs: ["loop"] },
-    Kind { name: "return", needs: ["function"] },
-    Kind { name: "pass" },
-    Kind { name: "import", bans: ["function"] },
-    Kind { name: "call" },
-    Kind { name: "if", slots: [Slot.many("body", statements, min: 1)] },
-    Kind { name: "while", slots: [loop_body, Slot.many("else", statements)] },
-    Kind { name: "def", slots: [function_body] },
-  ]
-
+  var kinds = statements.kinds(names)
   for at in 0..extra {
-    names: List<Text> = ["s{at}"]
-    body = Slot.many("body", statements, min: 1, opens: names)
-    kinds.push(Kind { name: "with{at}", slots: [body] })
-    kinds.push(Kind { name: "only{at}", needs: names })
-    kinds.push(Kind { name: "never{at}", bans: names })
+    surrounding: List<Text> = ["s{at}"]
+    body = Slot.many("body", names, min: 1, opens: surrounding)
+    kinds.push(Kind { name: "with{at}", slots: [body], filler_text: "" })
+    kinds.push(Kind { name: "only{at}", needs: surrounding, filler_text: "" })
+    kinds.push(Kind { name: "never{at}", bans: surrounding, filler_text: "" })
   }
 
-  Rules.new(["module"], kinds.map(kind => Kind { ..kind, filler_text: "" }))
+  Rules.new(["module"], kinds)
 }
 
 fn block(kind: Str, take body: List<Node>) -> Node {
-  var node = Node { kind, slots: [body] }
+  var node = holding(kind, body)
   if kind == "while" { node.slots.push([]) }
   node
 }

@@ -1,7 +1,7 @@
 import treeshrink { Kind, Node, Outcome, Rules, Slot, shrink }
 import ./language { add, crashes_on, define, negate, number, print, program, rules, say }
 import ./language { variable, when }
-import ./statements
+import ./support/statements
 import ./support/trees { crashes_if, has_node }
 
 fn crashes_on_kind(root: Node, kind: Str) -> Outcome {

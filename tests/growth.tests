@@ -1,7 +1,7 @@
 // Families of trees that can be built at any size. test/growth.py counts the work that each takes
 // at two sizes, to see how fast it grows. Each call that it makes returns whether it did its job.
 import treeshrink { Kind, Node, Reach, Rules, Slot, find_flaw, shrink }
-import ./statements
+import ./support/statements
 import ./support/trees { crashes_if }
 
 // How the links of a chain are named. With `twice`, another scope has a chain with the same names.

@@ -1,31 +1,9 @@
-import treeshrink { Kind, Node, OwnFiller, Rules, RulesError, Shrunk, Slot, apply, shrink }
-import ./language { number }
-import ./statements
+import treeshrink { Kind, Node, OwnFiller, RulesError, Shrunk, Slot, apply, shrink }
+import ./support/assignments {
+  Assignments, assign, assigns, blank, defining, module, named, number, pair, terms, using,
+}
+import ./support/statements
 import ./support/trees { crashes_if, has_node }
-
-const terms: List<Text> = ["number", "name", "pair"]
-const blank = OwnFiller { kind: "name", text: "_" }
-
-// A language of assignments, whose `target` has its own filler.
-data Assignments {
-  target: Slot = Slot.one("target", terms, filler: blank),
-  value: Slot = Slot.one("value", terms),
-  name: Kind = Kind { name: "name" },
-}
-
-fn Assignments.rules(self) -> Rules {
-  pair_slots = [Slot.one("left", terms), Slot.one("right", terms)]
-  Rules.new(
-    ["module"],
-    [
-      Kind { name: "module", slots: [Slot.many("body", ["assign"])], filler_text: "" },
-      Kind { name: "assign", slots: [@target, @value], filler_text: "" },
-      Kind { name: "pair", slots: pair_slots, filler_text: "" },
-      Kind { name: "number", filler_text: "0" },
-      @name,
-    ],
-  )
-}
 
 fn target_with(kind: Str) -> Slot {
   Slot.one("target", terms, filler: OwnFiller { kind, text: "" })
@@ -88,17 +66,12 @@ test "every other mistake in the rules is reported before a bad own filler" {
   panic("the rules weren't refused")
 }
 
-fn module(body: [Node]) -> Node { Node { kind: "module", slots: [copy body] } }
-fn assign(target: Node, value: Node) -> Node { Node { kind: "assign", slots: [[target], [value]] } }
-fn pair(left: Node, right: Node) -> Node { Node { kind: "pair", slots: [[left], [right]] } }
-fn named(text: Str) -> Node { Node { kind: "name", text } }
-
 // A module of one assignment.
 fn only(target: Node, value: Node) -> Node { module([assign(target, value)]) }
 fn one_two() -> Node { pair(number(1), number(2)) }
 
 fn has_text(root: Node, text: Str) -> Bool { has_node(root, node => node.text == text) }
-fn assigns_seven(root: Node) -> Bool { root.slots[0].any(each => each.slots[1] == [number(7)]) }
+fn assigns_seven(root: Node) -> Bool { assigns(root, number(7)) }
 
 fn needs_both_or_neither(root: Node) -> Bool {
   assigns_seven(root) and has_text(root, "1") == has_text(root, "2")
@@ -207,9 +180,6 @@ test "an own filler is only used where it fits, and what its slot opens counts" 
   expect found.shrunk.tree == only(expected, number(7))
   expect found.shown.any(root => has_text(root, "_")) == fits
 }
-
-fn defining(name: Str) -> Node { Node { ..named(name), defines: [name] } }
-fn using(name: Str) -> Node { Node { ..named(name), uses: [name] } }
 
 // `x = 1` and then `x = 7`, where the second `x` is a use of the first.
 fn reassigned() -> Node {

@@ -1,35 +1,10 @@
 // Neighboring siblings that can only be deleted together.
 import random { Rng }
-import treeshrink { Kind, Node, Outcome, Reduction, Rules, Shrunk, Slot, Step, shrink }
+import treeshrink { Node, Reduction, Shrunk, Step, shrink }
 import ./model
+import ./support/stack_code { block, block_rules, code_of, code_with_two_bugs, run_code }
 import ./support/trees { crashes_if }
 
-fn block_rules(least: Size = 0) -> Rules {
-  Rules.new(
-    ["block"],
-    [
-      Kind { name: "block", slots: [Slot.many("code", ["instruction"], min: least)] },
-      Kind { name: "instruction" },
-    ],
-  )
-}
-
-fn block(code: Str) -> Node {
-  Node { kind: "block", slots: [code.words().map(text => Node { kind: "instruction", text })] }
-}
-
-fn run_code(root: Node) -> Outcome {
-  var depth = 0
-  for instruction in root.slots[0] {
-    depth += Int(instruction.text == "push") - Int(instruction.text == "pop")
-    if depth < 0 { break }
-  }
-
-  if depth != 0 { return :failed("unbalanced") }
-  crashes_if(root.slots[0].count(each => each.text == "bug") == 2)
-}
-
-fn code_of(root: Node) -> Text { root.slots[0].map(each => each.text).join(" ") }
 fn shrunk_code(code: Str) -> Text { code_of(shrink(block(code), block_rules(), run_code).tree) }
 
 test "a push and a pop go together if they're neighbors" {
@@ -49,20 +24,9 @@ test "a run isn't deleted if that would leave its slot too empty" {
   expect shrunk.tree == original
 }
 
-fn balanced_code(edit rng: Rng, length: Size) -> Text {
-  var code = "", depth = 0
-  for done in 0..length {
-    pushes = depth == 0 or (depth < length - done and rng.below(2) == 0)
-    code.add(if pushes { "push " } else { "pop " })
-    depth += if pushes { 1 } else { -1 }
-  }
-
-  code
-}
-
 test "nothing is left of the balanced code around two bugs" (seed: u64) {
   var rng = random.new(seed)
-  expect shrunk_code(List.filled_by(3, _ => balanced_code(edit rng, 200)).join("bug ")) == "bug bug"
+  expect shrunk_code(code_with_two_bugs(edit rng, 200)) == "bug bug"
 }
 
 // Shrinks the first of some blocks, with a test that fails on just those.

@@ -1,7 +1,7 @@
 import treeshrink {
   Flaw, Kind, Node, Rules, RulesError, Shrunk, Slot, Step, apply, find_flaw, shrink,
 }
-import ./statements { parse, rules, rules_with }
+import ./support/statements { parse, rules, rules_with }
 import ./support/trees { crashes_if, edit_texts, has_node, holding }
 
 fn flaw_text(root: Node, given: Rules) -> Text {

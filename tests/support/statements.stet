@@ -1,9 +1,10 @@
 // A language of statements, for the tests of surroundings.
-import treeshrink { Kind, Node, Outcome, Rules, Slot }
+import treeshrink { Kind, Node, Rules, Slot }
 
-const statements: List<Text> = ["break", "return", "pass", "import", "call", "if", "while", "def"]
+pub const names: List<Text> = ["break", "return", "pass", "import", "call", "if", "while", "def"]
 
-pub fn kinds() -> List<Kind> {
+// `statements` has the kinds that each slot accepts.
+pub fn kinds(statements: [Text] = names) -> List<Kind> {
   loop_body = Slot.many("body", statements, min: 1, opens: ["loop"])
   function_body = Slot.many("body", statements, min: 1, opens: ["function"], closes: ["loop"])
   [
