@@ -3,6 +3,30 @@ import random { Rng }
 import treeshrink { Kind, Node, OwnFiller, Rules, Slot, find_flaw }
 import ./model { Model, count, flat_list }
 
+// What sort of tree to draw.
+pub type Style = no_uses | some_uses | many_uses | repeating
+
+// A well-formed tree and its rules, both as the model has them and as the package does.
+pub data Drawn { plain: Model, rules: Rules, original: Node }
+
+// The test that calls this runs with own fillers and without, and likewise with surroundings.
+pub fn rules_and_tree(edit rng: Rng, style: Style, tries_surroundings: Bool = true) -> Drawn {
+  var plain = random_model(edit rng)
+  var original = match style {
+    :no_uses => tree_without_uses(edit rng, plain, 30)
+    :some_uses => tree_with_uses(edit rng, plain)
+    :many_uses => tree_with_uses(edit rng, plain, tries: 200)
+    :repeating => repeating_tree(edit rng, plain)
+  }
+
+  if tries_surroundings and each(false, true) {
+    add_surroundings(edit rng, edit plain, edit original)
+  }
+
+  if each(false, true) { add_own_fillers(edit rng, edit plain) }
+  Drawn { rules: Rules.new(plain.roots, plain.kinds), plain, original }
+}
+
 // Each slot's first kind comes before its owner, so that a tree can always be brought to an end.
 pub fn random_model(edit rng: Rng) -> Model {
   names = List.filled_by(2 + rng.below(4), at => "k{at}")
@@ -69,13 +93,14 @@ fn add_use(edit rng: Rng, edit node: Node) {
   node.uses.extend(random_names(edit rng))
 }
 
-pub fn tree_without_uses(edit rng: Rng, plain: Model, rough_size: Int) -> Node {
+fn tree_without_uses(edit rng: Rng, plain: Model, rough_size: Int) -> Node {
   var budget = rough_size
   random_tree(edit rng, plain, plain.roots[0], edit budget)
 }
 
 // Makes a well-formed tree. On the way, it checks that the package and the model agree on each use.
-pub fn tree_with_uses(edit rng: Rng, plain: Model, rules: Rules, tries: Size = 16) -> Node {
+pub fn tree_with_uses(edit rng: Rng, plain: Model, tries: Size = 16) -> Node {
+  rules = Rules.new(plain.roots, plain.kinds)
   var root = tree_without_uses(edit rng, plain, 12)
   for _ in 0..tries {
     var changed = copy root
@@ -91,7 +116,7 @@ pub fn tree_with_uses(edit rng: Rng, plain: Model, rules: Rules, tries: Size = 1
 
 // Makes a well-formed tree with parts that are equal, or nearly so. It copies subtrees to other
 // places, often inside themselves, and now and then changes the copy a little.
-pub fn repeating_tree(edit rng: Rng, plain: Model) -> Node {
+fn repeating_tree(edit rng: Rng, plain: Model) -> Node {
   var root = tree_without_uses(edit rng, plain, 3)
   for _ in 0..30 {
     flat = flat_list(root)
@@ -114,7 +139,7 @@ pub fn repeating_tree(edit rng: Rng, plain: Model) -> Node {
 }
 
 // Adds up to three surroundings to some rules, in such a way that a tree stays well formed.
-pub fn add_surroundings(edit rng: Rng, edit plain: Model, edit root: Node) {
+fn add_surroundings(edit rng: Rng, edit plain: Model, edit root: Node) {
   plain.surroundings = List.filled_by(1 + rng.below(3), at => "s{at}")
   for name in plain.surroundings {
     for edit kind in plain.kinds {
@@ -171,7 +196,7 @@ fn split_kind(edit rng: Rng, edit plain: Model, edit root: Node) {
 
 // Gives some slots their own fillers. Now and then that's of a new kind, which has no filler text,
 // isn't in the tree, and may not fit.
-pub fn add_own_fillers(edit rng: Rng, edit plain: Model) {
+fn add_own_fillers(edit rng: Rng, edit plain: Model) {
   var spare = Kind { name: "spare" }
   if rng.below(2) == 0 { spare.slots.push(Slot.many("slot", ["k0"])) }
   for name in plain.surroundings {

@@ -1,5 +1,5 @@
 import random { Rng }
-import treeshrink { Edit, Node, Rules, Step, apply }
+import treeshrink { Edit, Node, Step, apply }
 import ./drawing
 import ./language { add, number, program, say, when }
 import ./model { Flat }
@@ -63,7 +63,7 @@ fn random_path(edit rng: Rng, flat: [Flat]) -> List<Step> {
 test "apply agrees with the model on any edit of any tree" (seed: u64) {
   var rng = random.new(seed)
   plain = drawing.random_model(edit rng)
-  root = drawing.tree_with_uses(edit rng, plain, Rules.new(plain.roots, plain.kinds))
+  root = drawing.tree_with_uses(edit rng, plain)
   flat = model.flat_list(root)
   for _ in 0..10 {
     at = random_path(edit rng, flat)

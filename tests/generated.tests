@@ -2,9 +2,7 @@
 import random
 import treeshrink { Node, Outcome, Rules, apply, shrink }
 import xxh
-import ./drawing {
-  add_own_fillers, add_surroundings, random_model, random_text, repeating_tree, tree_with_uses,
-}
+import ./drawing { Drawn, random_text, rules_and_tree }
 import ./model { count }
 import ./support/trees { crashes_if, has_node }
 
@@ -21,11 +19,8 @@ fn erratic_test(root: Node, original: Node, needed: [Text], odds: Int) -> Outcom
 }
 
 test "every rule holds, for any rules, tree and test" (seed: u64) {
-  var rng = random.new(seed), plain = random_model(edit rng)
-  var original = tree_with_uses(edit rng, plain, Rules.new(plain.roots, plain.kinds))
-  if each(false, true) { add_surroundings(edit rng, edit plain, edit original) }
-  if each(false, true) { add_own_fillers(edit rng, edit plain) }
-  rules = Rules.new(plain.roots, plain.kinds)
+  var rng = random.new(seed)
+  Drawn { plain, rules, original } = rules_and_tree(edit rng, :some_uses)
   needed = List
     .filled_by(rng.below(4), _ => random_text(edit rng))
     .filter(text => has_node(original, node => node.text == text))
@@ -76,11 +71,8 @@ test "every rule holds, for any rules, tree and test" (seed: u64) {
 }
 
 test "a stop check only cuts a search short, and changes nothing if it never says yes" (seed: u64) {
-  var rng = random.new(seed), plain = random_model(edit rng)
-  var original = tree_with_uses(edit rng, plain, Rules.new(plain.roots, plain.kinds))
-  if each(false, true) { add_surroundings(edit rng, edit plain, edit original) }
-  if each(false, true) { add_own_fillers(edit rng, edit plain) }
-  rules = Rules.new(plain.roots, plain.kinds)
+  var rng = random.new(seed)
+  Drawn { rules, original, .. } = rules_and_tree(edit rng, :some_uses)
   odds = 1 + rng.below(12)
   var all_shown = List<Node>()
   whole = shrink(original, rules, root => {
@@ -117,17 +109,22 @@ test "a stop check only cuts a search short, and changes nothing if it never say
   expect shrunk.tree == failing.last() and shrunk.reductions == whole.reductions[..failing.size - 1]
 }
 
-test "each deletion is mended as the model says, in trees that are full of uses" (seed: u64) {
-  var rng = random.new(seed), plain = random_model(edit rng)
-  original = tree_with_uses(edit rng, plain, Rules.new(plain.roots, plain.kinds), tries: 200)
-  if each(false, true) { add_own_fillers(edit rng, edit plain) }
-  rules = Rules.new(plain.roots, plain.kinds)
+// Returns each tree that's tested in a search where only the original fails.
+fn all_candidates(original: Node, rules: Rules) -> List<Node> {
   var shown = List<Node>()
   _ = shrink(original, rules, root => {
     shown.push(root)
     crashes_if(root == original)
   })
 
+  shown
+}
+
+test "each deletion is mended as the model says, in trees that are full of uses" (seed: u64) {
+  // A deletion misplaces nothing, and surroundings would double the time that this takes.
+  var rng = random.new(seed)
+  Drawn { plain, rules, original } = rules_and_tree(edit rng, :many_uses, tries_surroundings: false)
+  shown = all_candidates(original, rules)
   fillers = plain.fillers(original)
   for each in model.flat_list(original) {
     // No slot that's drawn is too large for all of its runs to be tried.
@@ -139,16 +136,9 @@ test "each deletion is mended as the model says, in trees that are full of uses"
 }
 
 test "no candidate is mistaken for another, in trees that repeat themselves" (seed: u64) {
-  var rng = random.new(seed), plain = random_model(edit rng)
-  var original = repeating_tree(edit rng, plain)
-  if each(false, true) { add_surroundings(edit rng, edit plain, edit original) }
-  if each(false, true) { add_own_fillers(edit rng, edit plain) }
-  var shown = List<Node>()
-  _ = shrink(original, Rules.new(plain.roots, plain.kinds), root => {
-    shown.push(root)
-    crashes_if(root == original)
-  })
-
+  var rng = random.new(seed)
+  Drawn { plain, rules, original } = rules_and_tree(edit rng, :repeating)
+  shown = all_candidates(original, rules)
   fillers = plain.fillers(original)
   for neighbor in plain.neighbors(original, fillers) {
     if neighbor.size() >= original.size() { continue }

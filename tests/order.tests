@@ -1,9 +1,7 @@
 // Checks on random rules and trees that the search tackles large subtrees first.
 import random { Rng }
 import treeshrink { Edit, Kind, Node, Rules, Slot, Step, shrink }
-import ./drawing {
-  add_own_fillers, add_surroundings, random_model, tree_with_uses, tree_without_uses,
-}
+import ./drawing { Drawn, rules_and_tree }
 import ./model { Filler, Flat, Model, count, flat_list }
 import ./support/trees { count_nodes, crashes_if, edit_texts }
 
@@ -29,11 +27,8 @@ fn first_tries(plain: Model, flat: [Flat], each: Flat, fillers: [Filler]) -> Lis
 }
 
 test "a part isn't tried until each larger one has been deleted and filled" (seed: u64) {
-  var rng = random.new(seed), plain = random_model(edit rng)
-  var original = tree_with_uses(edit rng, plain, Rules.new(plain.roots, plain.kinds))
-  if each(false, true) { add_surroundings(edit rng, edit plain, edit original) }
-  if each(false, true) { add_own_fillers(edit rng, edit plain) }
-  rules = Rules.new(plain.roots, plain.kinds)
+  var rng = random.new(seed)
+  Drawn { plain, rules, original } = rules_and_tree(edit rng, :some_uses)
 
   // Only one candidate has the bug, so the reduction says what that candidate was aimed at.
   passing = rng.below(2 * count(original))
@@ -59,16 +54,10 @@ test "a part isn't tried until each larger one has been deleted and filled" (see
 fn needed_count(root: Node) -> Int { count_nodes(root, node => node.defines.has("a")) }
 
 test "no step settles for a small part while a larger one could just be deleted" (seed: u64) {
-  var rng = random.new(seed), plain = random_model(edit rng)
-  var original = tree_without_uses(edit rng, plain, 30)
-  if each(false, true) { add_surroundings(edit rng, edit plain, edit original) }
-  if each(false, true) { add_own_fillers(edit rng, edit plain) }
+  var rng = random.new(seed)
+  Drawn { plain, rules, original } = rules_and_tree(edit rng, :no_uses)
   needed = needed_count(original)
-  shrunk = shrink(
-    original,
-    Rules.new(plain.roots, plain.kinds),
-    root => crashes_if(needed_count(root) == needed),
-  )
+  shrunk = shrink(original, rules, root => crashes_if(needed_count(root) == needed))
   var current = copy original
   for reduction in shrunk.reductions {
     change = reduction.edits[0]
