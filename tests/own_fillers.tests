@@ -1,9 +1,9 @@
-import treeshrink { Kind, Node, OwnFiller, RulesError, Shrunk, Slot, apply, shrink }
+import treeshrink { Kind, Node, OwnFiller, Rules, RulesError, Shrunk, Slot, apply, shrink }
 import ./support/assignments {
   Assignments, assign, assigns, blank, defining, module, named, number, pair, terms, using,
 }
 import ./support/statements
-import ./support/trees { crashes_if, has_node }
+import ./support/trees { crashes_if, has_node, holding }
 
 fn target_with(kind: Str) -> Slot {
   Slot.one("target", terms, filler: OwnFiller { kind, text: "" })
@@ -92,8 +92,8 @@ fn Assignments.search(self, original: Node, fails_on: fn(Node) -> Bool) -> Searc
   Search { shrunk, shown }
 }
 
-fn Search.steps(self) -> List<Text> {
-  @shrunk.reductions.map(step => {
+fn steps(shrunk: Shrunk) -> List<Text> {
+  shrunk.reductions.map(step => {
     "{step.size_before} -> {step.size_after}: {step.edits.map(change => "{change}").join(", ")}"
   })
 }
@@ -104,7 +104,7 @@ test "a slot's own filler is its first choice, whatever the order of its kinds" 
   if each(false, true) { given.name.filler_text = "n" }
   found = given.search(only(one_two(), number(7)), needs_both_or_neither)
   expect found.shrunk.tree == only(named("_"), number(7))
-  expect found.steps() == ["6 -> 4: fill /0.0/0.0 with name"]
+  expect steps(found.shrunk) == ["6 -> 4: fill /0.0/0.0 with name"]
 }
 
 test "without its own filler, a slot takes the usual one" {
@@ -189,7 +189,7 @@ fn reassigned() -> Node {
 test "a dangling use is mended with its slot's own filler" {
   found = Assignments {}.search(reassigned(), assigns_seven)
   expect found.shrunk.tree == only(named("_"), number(7))
-  expect found.steps() == ["7 -> 4: delete /0.0, fill /0.0/0.0 with name"]
+  expect steps(found.shrunk) == ["7 -> 4: delete /0.0, fill /0.0/0.0 with name"]
 }
 
 test "mending has one try, even if the own filler loses the failure" {
@@ -203,7 +203,7 @@ test "mending takes the slot's smallest filler where its own doesn't fit" {
   original = module([assign(number(1), defining("x")), assign(use, number(7))])
   found = storing(false).search(original, assigns_seven)
   expect found.shrunk.tree == only(number(0), number(7))
-  expect found.steps() == ["7 -> 4: delete /0.0, fill /0.0/0.0 with number"]
+  expect steps(found.shrunk) == ["7 -> 4: delete /0.0, fill /0.0/0.0 with number"]
 }
 
 test "a node that a hoist misplaces is mended with its slot's own filler" {
@@ -225,7 +225,7 @@ test "a larger filler takes a slot's own, even if the slot has no other" {
     (only(defining("x"), pair(number(3), number(4))), only(named("_"), number(0)))
   found = given.search(original, root => root == original or root == wanted)
   expect found.shrunk.tree == wanted
-  expect found.steps() == ["6 -> 4: fill /0.0 with assign"]
+  expect steps(found.shrunk) == ["6 -> 4: fill /0.0 with assign"]
 }
 
 test "a larger filler has an own filler for each child that a slot requires, and no more" {
@@ -242,4 +242,21 @@ test "a larger filler only takes an own filler that fits there" {
   (original, wanted) = (only(number(1), one_two()), only(target, number(0)))
   found = storing(fits).search(original, root => root == original or root == wanted)
   expect found.shrunk.tree == wanted
+}
+
+test "a hoist can move an own filler to another slot, once it's in the tree" {
+  inner: List<Text> = ["name", "wrap"]
+  kinds = [
+    Kind { name: "box", slots: [Slot.one("item", inner)] },
+    Kind { name: "wrap", slots: [Slot.one("item", inner, filler: blank)] },
+    Kind { name: "name" },
+  ]
+
+  original = holding("box", [holding("wrap", [holding("wrap", [defining("x")])])])
+  shrunk = shrink(original, Rules.new(["box"], kinds), root => {
+    crashes_if(root == original or has_text(root, "_"))
+  })
+
+  expect shrunk.tree == holding("box", [named("_")])
+  expect steps(shrunk) == ["4 -> 3: fill / with box", "3 -> 2: hoist /0.0/0.0 to /0.0"]
 }
