@@ -4,7 +4,7 @@ pub module
 
 import ./src/editing
 import ./src/edits
-import ./src/fillers { Workshop }
+import ./src/fillers { work_out }
 import ./src/fingerprint
 import ./src/flaws
 import ./src/grammar
@@ -121,20 +121,7 @@ pub fn shrink<E>(
 
   var best = Shrunk { tree: original, failure }
   var seen = Set.of([fingerprint.of(original)])
-  var workshop = Workshop(original, rules)
-  while workshop.work() {
-    invariant identical(workshop.rules, rules)
-    decreases (
-      workshop.stages_left(),
-      workshop.room_left(),
-      workshop.passes_left(),
-      workshop.places_left(),
-    )
-
-    if should_stop() { return Shrunk { ..best, was_stopped: true } }
-  }
-
-  fillers = workshop.finish()
+  fillers = work_out(original, rules, should_stop) else return Shrunk { ..best, was_stopped: true }
   var plan = Plan(original, rules)
   while plan.next(fillers) is some(turn) {
     // A tree that was tested before would have the same fingerprint now, and so be skipped.

@@ -9,12 +9,31 @@ import ./tree { Node, Step }
 // Returns the surroundings of the nodes in a slot, given those of their parent. They're sorted, so
 // that it doesn't matter in what order they were opened.
 pub fn within(slot: Slot, inside: [Text]) -> List<Text> {
+  claim result == listed_within(slot, inside)
   claim every name: Text {
     result.has(name) == holds_inside(slot, name, inside.has(name))
   }
 
   kept = inside.filter(name => not slot.opens.has(name) and not slot.closes.has(name))
   (kept + slot.opens).sorted()
+}
+
+// What `within` returns, for claims to use. If they called it, each proof that relies on them would
+// have to assume that it returns.
+pub spec fn listed_within(slot: Slot, inside: [Text]) -> [Text]? {
+  opaque
+
+  claim if result is some(inner) {
+    inner.size <= Size.max_items() and every name: Text {
+      inner.has(name) == holds_inside(slot, name, inside.has(name))
+    }
+  }
+
+  all = inside.filter(name => not slot.opens.has(name) and not slot.closes.has(name)) + slot.opens
+
+  // No list can be this long, so the code would have run out of memory.
+  if all.size > Size.max_items() { return none }
+  all.sorted()
 }
 
 // Returns the surroundings of each node in an outline.
@@ -46,7 +65,7 @@ pub fn one_slot_below(inside: [Text], rules: Rules) -> List<List<Text>> {
 pub spec fn leads_into(inside: [Text], known: [List<Text>], rules: Rules) -> Bool {
   every _, kind in rules.kinds {
     every slot in kind.slots {
-      within(slot, inside) returns _ and known.has(within(slot, inside))
+      listed_within(slot, inside) is some(inner) and known.has(inner)
     }
   }
 }

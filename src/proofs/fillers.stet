@@ -1,4 +1,4 @@
-// Why the table of fillers stops improving, and why its fillers are then the smallest.
+// Why the tables stop improving, and why their fillers are then the smallest.
 part of fillers
 
 spec fn has_texts(texts: Map<Text, Text>, original: Node, rules: Rules) -> Bool {
@@ -30,25 +30,29 @@ spec fn covers_owned(owned: Map<OwnFiller, Own>, rules: Rules) -> Bool {
   }
 }
 
-// A round adds a kind to the table, which has limited room, or else makes a filler smaller.
+// Whether the tables have gained a kind, for which their room is limited, or else a smaller filler.
 spec fn has_improved(before: Fillers, now: Fillers) -> Bool {
   now.room() < before.room()
     or (now.room() == before.room() and now.total_size() < before.total_size())
 }
 
-// Whether there are tables for the same places, in which no filler has gone or grown.
+spec fn has_same_tables(now: Fillers, before: Fillers) -> Bool {
+  every inside: List<Text> { now.tables.has(inside) == before.tables.has(inside) }
+}
+
+// Whether the tables are for the same surroundings, and no filler in them has gone or grown.
 spec fn is_no_worse(now: Fillers, before: Fillers) -> Bool {
-  every place: List<Text> {
-    now.tables.has(place) == before.tables.has(place) and every kind: Text {
-      if before.get(kind, place) is some(was) {
-        now.get(kind, place) is some(filler) and filler.size <= was.size
+  every inside: List<Text> {
+    now.tables.has(inside) == before.tables.has(inside) and every kind: Text {
+      if before.get(kind, inside) is some(was) {
+        now.get(kind, inside) is some(filler) and filler.size <= was.size
       }
     }
   }
 }
 
-spec fn Fillers.has_places(self, places: [List<Text>]) -> Bool {
-  every inside: List<Text> { @tables.has(inside) == places.has(inside) }
+spec fn Fillers.has_tables(self, combinations: [List<Text>]) -> Bool {
+  every inside: List<Text> { @tables.has(inside) == combinations.has(inside) }
 }
 
 spec fn Fillers.room(self) -> Int {
@@ -65,14 +69,14 @@ spec fn Fillers.total_size(self) -> Int {
 
 // The first choice for a slot, if the node that it belongs to is `inside` these surroundings.
 spec fn Fillers.child_for(self, slot: Slot, inside: [Text]) -> Filler? {
-  if within(slot, inside) returns _ { @first_choice(slot, within(slot, inside)) } else { none }
+  @first_choice(slot, try listed_within(slot, inside))
 }
 
 spec fn Fillers.can_fill(self, slot: Slot, inside: [Text]) -> Bool {
   slot.min == 0 or @child_for(slot, inside) is not none
 }
 
-// How many nodes it takes to fill a slot from the table.
+// How many nodes it takes to fill a slot from the tables.
 spec fn Fillers.cost(self, slot: Slot, inside: [Text]) -> Int {
   claim result >= 0
 
@@ -85,54 +89,101 @@ spec fn Fillers.can_build(self, kind: Kind, inside: [Text], limit: Int) -> Bool 
     and 1 + kind.slots.sum(slot => @cost(slot, inside)) <= limit
 }
 
-spec fn Fillers.cannot_improve(self, name: Text, inside: [Text], most: Size, rules: Rules) -> Bool {
-  rules.kinds.get(name) is some(kind) and not @can_build(kind, inside, @limit(name, inside, most))
+spec fn Workshop.cannot_improve(self, name: Text, inside: [Text]) -> Bool {
+  @fillers.rules.kinds.get(name) is some(kind)
+    and not @fillers.can_build(kind, inside, @limit(name, inside))
 }
 
-spec fn Fillers.is_settled(
-  self,
-  inside: [Text],
-  texts: Map<Text, Text>,
-  most: Size,
-  rules: Rules,
-) -> Bool {
-  every name, _ in texts { @cannot_improve(name, inside, most, rules) }
+spec fn Workshop.is_settled(self, inside: [Text]) -> Bool {
+  every name, _ in @texts { @cannot_improve(name, inside) }
 }
 
-proof fn settled_are_smallest(fillers: Fillers, texts: Map<Text, Text>, most: Size, rules: Rules) {
-  require identical(fillers.rules, rules), has_texts(texts, fillers.original, rules)
-  require most == node_count(fillers.original), fillers.covers_slots(rules)
-  require every place, _ in fillers.tables { fillers.is_settled(place, texts, most, rules) }
+spec fn Workshop.is_for(self, original: Node, rules: Rules) -> Bool {
+  @fillers.original == original and identical(@fillers.rules, rules)
+}
+
+// What the passes so far have achieved. It holds between steps.
+spec fn Workshop.is_on_course(self) -> Bool {
+  opaque
+
+  explored = if @stage is :exploring { @at } else { @combinations.size }
+  @combinations.has([])
+    and (every at in 0..explored {
+      surroundings.leads_into(@combinations[at], @combinations, @fillers.rules)
+    })
+    and match @stage {
+      :exploring => true
+      :improving(has_changed) => has_changed
+        or every at in 0..@at { @is_settled(@combinations[at]) }
+      :rebuilding(size, next_size) => @fillers.are_smallest()
+        and if next_size is some(next) { next > size }
+      :done => @fillers.are_smallest()
+    }
+}
+
+// The work that's left goes down with each step.
+spec fn Workshop.is_ahead_of(self, earlier: Workshop) -> Bool {
+  (@stages_left(), @room_left(), @passes_left(), @steps_left())
+    < (earlier.stages_left(), earlier.room_left(), earlier.passes_left(), earlier.steps_left())
+}
+
+spec fn Workshop.stages_left(self) -> Int {
+  match @stage {
+    :exploring => 3
+    :improving(_) => 2
+    :rebuilding(..) => 1
+    :done => 0
+  }
+}
+
+spec fn Workshop.room_left(self) -> Int {
+  if @stage is :improving(_) { @fillers.room() } else { 0 }
+}
+
+spec fn Workshop.passes_left(self) -> Int {
+  match @stage {
+    :improving(has_changed) => 2 * @fillers.total_size() + Int(has_changed)
+    :rebuilding(size, _) => Size.largest() - size
+    :exploring | :done => 0
+  }
+}
+
+spec fn Workshop.steps_left(self) -> Int { Size.max_items() - @at }
+
+spec fn Workshop.has_settled(self) -> Bool {
+  every inside, _ in @fillers.tables { @is_settled(inside) }
+}
+
+proof fn settled_are_smallest(workshop: Workshop) {
+  spec fillers = workshop.fillers
+
+  require fillers.covers_slots(), workshop.has_settled()
+
   claim fillers.are_smallest()
 
   prove every inside, _ in fillers.tables {
     every other: Node {
-      if could_fill(other, fillers.original, rules)
-          and fits(other, inside, rules)
-          and node_count(other) <= most {
+      if could_fill(other, fillers.original, fillers.rules)
+          and fits(other, inside, fillers.rules)
+          and node_count(other) <= workshop.most {
         fillers.matches_or_beats(other, inside)
       }
     }
   } by {
-    settled_is_minimal(fillers, other, inside, texts, most, fillers.original, rules)
+    settled_is_minimal(workshop, other, inside)
   }
 }
 
-// The table is at least as good as each child of `other`, so it could build a node that's as small
-// as `other`. That didn't improve it.
-proof fn settled_is_minimal(
-  fillers: Fillers,
-  other: Node,
-  inside: [Text],
-  texts: Map<Text, Text>,
-  most: Size,
-  original: Node,
-  rules: Rules,
-) {
-  require identical(fillers.rules, rules)
-  require has_texts(texts, original, rules), fillers.tables.has(inside), fillers.covers_slots(rules)
-  require every place, _ in fillers.tables { fillers.is_settled(place, texts, most, rules) }
-  require could_fill(other, original, rules), fits(other, inside, rules), node_count(other) <= most
+// The tables are at least as good as each child of `other`, so they could build a node that's as
+// small as `other`. That didn't improve them.
+proof fn settled_is_minimal(workshop: Workshop, other: Node, inside: [Text]) {
+  spec fillers = workshop.fillers
+  spec rules = fillers.rules
+
+  require fillers.tables.has(inside), fillers.covers_slots(), workshop.has_settled()
+  require could_fill(other, fillers.original, rules), fits(other, inside, rules)
+  require node_count(other) <= workshop.most
+
   claim fillers.matches_or_beats(other, inside)
 
   kind = rules.kinds[other.kind]
@@ -141,28 +192,69 @@ proof fn settled_is_minimal(
     fillers.can_fill(kind.slots[at], inside)
       and fillers.cost(kind.slots[at], inside) <= children.sum(child => node_count(child))
   } by {
-    prove within(kind.slots[at], inside) returns _
-    if within(kind.slots[at], inside) returns inner {
-      prove fillers.tables.has(inner)
-      prove every child in children { fits(child, inner, rules) }
-      prove every child in children {
-        fillers.own(kind.slots[at], inner) is not none or fillers.matches_or_beats(child, inner)
+    prove every child in children { fillers.has_match_for(child) } by {
+      prove every inner, _ in fillers.tables {
+        if could_fill(child, fillers.original, rules) and fits(child, inner, rules) {
+          fillers.matches_or_beats(child, inner)
+        }
       } by {
-        if is_own(child, kind.slots[at], rules) {
-          placing.fits_by_parts(child, inner, rules)
-        } else {
-          settled_is_minimal(fillers, child, inner, texts, most, original, rules)
+        if could_fill(child, fillers.original, rules) and fits(child, inner, rules) {
+          settled_is_minimal(workshop, child, inner)
         }
       }
-
-      slot_costs_no_more(fillers, kind.slots[at], inner, children)
     }
+
+    slot_can_be_filled(fillers, kind, kind.slots[at], inside, children)
   }
 
   prove kind.slots.sum(slot => fillers.cost(slot, inside))
     <= other.slots.sum(children => children.sum(child => node_count(child)))
   prove fillers.can_build(kind, inside, node_count(other))
-  prove fillers.cannot_improve(other.kind, inside, most, rules)
+  prove workshop.cannot_improve(other.kind, inside)
+}
+
+// Whether each table in which a subtree could be a filler has one of its kind that's no larger.
+spec fn Fillers.has_match_for(self, node: Node) -> Bool {
+  every inside, _ in @tables {
+    if could_fill(node, @original, @rules) and fits(node, inside, @rules) {
+      @matches_or_beats(node, inside)
+    }
+  }
+}
+
+proof fn slot_can_be_filled(
+  fillers: Fillers,
+  kind: Kind,
+  slot: Slot,
+  inside: [Text],
+  children: [Node],
+) {
+  spec rules = fillers.rules
+
+  require fillers.covers_slots(), fillers.tables.has(inside), children.size >= slot.min
+  require rules.kinds.get(kind.name) == kind, kind.slots.has(slot)
+  require every child in children {
+    slot.accepts.has(child.kind)
+      and fits_slot(child, slot, inside, rules)
+      and (is_own(child, slot, rules) or could_fill(child, fillers.original, rules))
+      and fillers.has_match_for(child)
+  }
+
+  claim fillers.can_fill(slot, inside)
+  claim fillers.cost(slot, inside) <= children.sum(child => node_count(child))
+
+  prove listed_within(slot, inside) is not none
+  if listed_within(slot, inside) is some(inner) {
+    prove fillers.tables.has(inner)
+    prove every child in children { fits(child, inner, rules) }
+    prove every child in children {
+      fillers.own(slot, inner) is not none or fillers.matches_or_beats(child, inner)
+    } by {
+      if is_own(child, slot, rules) { placing.fits_by_parts(child, inner, rules) }
+    }
+
+    slot_costs_no_more(fillers, slot, inner, children)
+  }
 }
 
 proof fn slot_costs_no_more(fillers: Fillers, slot: Slot, inner: [Text], children: [Node]) {
