@@ -49,6 +49,8 @@ fn parse_node(edit words: List<Text>) -> Node {
   if words.last() != "[" { return node }
   while words.pop() != "]" {
     var children = List<Node>()
+
+    // allow(may-not-terminate): each call takes a word.
     while words.last() != "]" and words.last() != "|" { children.push(parse_node(edit words)) }
 
     node.slots.push(children)
