@@ -6,6 +6,7 @@ import ./grammar { Rules, Slot }
 import ./outline { Outline, knows_children, knows_extent, knows_node, knows_order, knows_siblings }
 import ./shapes { Shapes }
 import ./slots { is_shaped }
+import ./survey { Survey }
 import ./targets { Effort, Target }
 
 // An edit of a target, without its paths. In a deep tree those are long, so they're only worked out
@@ -13,29 +14,32 @@ import ./targets { Effort, Target }
 pub type Move = delete | hoist(Target) | fill(Filler)
 
 // Returns the moves that keep to the slot rules and leave fewer nodes, those that leave fewest
-// first. `inside` has the target's surroundings.
+// first. `visited` has the targets that have had their turn on this tree.
 pub fn list(
   target: Target,
-  inside: [Text],
   effort: Effort,
-  outline: Outline,
-  shapes: Shapes,
+  visited: Set<Target>,
+  survey: Survey,
   rules: Rules,
   fillers: Fillers,
 ) -> List<Move> {
-  proved require target.fits(outline)
-    and is_shaped(outline.root, rules)
+  proved require target.fits(survey.outline)
+    and is_shaped(survey.outline.root, rules)
     and identical(fillers.rules, rules)
-    and shapes.size() == outline.entries.size
-  claim every move in result { move.fits(target, outline, rules) }
+  claim every move in result { move.fits(target, survey.outline, rules) }
 
+  Survey { outline, shapes, inside } = survey
   proof knows_extent(outline, target.first)
   var moves = List<Move>()
-  if outline.has_room(target.first, -target.count, rules) { moves.push(:delete) }
+  if outline.has_room(target.first, -target.count, rules)
+      and not repeats_deletion(target, visited, survey) {
+    moves.push(:delete)
+  }
+
   if target.count > 1 { return moves }
 
   slot = outline.slot_of(target.first, rules)
-  for filler in fillers_for(slot, inside, effort, fillers) {
+  for filler in fillers_for(slot, inside[target.first], effort, fillers) {
     if filler.size < target.size { moves.push(:fill(filler)) }
   }
 
@@ -48,6 +52,17 @@ pub fn list(
 
   moves.sort_by_int(move => move.nodes_left())
   moves
+}
+
+// Whether deleting a target would give the same tree as a deletion that has been tried. In a long
+// list of equal items nearly all would, and building each to find that out takes quadratic time.
+fn repeats_deletion(target: Target, visited: Set<Target>, survey: Survey) -> Bool {
+  Target { first, size, .. } = target
+  visited.has(target) or [first - size, first + size].any(start => {
+    Size.of(start) is some(other)
+      and visited.has(Target { ..target, first: other })
+      and survey.shapes.is_repeated(min(first, other), size, survey.outline)
+  })
 }
 
 // How many nodes the move puts in its target's place.

@@ -5,11 +5,9 @@ import ./edits { Edit }
 import ./fillers { Fillers }
 import ./grammar { Rules }
 import ./moves { Move }
-import ./outline { Outline }
 import ./retries { Retries }
-import ./shapes { Shapes }
 import ./slots { is_shaped }
-import ./surroundings
+import ./survey { Survey }
 import ./targets { Effort, Target }
 import ./tree { Node }
 
@@ -22,12 +20,8 @@ pub type Turn = attempt(Edit) | pause
 
 pub type Plan {
   rules: Rules,
-  outline: Outline,
-  shapes: Shapes,
+  survey: Survey,
   targets: List<Target>,
-
-  // The surroundings of each node.
-  inside: List<List<Text>>,
 
   // The sweep has started on this many targets. `moves` has what's left to try on the last of them.
   started: Size = 0,
@@ -42,21 +36,19 @@ pub type Plan {
   retries: Retries = Retries.new(),
   retry_count: Size = 0,
 }
-  claim is_shaped(@outline.root, @rules)
-  claim @shapes.size() == @outline.entries.size and @inside.size == @outline.entries.size
+  claim is_shaped(@survey.outline.root, @rules)
   claim @started <= @targets.size and @retry_count <= @targets.size
-  claim every target in @targets { target.fits(@outline) }
+  claim every target in @targets { target.fits(@survey.outline) }
   claim every move in @moves {
-    @started > 0 and move.fits(@targets[@started - 1], @outline, @rules)
+    @started > 0 and move.fits(@targets[@started - 1], @survey.outline, @rules)
   }
 
 pub fn Plan.new(root: Node, rules: Rules) -> Plan {
   proved require is_shaped(root, rules)
   claim result.is_for(root, rules)
 
-  outline = Outline(root)
-  inside = surroundings.of_each(outline, rules)
-  Plan { rules, targets: targets.list(outline, :quick), inside, outline, shapes: Shapes(root) }
+  survey = Survey(root, rules)
+  Plan { rules, targets: targets.list(survey.outline, :quick), survey }
 }
 
 // Returns none when there's nothing left to try.
@@ -64,9 +56,11 @@ pub fn Plan.next(edit self, fillers: Fillers) -> Turn? {
   proved require identical(fillers.rules, @rules)
   claim terminates
   claim never panics
-  claim @is_for(old @outline.root, old @rules)
+  claim @is_for(old @survey.outline.root, old @rules)
   claim if result is not none { @has_begun() and @is_ahead_of(old self) }
-  claim if result is some(:attempt(change)) { editing.is_safe(@outline.root, change, @rules) }
+  claim if result is some(:attempt(change)) {
+    editing.is_safe(@survey.outline.root, change, @rules)
+  }
 
   loop {
     invariant identical(self, old self)
@@ -74,32 +68,19 @@ pub fn Plan.next(edit self, fillers: Fillers) -> Turn? {
     decreases (@sweeps_left(), @targets_left())
 
     if @moves.pop_front() is some(move) {
-      return :attempt(move.to_edit(@targets[@started - 1], @outline, proof_only(@rules)))
+      return :attempt(move.to_edit(@targets[@started - 1], @survey.outline, proof_only(@rules)))
     }
 
     if @started == @targets.size and not @start_sweep() { return none }
     target = @targets[@started]
-    inside = @inside[target.first]
-    is_known = @is_deletion_known(target)
-    @visited.add(target)
-    for move in moves.list(target, inside, @effort, @outline, @shapes, @rules, fillers) {
-      if not (is_known and move is :delete) { @moves.push_back(move) }
+    for move in moves.list(target, @effort, @visited, @survey, @rules, fillers) {
+      @moves.push_back(move)
     }
 
+    @visited.add(target)
     @started += 1
     if @moves.is_empty() and target.size > small_target { return :pause }
   }
-}
-
-// Whether deleting a target would give the same tree as a deletion that has been tried. In a long
-// list of equal items nearly all would, and building each to find that out takes quadratic time.
-fn Plan.is_deletion_known(self, target: Target) -> Bool {
-  Target { first, size, .. } = target
-  @visited.has(target) or [first - size, first + size].any(start => {
-    Size.of(start) is some(other)
-      and @visited.has(Target { ..target, first: other })
-      and @shapes.is_repeated(min(first, other), size, @outline)
-  })
 }
 
 // Returns false if another sweep would find nothing.
@@ -109,7 +90,7 @@ fn Plan.start_sweep(edit self) -> Bool {
   if not @has_sweep_shrunk and @effort == :thorough { return false }
   @effort = if @has_sweep_shrunk { :quick } else { :thorough }
   @has_sweep_shrunk = false
-  @targets = targets.list(@outline, @effort)
+  @targets = targets.list(@survey.outline, @effort)
   @started = 0
   @retry_count = 0
   true
@@ -126,7 +107,7 @@ pub fn Plan.site(self) -> Size {
 
 // Notes that the test refused the latest edit, which may use up the retries.
 pub fn Plan.refuse(edit self) {
-  claim @is_for(old @outline.root, old @rules) and not (old self).is_ahead_of(self)
+  claim @is_for(old @survey.outline.root, old @rules) and not (old self).is_ahead_of(self)
 
   @retries.count_refusal()
   if @is_retrying() and @retries.are_spent() {
@@ -146,10 +127,8 @@ pub fn Plan.accept(edit self, root: Node, site: Size) {
   aimed_at = @targets[@started - 1]
   if @is_retrying() { @retries.follow(aimed_at, site) } else { @retries.restart(aimed_at, site) }
 
-  @outline = Outline(root)
-  @shapes = Shapes(root)
-  @inside = surroundings.of_each(@outline, @rules)
-  var ahead = targets.list(@outline, @effort)
+  @survey = Survey(root, @rules)
+  var ahead = targets.list(@survey.outline, @effort)
   @targets = @retries.choose(ahead)
   @retry_count = @targets.size
 
@@ -163,7 +142,7 @@ pub fn Plan.accept(edit self, root: Node, site: Size) {
 }
 
 pub spec fn Plan.is_for(self, root: Node, rules: Rules) -> Bool {
-  @outline.root == root and identical(@rules, rules)
+  @survey.outline.root == root and identical(@rules, rules)
 }
 
 pub spec fn Plan.has_begun(self) -> Bool { @started > 0 }
