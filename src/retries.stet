@@ -2,6 +2,7 @@
 //
 // In a chain that can only go from its end, each item that goes frees one that the sweep has
 // passed. Leaving each for the next sweep would take a quadratic number of tests.
+import ./outline { Outline }
 import ./targets { Target }
 import ./tree { add_counts }
 
@@ -13,41 +14,60 @@ type Side = left | right | both
 
 // The retries that follow the latest reduction, which was at node number `site`.
 pub type Retries {
-  // The size that the sweep has come down to. No smaller target is tried, since a larger one might
-  // not have had its turn.
-  pub readonly size: Size = 0,
   site: Size = 0,
   side: Side = :both,
 
-  // How many candidates the test has refused since then, and how many of those may be retries.
+  // The targets that are yet to be retried, with the next one last, and whether the plan's latest
+  // target was one of them.
+  waiting: List<Target> = [],
+  is_under_way: Bool = false,
+
+  // How many candidates the test has refused since the reduction, and how many may be retries.
   refusals: Size = 0,
   patience: Size = 0,
 }
 
 pub fn Retries.new() -> Retries { Retries {} }
 
-// Moves on to a reduction that the sweep found.
-pub fn Retries.restart(edit self, aimed_at: Target, site: Size) {
-  self = Retries { size: aimed_at.size, site, patience: (@refusals + 1) / tests_per_retry }
+// Returns the next target to retry, or none if it's the sweep's turn.
+pub fn Retries.next(edit self) -> Target? {
+  @is_under_way = not @waiting.is_empty()
+  @waiting.pop()
 }
 
-// Moves on to a reduction that one of these retries found. If the sweep had passed its target,
-// that shows which way the chain goes.
-pub fn Retries.follow(edit self, aimed_at: Target, site: Size) {
-  if aimed_at.size > @size or aimed_at.first < @site { @side = @side_of(aimed_at) }
+// Counts a candidate that the test refused. Returns true if it was a retry, and has to be the last.
+pub fn Retries.refuse(edit self) -> Bool {
+  @refusals = add_counts(@refusals, 1)
+  are_spent = @is_under_way and @refusals >= @patience
+  if are_spent { @waiting.clear() }
+  are_spent
+}
+
+// Moves on to a reduction at `site`, and picks what to retry from all of the new tree's targets.
+// None is smaller than the sweep has `reached`, since a larger one might not have had its turn.
+pub fn Retries.accept(edit self, aimed_at: Target, site: Size, reached: Size, all: [Target]) {
+  claim every target in @waiting { all.has(target) }
+
+  if not @is_under_way {
+    @side = :both
+    @patience = (@refusals + 1) / tests_per_retry
+  } else if aimed_at.size > reached or aimed_at.first < @site {
+    // A retry has removed something that the sweep had passed, which shows which way a chain goes.
+    @side = @side_of(aimed_at)
+  }
+
   @site = site
   @refusals = 0
+  @waiting = @choose(all, reached)
+  @waiting.reverse()
 }
 
-pub fn Retries.count_refusal(edit self) { @refusals = add_counts(@refusals, 1) }
-pub fn Retries.are_spent(self) -> Bool { @refusals >= @patience }
-
 // Picks the targets to try, nearest first. Those that are equally near keep their order.
-pub fn Retries.choose(self, targets: [Target]) -> List<Target> {
-  claim every target in result { targets.has(target) }
+fn Retries.choose(self, all: [Target], least_size: Size) -> List<Target> {
+  claim every target in result { all.has(target) }
 
-  var chosen = targets.filter(target => {
-    target.size >= @size and (@side == :both or @side == @side_of(target))
+  var chosen = all.filter(target => {
+    target.size >= least_size and (@side == :both or @side == @side_of(target))
   })
 
   chosen.sort_by_int(target => @distance_to(target))
@@ -65,3 +85,9 @@ fn Retries.distance_to(self, target: Target) -> Int {
   last = target.first + target.size - 1
   if last < @site { @site - last } else { (target.first - @site).abs() }
 }
+
+pub spec fn Retries.are_in(self, outline: Outline) -> Bool {
+  every target in @waiting { target.fits(outline) }
+}
+
+pub spec fn Retries.targets_left(self) -> Int { @waiting.size }

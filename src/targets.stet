@@ -25,7 +25,7 @@ pub fn of(run: [Size], outline: Outline) -> Target {
 }
 
 // Larger targets come first, and those of one size are taken from left to right.
-pub fn Target.rank(self) -> (Int, Int) { (-@size, @first) }
+fn Target.rank(self) -> (Int, Int) { (-@size, @first) }
 
 // Whether a node is in this target, without being its first.
 pub fn Target.surrounds(self, number: Size) -> Bool { @first < number < @first + @size }
