@@ -8,7 +8,7 @@ import ./src/fillers { work_out }
 import ./src/fingerprint
 import ./src/flaws
 import ./src/grammar
-import ./src/mending
+import ./src/mending { Candidate }
 import ./src/names
 import ./src/placing
 import ./src/plan { Plan }
@@ -148,10 +148,11 @@ pub fn shrink<E>(
     best.test_count += 1
     match run_test(candidate.tree, test) {
       :failed(how) if how == failure => {
-        plan.accept(candidate.tree, candidate.site)
-        changes = candidate.all_edits(proof_only(best.tree))
+        changes = candidate.edits(proof_only(best.tree))
         best.reductions.push(Reduction { edits: changes, size_before, size_after })
-        best.tree = candidate.tree
+        Candidate { tree: smaller, site, .. } = take candidate
+        plan.accept(smaller, site)
+        best.tree = smaller
       }
       :failed(_) | :passed => plan.refuse()
       :stop => return Shrunk { ..best, was_stopped: true }

@@ -7,18 +7,18 @@
 import ./bindings { Bindings, are_below }
 import ./editing
 import ./edits { Edit }
+import ./fates { Fate, Fates }
 import ./fillers { Filler, Fillers }
 import ./grammar { Rules }
 import ./names
-import ./outline { Outline, knows_children, knows_extent, knows_parent }
-import ./repairs { Fate, Repair }
+import ./outline { Outline, Place, knows_children, knows_extent, knows_parent }
 import ./slots { is_shaped }
 import ./surroundings
 import ./tree { Node, Step, add_counts }
 
-// A tree, which was made from the one before by some edits and then some repairs. `site` is how
-// many of its nodes come before the place of the first edit, in preorder.
-pub data Candidate { tree: Node, edits: List<Edit>, repairs: List<Repair> = [], site: Size }
+// A tree that was made from the one before by a planned edit, and then mended if it had to be.
+// `site` is how many of its nodes come before the place of that edit, in preorder.
+pub data Candidate { tree: Node, site: Size, planned: Edit, fates: Fates? = none }
 
 // Makes an edit at node number `site` that keeps to the slot rules, and mends what it breaks.
 // Returns none if a dangling use or a misplaced node can't be removed.
@@ -29,6 +29,7 @@ pub fn candidate(
   rules: Rules,
   fillers: Fillers,
 ) -> Candidate? {
+  from fillers
   proved require is_shaped(root, rules) and editing.is_safe(root, change, rules)
   proved require identical(fillers.rules, rules)
   claim if result is some(made) { made.comes_from(root) }
@@ -36,81 +37,69 @@ pub fn candidate(
   claim terminates
   claim never panics except [add_counts, "deep recursion"]
 
-  // An outline costs a walk of the whole tree, so the repairs can't each have their own.
+  // An outline costs a walk of the whole tree, so each node that's mended can't have its own.
   claim Outline.new.calls.size <= 1
 
-  var draft = Candidate { tree: root, edits: [], site }.after(change)
+  draft = edits.edited(root, change) else panic("a planned edit can't be made")
   proof editing.edit_keeps_shape(root, change, rules)
-  if names.find_flaw(draft.tree, rules) is none
-      and surroundings.find_flaw(draft.tree, rules) is none {
-    return draft
+  if names.find_flaw(draft, rules) is none and surroundings.find_flaw(draft, rules) is none {
+    return Candidate { tree: draft, site, planned: change }
   }
 
-  outline = Outline(draft.tree)
-  inside = surroundings.of_each(outline, rules)
-  must_go = stranded(draft.tree, outline, inside, rules, fillers)
-  fates = decide_fates(outline, inside, must_go, rules, fillers)
-  draft.site = site_after(fates, site, outline)
-  match fates[0] {
-    :deleted => none
-    :filled(filler) => draft.after(:fill([], filler))
-    :stays => {
-      proof knows_extent(outline, 0)
-      draft.repairs = repairs.make(edit draft.tree, 0, outline, fates, proof_only(rules))
-      draft
-    }
-  }
+  fates = decide_fates(draft, rules, fillers)
+  proof knows_extent(fates.outline, 0)
+  mended = try fates.mend(draft, 0, proof_only(rules))
+  Candidate { tree: mended, site: fates.count_before(site), planned: change, fates }
 }
 
-// Returns every edit that made this from the tree before. In a deep tree that can take far longer
-// than making the candidate did.
-pub fn Candidate.all_edits(self, root: ProofOnly<Node>) -> List<Edit> {
+// Returns the edits that made this from `root`, the tree before. In a deep tree that can take far
+// longer than making the candidate did.
+pub fn Candidate.edits(self, root: ProofOnly<Node>) -> List<Edit> {
   proved require @comes_from(root)
   claim editing.after_all(root, result) == @tree
 
-  var changes = copy @edits, path = List<Step>()
-  repairs.add_edits(edit changes, @repairs, edit path, root)
+  var changes: List<Edit> = [@planned], path = List<Step>()
+  if @fates is some(fates) {
+    proof knows_extent(fates.outline, 0)
+    fates.add_edits(edit changes, 0, edit path, root)
+  }
+
   changes
 }
 
 pub spec fn Candidate.comes_from(self, root: Node) -> Bool {
-  editing.after_all(root, @edits) is some(draft) and repairs.after(draft, @repairs) == @tree
+  draft = editing.after(root, @planned) else return false
+  fates = @fates else return draft == @tree
+  fates.outline.root == draft
+    and fates.by_node.size == fates.outline.entries.size
+    and fates.after(0) == [@tree]
 }
 
-fn Candidate.after(take self, change: Edit) -> Candidate {
-  proved require editing.fits(@tree, change)
-  claim editing.after(old @tree, change) == result.tree and result.edits == old @edits + [change]
-  claim result.repairs == old @repairs
+// The nodes that must go are those that are misplaced or have a dangling use, and then each that's
+// below one that goes, uses a name that only such nodes give it, or has a slot that they'd leave
+// too empty.
+fn decide_fates(root: Node, rules: Rules, fillers: Fillers) -> Fates {
+  from fillers
+  proved require is_shaped(root, rules) and identical(fillers.rules, rules)
+  claim result.outline.root == root and result.are_safe(rules)
 
-  @tree = edits.edited(take @tree, change) else panic("a planned edit doesn't fit the tree")
-  @edits.push(change)
-  self
-}
-
-// Marks the nodes that must go. Those are the ones that are misplaced or have a dangling use, and
-// then each that's below a marked node, uses a name that only marked nodes give it, or has a slot
-// that they'd leave too empty. `inside` has the surroundings of each node.
-fn stranded(
-  root: Node,
-  outline: Outline,
-  inside: [List<Text>],
-  rules: Rules,
-  fillers: Fillers,
-) -> List<Bool> {
-  proved require outline.root == root and is_shaped(root, rules)
-  proved require inside.size == outline.entries.size
-  claim result.size == outline.entries.size
-
+  outline = Outline(root)
+  inside = surroundings.of_each(outline, rules)
   var bound = Bindings(root, outline, rules), waiting = bound.dangling()
   waiting.extend(misplaced(outline, inside, rules))
-  var must_go = List.filled(outline.entries.size, false), deleted_from = Map<(Size, Size), Size>()
+  var by_node = List.filled(outline.entries.size, Fate.stays)
+  var deleted_from = Map<(Size, Size), Size>()
   while waiting.pop() is some(number) {
-    invariant must_go.size == outline.entries.size and bound.node_count() == must_go.size
-    invariant are_below(waiting, must_go.size)
-    decreases (must_go.count(is_marked => not is_marked), waiting.size)
+    invariant by_node.size == outline.entries.size and bound.node_count() == by_node.size
+    invariant are_below(waiting, by_node.size)
+    invariant every fate in by_node {
+      if fate is :filled(filler) { is_shaped(filler.node, rules) }
+    }
 
-    if must_go[number] { continue }
-    must_go[number] = true
+    decreases (by_node.count(fate => fate is :stays), waiting.size)
+
+    if by_node[number] is not :stays { continue }
+    by_node[number] = :deleted
     proof {
       knows_children(outline, number)
       knows_parent(outline, number)
@@ -119,18 +108,18 @@ fn stranded(
     waiting.extend(bound.remove(number))
     for children in outline.entries[number].slots { waiting.extend(children) }
 
-    place = outline.entries[number].place else continue
-    if must_go[place.parent]
-        or stand_in(number, inside[number], outline, rules, fillers) is not none {
-      continue
+    place = outline.entries[number].place
+    if place is some(known) and by_node[known.parent] is not :stays { continue }
+    if stand_in(number, inside[number], outline, rules, fillers) is some(filler) {
+      by_node[number] = :filled(filler)
+    } else if place is some(Place { parent, step }) {
+      edit deleted = deleted_from.get_or_insert((parent, step.slot), 0)
+      deleted = add_counts(deleted, 1)
+      if not outline.has_room(number, -deleted, rules) { waiting.push(parent) }
     }
-
-    edit deleted = deleted_from.get_or_insert((place.parent, place.step.slot), 0)
-    deleted = add_counts(deleted, 1)
-    if not outline.has_room(number, -deleted, rules) { waiting.push(place.parent) }
   }
 
-  must_go
+  Fates { outline, by_node }
 }
 
 // Returns the nodes that are misplaced. Mending can't add to them, since its fillers fit and the
@@ -159,56 +148,10 @@ fn stand_in(
   rules: Rules,
   fillers: Fillers,
 ) -> read Filler? {
-  from outline, fillers, rules
+  from fillers
   proved require number < outline.entries.size and is_shaped(outline.root, rules)
   claim if result is some(filler) { is_shaped(filler.node, fillers.rules) }
 
   filler = try fillers.first_choice(outline.slot_of(number, rules), inside)
   if filler.size <= outline.entries[number].size { filler } else { none }
-}
-
-// The outermost nodes that must go are filled or deleted, and those below them are deleted.
-fn decide_fates(
-  outline: Outline,
-  inside: [List<Text>],
-  must_go: [Bool],
-  rules: Rules,
-  fillers: Fillers,
-) -> List<Fate> {
-  proved require is_shaped(outline.root, rules) and identical(fillers.rules, rules)
-  proved require must_go.size == outline.entries.size and inside.size == outline.entries.size
-  claim repairs.are_safe(result, outline, rules)
-
-  var fates = List<Fate>()
-  for number, entry in outline.entries {
-    proof knows_parent(outline, number)
-    if not must_go[number] {
-      fates.push(:stays)
-    } else if not (entry.place is some(place) and must_go[place.parent])
-        and stand_in(number, inside[number], outline, rules, fillers) is some(filler) {
-      fates.push(:filled(filler.node))
-    } else {
-      fates.push(:deleted)
-    }
-  }
-
-  fates
-}
-
-// Counts the nodes that will come before `site` once each has met its fate.
-fn site_after(fates: [Fate], site: Size, outline: Outline) -> Size {
-  proved require fates.size == outline.entries.size
-
-  var before: Size = 0
-  for number, fate in fates.first_items(site) {
-    match fate {
-      :stays => before = add_counts(before, 1)
-      :filled(filler) if number + outline.entries[number].size <= site => {
-        before = add_counts(before, Size(filler.size()))
-      }
-      :filled(_) | :deleted => {}
-    }
-  }
-
-  before
 }
