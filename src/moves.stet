@@ -3,7 +3,9 @@ import ./editing
 import ./edits { Edit }
 import ./fillers { Filler, Fillers }
 import ./grammar { Rules, Slot }
-import ./outline { Outline, knows_children, knows_extent, knows_node, knows_order, knows_siblings }
+import ./outline {
+  Outline, knows_children, knows_descendant, knows_extent, knows_node, knows_siblings,
+}
 import ./shapes { Shapes }
 import ./slots { is_shaped }
 import ./survey { Survey }
@@ -154,7 +156,7 @@ fn all_hoists(number: Size, outline: Outline, shapes: Shapes, rules: Rules) -> L
       knows_siblings(outline, at)
     }
 
-    proof if at > number { knows_order(outline, number, at) }
+    proof if at > number { knows_descendant(outline, number, at) }
     if at != number
         and shapes.like_parents(at, number, outline) is none
         and all_accepted([at], slot, outline)
@@ -183,7 +185,7 @@ pub fn Move.to_edit(self, target: Target, outline: Outline, rules: ProofOnly<Rul
 
   proof knows_node(outline, target.first)
 
-  proof if self is :hoist(source) { knows_order(outline, target.first, source.first) }
+  proof if self is :hoist(source) { knows_descendant(outline, target.first, source.first) }
 
   at = outline.path(target.first)
   match self {

@@ -27,13 +27,7 @@ pub spec fn offset(node: Node, slot: Int, index: Int) -> Int {
     + children[..index].sum(child => node_count(child))
 }
 
-// Whether the subtree at one path ends before the subtree at another begins.
-pub spec fn is_left_of(a: [Step], b: [Step]) -> Bool {
-  if a.is_empty() or b.is_empty() { return false }
-  if a[0] == b[0] { is_left_of(a[1..], b[1..]) } else { precedes(a[0], b[0]) }
-}
-
-pub spec fn precedes(a: Step, b: Step) -> Bool {
+spec fn precedes(a: Step, b: Step) -> Bool {
   a.slot < b.slot or (a.slot == b.slot and a.index < b.index)
 }
 
@@ -74,7 +68,7 @@ pub proof fn child_is_inside(node: Node, step: Step) {
 pub proof fn node_is_inside(root: Node, path: [Step]) {
   claim if node_at(root, path) is some(node) {
     number = number_at(root, path)
-    number >= path.size and number + node_count(node) <= node_count(root)
+    number >= 0 and number + node_count(node) <= node_count(root)
   }
 
   if path.first() is some(step) and child_at(root, step) is some(child) {
@@ -83,7 +77,7 @@ pub proof fn node_is_inside(root: Node, path: [Step]) {
   }
 }
 
-pub proof fn children_are_in_order(node: Node, a: Step, b: Step) {
+proof fn children_are_in_order(node: Node, a: Step, b: Step) {
   claim if child_at(node, a) is some(child) and child_at(node, b) is not none and precedes(a, b) {
     offset(node, a.slot, a.index) + node_count(child) <= offset(node, b.slot, b.index)
   }
@@ -100,17 +94,14 @@ proof fn siblings_add_up(siblings: [Node], at: Int, end: Int) {
     <= siblings[..end].sum(node => node_count(node))
 }
 
-// A node's number says where it is: one with a number that's no lower than another's is that node,
-// or is below it, or is to its right.
+// A node's number says where it is. No two have the same, and one whose number is within the range
+// of another's subtree is in that subtree.
 pub proof fn numbers_order_paths(root: Node, a: [Step], b: [Step]) {
   require node_at(root, a) is not none, node_at(root, b) is not none
   claim if number_at(root, a) == number_at(root, b) { a == b }
-  claim if node_at(root, a) is some(node) and number_at(root, a) <= number_at(root, b) {
-    if number_at(root, b) < number_at(root, a) + node_count(node) {
-      a.size <= b.size and b[..a.size] == a
-    } else {
-      is_left_of(a, b)
-    }
+  claim if node_at(root, a) is some(node)
+      and number_at(root, a) <= number_at(root, b) < number_at(root, a) + node_count(node) {
+    a.size <= b.size and b[..a.size] == a
   }
 
   node_is_inside(root, a)

@@ -37,7 +37,7 @@ pub proof fn knows_extent(outline: Outline, number: Int) {
 
   spec entry = outline.entries[number]
   claim entry.size >= 1 and number + entry.size <= outline.entries.size
-  claim (entry.place is none) == (number == 0) and entry.path.is_empty() == (number == 0)
+  claim (entry.place is none) == (number == 0)
 
   paths.node_is_inside(outline.root, entry.path)
 }
@@ -149,24 +149,19 @@ proof fn knows_run(outline: Outline, number: Size, first: Step, last: Step) {
   editing.run_is_in_parent(outline.root, entry.path, first, last.index - first.index + 1)
 }
 
-// Two numbers say whether one node is below the other, or to its right.
-pub proof fn knows_order(outline: Outline, earlier: Size, later: Size) {
-  require earlier < later < outline.entries.size
+// A node whose number is within the range of another's subtree is below it.
+pub proof fn knows_descendant(outline: Outline, ancestor: Size, number: Size) {
+  require ancestor < number < outline.entries.size
 
-  spec first = outline.entries[earlier]
-  spec second = outline.entries[later]
-  claim if later < earlier + first.size {
-    editing.is_below(second.path, first.path)
-      and outline.is_under(later, earlier)
-      and node_at(first.node, second.path[first.path.size..]) == second.node
-  } else {
-    paths.is_left_of(first.path, second.path)
-  }
+  spec above = outline.entries[ancestor]
+  spec entry = outline.entries[number]
 
-  paths.numbers_order_paths(outline.root, first.path, second.path)
-  if later < earlier + first.size {
-    rest = second.path[first.path.size..]
-    paths.walk_on(outline.root, first.path, rest)
-    paths.node_is_inside(first.node, rest)
-  }
+  require number < ancestor + above.size
+
+  claim editing.is_below(entry.path, above.path) and outline.is_under(number, ancestor)
+
+  paths.numbers_order_paths(outline.root, above.path, entry.path)
+  rest = entry.path[above.path.size..]
+  paths.walk_on(outline.root, above.path, rest)
+  paths.node_is_inside(above.node, rest)
 }
