@@ -63,8 +63,8 @@ pub fn shrink_with_any_test(original: Node, rules: Rules) -> Shrunk {
   claim if succeeds { result.was_stopped == was_told_to_stop() }
   claim if succeeds { result.test_count == AnyTest.run.calls.size }
 
-  // The search ends, and only a tree that's too large for memory or too deep for the stack can make
-  // it panic.
+  // The search ends, and only a count of nodes or refusals that passes 2^56, or a tree that's too
+  // deep for the stack, can make it panic.
   claim terminates
   claim never panics except [tree.add_counts, "deep recursion"]
 

@@ -13,8 +13,8 @@ data Span { start: Size, end: Size }
 // A definition with the nodes that it reaches, or a use with just its own node.
 data Mention { name: Str, node: Size, is_use: Bool, span: Span }
 
-// A mention's place among the others of its name. `outer` is the nearest definition around it, and
-// `inner` has the mentions for which this one is that.
+// How a mention is linked to the others of its name. `outer` is the nearest definition around it,
+// and `inner` has the mentions for which this one is that.
 data Link { user: Size?, outer: Size?, inner: List<Size> = [] }
 
 pub type Bindings {

@@ -26,7 +26,7 @@ pub spec fn after_all(root: Node, changes: [Edit]) -> Node? {
 }
 
 // Whether the nodes that an edit names are there, and it would leave one root.
-pub spec fn fits(root: Node, change: Edit) -> Bool {
+pub spec fn can_make(root: Node, change: Edit) -> Bool {
   match change {
     :delete(at, count) => run_at(root, at, count) is not none
     :fill(at, _) => at.is_empty() or run_at(root, at, 1) is not none

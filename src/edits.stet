@@ -28,7 +28,7 @@ fn run_text(path: [Step], count: Size) -> Text {
 // count of 0, hoists from outside the node that it replaces, or wouldn't leave exactly one root.
 pub fn edited(take root: Node, change: Edit) -> Node? {
   claim result == editing.after(old root, change)
-  claim (result is not none) == editing.fits(old root, change)
+  claim (result is not none) == editing.can_make(old root, change)
 
   match change {
     :delete(at, count) => spliced(root, at, count, [])

@@ -146,6 +146,8 @@ pub fn Fates.add_edits(
       }
 
       path.push(step)
+
+      // allow(deep-input): it goes as deep as the tree, like every other walk.
       @add_edits(edit changes, child, edit path, root)
       _ = path.pop()
       spec now = with_run(now, step, 1, @after(child)) else now

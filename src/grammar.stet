@@ -1,6 +1,6 @@
 // The maintainer's rules: which kinds of node there are, and which children each of them takes.
 
-// A place for children, which holds from `min` to `max` of them. If max is none, there's no limit.
+// A list of children, which holds from `min` to `max` of them. If max is none, there's no limit.
 pub data Slot {
   name: Text,
   accepts: List<Text>,

@@ -17,7 +17,7 @@ import ./surroundings
 import ./tree { Node, Step, add_counts }
 
 // A tree that was made from the one before by a planned edit, and then mended if it had to be.
-// `site` is how many of its nodes come before the place of that edit, in preorder.
+// `site` is how many of its nodes come before the edit's position, in preorder.
 pub data Candidate { tree: Node, site: Size, planned: Edit, fates: Fates? = none }
 
 // Makes an edit at node number `site` that keeps to the slot rules, and mends what it breaks.

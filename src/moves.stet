@@ -25,10 +25,10 @@ pub fn list(
   rules: Rules,
   fillers: Fillers,
 ) -> List<Move> {
-  proved require target.fits(survey.outline)
+  proved require target.is_in(survey.outline)
     and is_shaped(survey.outline.root, rules)
     and identical(fillers.rules, rules)
-  claim every move in result { move.fits(target, survey.outline, rules) }
+  claim every move in result { move.is_safe(target, survey.outline, rules) }
 
   Survey { outline, shapes, inside } = survey
   proof knows_extent(outline, target.first)
@@ -90,22 +90,23 @@ fn fillers_for(slot: Slot, inside: [Text], effort: Effort, fillers: Fillers) -> 
 }
 
 // Follows the largest child down from a node, and picks the 1st, 2nd, 4th, 8th and so on of the
-// descendants that fit. A chain of n nodes then takes about (log n)^2 tests to shorten.
+// descendants that its slot accepts. A chain of n nodes then takes about (log n)^2 tests to
+// shorten.
 fn likely_hoists(number: Size, outline: Outline, shapes: Shapes, rules: Rules) -> List<Target> {
   proved require number < outline.entries.size == shapes.size() and is_shaped(outline.root, rules)
   claim every source in result { can_lift(source, number, outline) }
 
   slot = outline.slot_of(number, rules)
-  var found = List<Target>(), at = number, fitting = 0
+  var found = List<Target>(), at = number, accepted = 0
   while outline.largest_child(at) is some(child) {
-    invariant (at == number or outline.is_under(at, number)) and 0 <= fitting <= at
+    invariant (at == number or outline.is_under(at, number)) and 0 <= accepted <= at
     decreases outline.entries.size - at
 
     at = child
     proof knows_node(outline, child)
     if not all_accepted([child], slot, outline) { continue }
-    fitting += 1
-    if fitting.is_power_of_two() and not is_likely_above(child, number, outline, shapes, rules) {
+    accepted += 1
+    if accepted.is_power_of_two() and not is_likely_above(child, number, outline, shapes, rules) {
       found.push(targets.of([child], outline))
     }
   }
@@ -137,9 +138,9 @@ fn is_likely_above(
   false
 }
 
-// Returns each descendant that fits in a node's place, and each slot's whole contents that do. It
-// leaves out any that's equal to an earlier one, or gives the same tree as a hoist to the node's
-// parent, which a sweep comes to first.
+// Returns each descendant that a node's slot accepts, and each slot's whole contents that it has
+// room for too. It leaves out any that's equal to an earlier one, or gives the same tree as a hoist
+// to the node's parent, which a sweep comes to first.
 fn all_hoists(number: Size, outline: Outline, shapes: Shapes, rules: Rules) -> List<Target> {
   proved require number < outline.entries.size == shapes.size() and is_shaped(outline.root, rules)
   claim every source in result { can_lift(source, number, outline) }
@@ -180,7 +181,7 @@ fn all_accepted(numbers: [Size], slot: Slot, outline: Outline) -> Bool {
 }
 
 pub fn Move.to_edit(self, target: Target, outline: Outline, rules: ProofOnly<Rules>) -> Edit {
-  proved require target.fits(outline) and @fits(target, outline, rules)
+  proved require target.is_in(outline) and @is_safe(target, outline, rules)
   claim editing.is_safe(outline.root, result, rules)
 
   proof knows_node(outline, target.first)
@@ -195,8 +196,8 @@ pub fn Move.to_edit(self, target: Target, outline: Outline, rules: ProofOnly<Rul
   }
 }
 
-// Whether a move stands for an edit that fits the outline's tree.
-pub spec fn Move.fits(self, target: Target, outline: Outline, rules: Rules) -> Bool {
+// Whether a move stands for an edit that's safe to make in the outline's tree.
+pub spec fn Move.is_safe(self, target: Target, outline: Outline, rules: Rules) -> Bool {
   match self {
     :delete => target.first != 0
     :hoist(source) => can_lift(source, target.first, outline)
@@ -205,5 +206,5 @@ pub spec fn Move.fits(self, target: Target, outline: Outline, rules: Rules) -> B
 }
 
 spec fn can_lift(source: Target, to: Size, outline: Outline) -> Bool {
-  source.fits(outline) and outline.is_under(source.first, to) and (to != 0 or source.count == 1)
+  source.is_in(outline) and outline.is_under(source.first, to) and (to != 0 or source.count == 1)
 }

@@ -35,7 +35,7 @@ pub type Plan {
   claim is_shaped(@survey.outline.root, @rules)
   claim @sweep.is_in(@survey.outline) and @retries.are_in(@survey.outline)
   claim every move in @moves {
-    @aimed_at.fits(@survey.outline) and move.fits(@aimed_at, @survey.outline, @rules)
+    @aimed_at.is_in(@survey.outline) and move.is_safe(@aimed_at, @survey.outline, @rules)
   }
 
 pub fn Plan.new(root: Node, rules: Rules) -> Plan {

@@ -87,7 +87,7 @@ fn Retries.distance_to(self, target: Target) -> Int {
 }
 
 pub spec fn Retries.are_in(self, outline: Outline) -> Bool {
-  every target in @waiting { target.fits(outline) }
+  every target in @waiting { target.is_in(outline) }
 }
 
 pub spec fn Retries.targets_left(self) -> Int { @waiting.size }

@@ -28,7 +28,7 @@ pub fn Sweep.next(edit self, outline: Outline) -> Target? {
   proved require @is_in(outline)
   claim @is_in(outline)
   claim if result is some(target) {
-    target.fits(outline)
+    target.is_in(outline)
       and (@sweeps_left(), @targets_left()) < ((old self).sweeps_left(), (old self).targets_left())
   }
 
@@ -59,7 +59,7 @@ fn Sweep.has_passed(self, target: Target, site: Size) -> Bool {
 }
 
 pub spec fn Sweep.is_in(self, outline: Outline) -> Bool {
-  every target in @waiting { target.fits(outline) }
+  every target in @waiting { target.is_in(outline) }
 }
 
 pub spec fn Sweep.sweeps_left(self) -> Int {

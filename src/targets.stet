@@ -32,12 +32,12 @@ pub fn Target.surrounds(self, number: Size) -> Bool { @first < number < @first +
 
 // Returns every node, and the runs that a sweep tries in each slot, in order of rank.
 pub fn list(outline: Outline, effort: Effort) -> List<Target> {
-  claim every target in result { target.fits(outline) }
+  claim every target in result { target.is_in(outline) }
   claim result.size > 0
 
   var targets = List<Target>()
   for number, entry in outline.entries {
-    invariant targets.size >= number and every target in targets { target.fits(outline) }
+    invariant targets.size >= number and every target in targets { target.is_in(outline) }
 
     proof {
       knows_node(outline, number)
@@ -53,8 +53,9 @@ pub fn list(outline: Outline, effort: Effort) -> List<Target> {
 }
 
 fn add_runs(edit targets: List<Target>, siblings: [Size], effort: Effort, outline: Outline) {
-  proved require outline.are_siblings(siblings) and every target in targets { target.fits(outline) }
-  claim targets.size >= old targets.size and every target in targets { target.fits(outline) }
+  proved require outline.are_siblings(siblings)
+    and every target in targets { target.is_in(outline) }
+  claim targets.size >= old targets.size and every target in targets { target.is_in(outline) }
 
   // Runs up to this long are tried wherever they start.
   longest = match effort {
@@ -82,4 +83,4 @@ fn add_runs(edit targets: List<Target>, siblings: [Size], effort: Effort, outlin
   }
 }
 
-pub spec fn Target.fits(self, outline: Outline) -> Bool { outline.has_run(@first, @count) }
+pub spec fn Target.is_in(self, outline: Outline) -> Bool { outline.has_run(@first, @count) }

@@ -3,7 +3,8 @@
 pub data Node {
   kind: Text,
 
-  // Whatever else the node holds, such as a literal or an operator. It's never read or shortened.
+  // Whatever else the node holds, such as a literal or an operator. It's never shortened or
+  // interpreted, but it's compared, and a filler may borrow the shortest of its kind.
   text: Text = "",
 
   defines: List<Text> = [],
@@ -52,10 +53,10 @@ pub fn are_equal(node: Node, other: Node) -> Bool {
   true
 }
 
-// Adds two counts of things that are in memory. The prover doesn't know that memory runs out long
-// before these overflow, so this is the one panic that the claims allow.
+// Adds two counts, of nodes or of refused candidates. The prover doesn't know that memory or time
+// runs out long before these overflow, so this is the one panic that the claims allow.
 pub inline fn add_counts(a: Size, b: Size) -> Size {
-  Size.of(a + b) else panic("a tree has more nodes than memory can hold")
+  Size.of(a + b) else panic("a count has passed 2^56")
 }
 
 pub spec fn node_count(node: Node) -> Int {

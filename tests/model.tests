@@ -299,7 +299,7 @@ fn Model.must_go(self, number: Int, flat: [Flat], gone: [Int], fillers: [Filler]
 }
 
 // Returns what stands in a node's place after mending, or none if it's deleted. This builds a new
-// tree, where the package makes a list of edits.
+// tree from the flat list, where the package moves the old one's nodes.
 fn Model.repaired(self, flat: [Flat], number: Int, gone: [Int], fillers: [Filler]) -> Node? {
   if not gone.has(number) { return @with_repaired_children(flat, number, gone, fillers) }
   filler = try @first_choices(flat[number], flat, fillers).first()

@@ -1,9 +1,9 @@
-// When an edit fits a tree, and what it leaves as it was.
+// When an edit can be made, and what it leaves as it was.
 part of editing
 
-// Whether an edit fits, and brings in no node that a walk couldn't handle.
+// Whether an edit can be made, and brings in no node that a walk couldn't handle.
 pub spec fn is_safe(root: Node, change: Edit, rules: Rules) -> Bool {
-  fits(root, change) and if change is :fill(_, filler) { is_shaped(filler, rules) }
+  can_make(root, change) and if change is :fill(_, filler) { is_shaped(filler, rules) }
 }
 
 pub proof fn run_is_in_parent(root: Node, above: [Step], step: Step, count: Int) {
