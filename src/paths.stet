@@ -72,7 +72,6 @@ pub proof fn node_is_inside(root: Node, path: [Step]) {
   }
 
   if path.first() is some(step) and child_at(root, step) is some(child) {
-    child_is_inside(root, step)
     node_is_inside(child, path[1..])
   }
 }

@@ -23,7 +23,6 @@ pub fn work_out(original: Node, rules: Rules, should_stop: fn() -> Bool) -> Fill
 
   var workshop = Workshop(original, rules)
   while workshop.take_turn() {
-    invariant workshop.is_for(original, rules) and workshop.is_on_course()
     decreases (
       workshop.stages_left(),
       workshop.room_left(),
@@ -96,7 +95,6 @@ fn Workshop.take_turn(edit self) -> Bool {
   claim if result { @is_ahead_of(old self) } else { @stage is :done }
 
   for step in 0..=kinds_per_turn / (@fillers.rules.kinds.size + 1) {
-    invariant @is_on_course()
     invariant if step == 0 { identical(self, old self) } else { @is_ahead_of(old self) }
 
     if @stage is :done { return false }

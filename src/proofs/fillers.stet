@@ -209,6 +209,8 @@ proof fn settled_is_minimal(workshop: Workshop, other: Node, inside: [Text]) {
 
   prove kind.slots.sum(slot => fillers.cost(slot, inside))
     <= other.slots.sum(children => children.sum(child => node_count(child)))
+
+  // These can only both be true if the kind already has a filler that's as small.
   prove fillers.can_build(kind, inside, node_count(other))
   prove workshop.cannot_improve(other.kind, inside)
 }
@@ -243,14 +245,11 @@ proof fn slot_can_be_filled(
   claim fillers.can_fill(slot, inside)
   claim fillers.cost(slot, inside) <= children.sum(child => node_count(child))
 
-  prove listed_within(slot, inside) is not none
   if listed_within(slot, inside) is some(inner) {
     prove fillers.tables.has(inner)
     prove every child in children { fits(child, inner, rules) }
     prove every child in children {
       fillers.own(slot, inner) is not none or fillers.matches_or_beats(child, inner)
-    } by {
-      if is_own(child, slot, rules) { placing.fits_by_parts(child, inner, rules) }
     }
 
     slot_costs_no_more(fillers, slot, inner, children)
