@@ -1,7 +1,7 @@
 import treeshrink { Kind, Node, Outcome, Rules, Slot, shrink }
 import ./language { add, crashes_on, define, negate, number, print, program, rules, say }
 import ./language { variable, when }
-import ./support/statements
+import ./notation { parse }
 import ./support/trees { crashes_if, has_node }
 
 fn crashes_on_kind(root: Node, kind: Str) -> Outcome {
@@ -74,9 +74,9 @@ test "a tie goes the same way deep inside a filler, in a surrounding that the fi
     Kind { name: "ring", slots: [Slot.one("box", ["box"], opens: ["ring"])] },
   ]
 
-  original = statements.parse("ring[box[box[second]]]")
+  original = parse("ring[box[box[second]]]")
   shrunk = shrink(original, Rules.new(["ring"], kinds), _ => :failed("crash"))
-  expect shrunk.tree == statements.parse("ring[box[first]]")
+  expect shrunk.tree == parse("ring[box[first]]")
 }
 
 fn row_rules(image_text: Text?) -> Rules {
@@ -101,7 +101,7 @@ test "a text of more than 100 bytes isn't borrowed, but it can be given" {
   )
 
   image = Node { kind: "image", text }
-  original = Node { kind: "row", slots: [[image, statements.parse("group[mark]")]] }
+  original = Node { kind: "row", slots: [[image, parse("group[mark]")]] }
   shrunk = shrink(original, row_rules(if is_given { text } else { none }), _ => :failed("crash"))
   expect shrunk.tree
     == if is_copied { Node { kind: "row", slots: [[image, image]] } } else { original }

@@ -1,6 +1,7 @@
 // Families of trees that can be built at any size. test/growth.py counts the work that each takes
 // at two sizes, to see how fast it grows. Each call that it makes returns whether it did its job.
 import treeshrink { Kind, Node, Reach, Rules, Slot, find_flaw, shrink }
+import ./notation { parse }
 import ./support/statements
 import ./support/trees { crashes_if }
 
@@ -179,7 +180,7 @@ fn loop_with(breaks: Breaks, size: Size) -> Node {
     :deep => "{"if[".repeat(size)}break{"]".repeat(size)}"
   }
 
-  statements.parse("module[while[{body}]]")
+  parse("module[while[{body}]]")
 }
 
 // Tries candidates for such a loop up to the first that hoists all but its `while`, which misplaces
@@ -196,7 +197,7 @@ fn hoist_from_loop(breaks: Breaks, size: Size) -> Bool {
 
 // Finds the path to a break at the bottom of a nest, which opens and closes a loop at every turn.
 fn check_stray_break(depth: Size) -> Bool {
-  root = statements.parse("module[{"while[def[".repeat(depth)}break{"]]".repeat(depth)}]")
+  root = parse("module[{"while[def[".repeat(depth)}break{"]]".repeat(depth)}]")
   find_flaw(root, statements.rules())?.path.size == 2 * depth + 1
 }
 

@@ -1,4 +1,5 @@
 import treeshrink { Kind, Node, OwnFiller, Rules, RulesError, Shrunk, Slot, apply, shrink }
+import ./notation { parse }
 import ./support/assignments {
   Assignments, assign, assigns, blank, defining, module, named, number, pair, terms, using,
 }
@@ -211,8 +212,8 @@ test "a node that a hoist misplaces is mended with its slot's own filler" {
     kind.slots[0].filler = OwnFiller { kind: "call", text: "skip" }
   })
 
-  original = statements.parse("module[while[if[bug break]]]")
-  var wanted = statements.parse("module[if[bug call]]")
+  original = parse("module[while[if[bug break]]]")
+  var wanted = parse("module[if[bug call]]")
   wanted.slots[0][0].slots[0][1].text = "skip"
   shrunk = shrink(original, given, root => crashes_if(root == original or root == wanted))
   expect shrunk.tree == wanted and shrunk.reductions.size == 1

@@ -1,7 +1,8 @@
 import treeshrink {
   Flaw, Kind, Node, Rules, RulesError, Shrunk, Slot, Step, apply, find_flaw, shrink,
 }
-import ./support/statements { parse, rules, rules_with }
+import ./notation { parse }
+import ./support/statements { rules, rules_with }
 import ./support/trees { crashes_if, edit_texts, has_node, holding }
 
 fn flaw_text(root: Node, given: Rules) -> Text {
