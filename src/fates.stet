@@ -10,7 +10,7 @@ import ./editing { after_all, replaced, with_run }
 import ./edits { Edit }
 import ./fillers { Filler }
 import ./grammar { Rules }
-import ./outline { Outline, knows_child, knows_extent }
+import ./outline { Outline, knows_child }
 import ./paths { child_at, node_at }
 import ./slots { is_shaped }
 import ./tree { Node, Step, add_counts }
@@ -159,19 +159,17 @@ pub fn Fates.add_edits(
 pub fn Fates.count_before(self, site: Size) -> Size {
   proved require @by_node.size == @outline.entries.size
 
-  var before: Size = 0, number: Size = 0
-  while number < site and number < @by_node.size {
-    decreases @by_node.size - number
-
-    proof knows_extent(@outline, number)
-    end = number + @outline.entries[number].size
-    match @by_node[number] {
-      :stays => before = add_counts(before, 1)
-      :filled(filler) if end <= site => before = add_counts(before, filler.size)
-      :filled(_) | :deleted => {}
+  // The nodes before `skip_to` are in a subtree that goes.
+  var before: Size = 0, skip_to = 0
+  for number, fate in @by_node.first_items(site) {
+    if number < skip_to { continue }
+    if fate is :stays {
+      before = add_counts(before, 1)
+      continue
     }
 
-    number = if @by_node[number] is :stays { number + 1 } else { end }
+    skip_to = number + @outline.entries[number].size
+    if fate is :filled(filler) and skip_to <= site { before = add_counts(before, filler.size) }
   }
 
   before
